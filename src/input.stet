@@ -1,0 +1,48 @@
+// What the input files have in common: a header, and places that a message can point to.
+
+// The place where a row starts. All the rows of a file share its name.
+pub data Source { file: Frozen<Text>, line: Int }
+
+Source is Shown {
+  fn text(self) -> Text { "{@file.value}:{@line}" }
+}
+
+// A mistake in the input that stops the run.
+pub data Problem { source: Source, message: Text }
+
+// The failure for input that can't be used. It lists all that was found, to be mended in one go.
+pub data Refused { problems: List<Problem> }
+
+pub fn refused(source: Source, message: Str) -> Refused {
+  Refused { problems: [Problem { source, message }] }
+}
+
+// The position of each column, by its name in lower case.
+pub type Header { columns: Map<Text, Size>, pub readonly width: Size }
+
+pub fn Header.read(cells: [Text], required: [Text], source: Source) -> Header {
+  var columns = Map<Text, Size>()
+  for at, cell in cells {
+    name = cell.trim().lower_ascii()
+    if name.is_empty() { continue }
+    if columns.has(name) {
+      fail refused(source, "the header has two columns named {name}")
+    }
+
+    columns[name] = at
+  }
+
+  missing = required.filter(name => not columns.has(name))
+  if not missing.is_empty() {
+    fail refused(source, "the header lacks {missing.join(", ")}")
+  }
+
+  Header { columns, width: cells.size }
+}
+
+// Returns a cell as it was written, or "" if the file has no such column.
+pub fn Header.cell(self, row: [Text], name: Str) -> Str {
+  require row.size == @width
+
+  if @columns.get(name) is some(at) { row[at] } else { "" }
+}

@@ -1,0 +1,139 @@
+// Reads the exchange's notices. register.stet works out what they mean together.
+import csv
+import ./days { Day }
+import ./input { Header, Problem, Refused, Source, refused }
+import ./symbols { Ticker }
+
+// `was` is a ticker as of the day before the notice takes effect, and `now` is one as of that day.
+// That keeps a notice's meaning clear when symbols change hands on the same day.
+pub type Event =
+  | list(now: Ticker)
+  | delist(was: Ticker)
+  | rename(was: Ticker, now: Ticker)
+  | relist(now: Ticker, instrument: Text)
+
+// `day` is the first day on which the event is in effect.
+pub data Notice { id: Text, day: Day, event: Event, source: Source }
+
+// A row of a notices file, before its cells are checked.
+pub type Draft { id: Text, terms: Terms, source: Source }
+
+type Terms {
+  date: Text,
+  market: Text,
+  kind: Text,
+  old_symbol: Text,
+  new_symbol: Text,
+  instrument: Text,
+}
+
+const required_columns: List<Text> = ["id", "date", "market", "kind"]
+
+pub fn read_drafts(name: Str, contents: [u8]) -> List<Draft> {
+  file = Frozen.of(copy name)
+  text = contents.utf8() else fail refused(Source { file, line: 1 }, "the file isn't UTF-8")
+  read_rows(file, text) catch csv.ParseError(e) {
+    fail refused(Source { file, line: e.line }, "{e.kind.message()}")
+  }
+}
+
+fn read_rows(file: Frozen<Text>, text: Str) -> List<Draft> {
+  var reader = csv.named_reader(text, ','), drafts = List<Draft>()
+  header = Header.read(reader.names, required_columns, Source { file, line: 1 })
+  while reader.next() {
+    drafts.push(Draft.of(header, reader.row, Source { file, line: reader.line }))
+  }
+
+  drafts
+}
+
+fn Draft.of(header: Header, row: [Text], source: Source) -> Draft {
+  terms = Terms {
+    date: header.cell(row, "date").trim(),
+    market: header.cell(row, "market").trim(),
+    kind: header.cell(row, "kind").trim(),
+    old_symbol: header.cell(row, "old_symbol").trim(),
+    new_symbol: header.cell(row, "new_symbol").trim(),
+    instrument: header.cell(row, "instrument").trim(),
+  }
+
+  Draft { id: header.cell(row, "id").trim(), terms, source }
+}
+
+// Returns the notices, or fails with every mistake in them.
+pub fn check_all(drafts: [Draft]) -> List<Notice> {
+  var notices = List<Notice>(), problems = List<Problem>(), seen = Map<Text, Source>()
+  for draft in drafts {
+    if seen.get(draft.id) is some(first) {
+      problems.push(Problem { source: draft.source, message: "{first} has the same id" })
+      continue
+    }
+
+    seen[draft.id] = draft.source
+    notices.push(draft.notice() catch Mistake { message } {
+      problems.push(Problem { source: draft.source, message })
+      continue
+    })
+  }
+
+  if not problems.is_empty() { fail Refused { problems } }
+  notices
+}
+
+type Mistake { message: Text }
+
+fn Draft.notice(self) -> Notice {
+  id = needed(@id, "id")
+  day = days.parse(@terms.date) else fail Mistake { message: "date must be a real YYYY-MM-DD" }
+  Notice { id, day, event: @terms.event(), source: @source }
+}
+
+// The columns that each kind of notice may fill in.
+table Kind | columns: Str {
+  list     | "new_symbol"
+  delist   | "old_symbol"
+  rename   | "old_symbol new_symbol"
+  relist   | "new_symbol instrument"
+}
+
+fn Terms.event(self) -> Event {
+  kind = Kind.from_name(@kind) else fail Mistake {
+    message: "kind must be one of {Kind.all.map(each => each.name).join(", ")}",
+  }
+
+  @refuse_stray_cells(kind)
+  match kind {
+    :list => :list(@now())
+    :delist => :delist(@was())
+    :rename if @was() == @now() => fail Mistake { message: "a rename needs two different symbols" }
+    :rename => :rename(@was(), @now())
+    :relist => :relist(@now(), needed(@instrument, "instrument"))
+  }
+}
+
+// A cell that would be ignored most likely means that the notice has the wrong kind.
+fn Terms.refuse_stray_cells(self, kind: Kind) {
+  cells: List<(Str, Str)> = [
+    ("old_symbol", @old_symbol),
+    ("new_symbol", @new_symbol),
+    ("instrument", @instrument),
+  ]
+
+  for (column, cell) in cells {
+    if not cell.is_empty() and not kind.columns.words().has(column) {
+      fail Mistake { message: "a {kind.name} notice takes no {column}" }
+    }
+  }
+}
+
+fn Terms.was(self) -> Ticker { @ticker(needed(@old_symbol, "old_symbol")) }
+fn Terms.now(self) -> Ticker { @ticker(needed(@new_symbol, "new_symbol")) }
+
+fn Terms.ticker(self, symbol: Str) -> Ticker {
+  Ticker { market: needed(@market, "market"), symbol }
+}
+
+fn needed(cell: Str, column: Str) -> Text {
+  if cell.is_empty() { fail Mistake { message: "{column} is empty" } }
+  cell
+}

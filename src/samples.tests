@@ -1,0 +1,31 @@
+// Helpers that let a test write its input as the rows of a file.
+import ./days { Day }
+import ./input { Refused }
+import ./notices { Notice }
+
+pub const notice_header = "id,date,market,kind,old_symbol,new_symbol,instrument"
+
+pub fn day(date: Str) -> Day { days.parse(date) else panic("the test has a bad date") }
+
+// A row may leave off its last cells if they're empty.
+pub fn csv_file(header: Str, rows: [Str]) -> Text {
+  var text = "{header}\n"
+  for row in rows {
+    text.add("{row}{",".repeat(header.count(",") - row.count(","))}\n")
+  }
+
+  text
+}
+
+pub fn notices_of(rows: [Str]) -> List<Notice> {
+  notices.check_all(notices.read_drafts("n", csv_file(notice_header, rows)))
+}
+
+// Returns the messages that an action is refused with, one on each line.
+pub fn refusal(action: fn() fails Refused) -> Text {
+  action() catch e {
+    return e.problems.map(problem => "{problem.source}: {problem.message}").join("\n")
+  }
+
+  "not refused"
+}
