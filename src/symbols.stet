@@ -4,6 +4,10 @@ import ./days { Day }
 // A symbol on one market. The same letters on another market are unrelated.
 pub data Ticker { market: Text, symbol: Text }
 
+Ticker is Shown {
+  fn text(self) -> Text { "{@market}:{@symbol}" }
+}
+
 // An instrument's position in the register. Files use its permanent name instead.
 pub type InstrumentId = distinct Int
 

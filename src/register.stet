@@ -1,0 +1,131 @@
+// Replays the notices in order of date, to find the instruments and their symbols.
+import ./days { Day }
+import ./input { Problem, Refused }
+import ./notices { Notice }
+import ./symbols { InstrumentId, SymbolTable, Ticker }
+
+// `name` is the id of the notice that first listed the instrument. Unlike a serial number, that
+// stays the same when a later run has more notices. `ticker` is the latest one that it had.
+pub data Instrument { name: Text, listed: Day, ticker: Ticker, status: Status = :trading }
+
+// The day is the first one on which the instrument no longer traded.
+pub type Status = trading | delisted(Day)
+
+pub type Register {
+  pub readonly instruments: List<Instrument> = [],
+  pub readonly symbols: SymbolTable = SymbolTable.new(),
+  by_name: Map<Text, InstrumentId> = Map(),
+}
+
+// A notice that can't be true, given the ones before it.
+type Contradiction { message: Text }
+
+// Fails with every notice that contradicts the others.
+pub fn build(all: [Notice]) -> Register {
+  var register = Register {}, problems = List<Problem>()
+  in_order = all.sorted_by(notice => (notice.day, notice.id[..]))
+  for one_day in in_order.chunks_by(notice => notice.day) {
+    problems.append(register.apply_day(one_day))
+  }
+
+  if not problems.is_empty() { fail Refused { problems } }
+  register
+}
+
+pub fn Register.instrument(self, id: InstrumentId) -> read Instrument { @instruments[Int(id)] }
+
+// A day's notices all take effect at once, so every symbol is given up before any is taken. That's
+// what lets two renames make a swap.
+type Phase = give_up | take_up
+
+fn Register.apply_day(edit self, one_day: [Notice]) -> List<Problem> {
+  var problems = List<Problem>(), rejected = Set<Text>()
+  for phase in Phase.all {
+    for notice in one_day {
+      if rejected.has(notice.id) { continue }
+      @apply(phase, notice) catch Contradiction { message } {
+        problems.push(Problem { source: notice.source, message: "notice {notice.id}: {message}" })
+        rejected.add(notice.id)
+      }
+    }
+  }
+
+  problems
+}
+
+fn Register.apply(edit self, phase: Phase, notice: Notice) {
+  match phase {
+    :give_up => @give_up(notice)
+    :take_up => @take_up(notice)
+  }
+}
+
+fn Register.give_up(edit self, notice: Notice) {
+  match notice.event {
+    :delist(was) => {
+      id = @release(was, notice.day)
+      @instruments[Int(id)].status = :delisted(notice.day)
+    }
+    :rename(was, _) => _ = @release(was, notice.day)
+    :list(_) | :relist(_, _) => {}
+  }
+}
+
+fn Register.take_up(edit self, notice: Notice) {
+  match notice.event {
+    :list(now) => @list(notice.id, now, notice.day)
+    :rename(was, now) => @assign(now, notice.day, @holder(was, notice.day - 1))
+    :relist(now, name) => @relist(name, now, notice.day)
+    :delist(_) => {}
+  }
+}
+
+fn Register.list(edit self, name: Str, ticker: Ticker, day: Day) {
+  // A listing starts a new instrument, whoever had the symbol before.
+  claim if succeeds {
+    @instruments == old @instruments + [Instrument { name, listed: day, ticker }]
+      and @symbols.holder(ticker, day) == InstrumentId((old @instruments).size)
+  }
+
+  id = InstrumentId(@instruments.size)
+  @instruments.push(Instrument { name, listed: day, ticker })
+  @by_name[name] = id
+  @assign(ticker, day, id)
+}
+
+fn Register.relist(edit self, name: Str, ticker: Ticker, day: Day) {
+  id = @by_name.get(name)
+    else fail Contradiction { message: "no instrument has been listed as {name}" }
+
+  match @instrument(id).status {
+    :trading => fail Contradiction { message: "instrument {name} isn't delisted" }
+    :delisted(_) => @assign(ticker, day, id)
+  }
+}
+
+fn Register.assign(edit self, ticker: Ticker, day: Day, id: InstrumentId) {
+  if not @symbols.assign(ticker, day, id) {
+    owner = @instrument(@holder(ticker, day)).name
+    fail Contradiction { message: "{ticker} belongs to instrument {owner} on {days.show(day)}" }
+  }
+
+  edit instrument = @instruments[Int(id)]
+  instrument.ticker = ticker
+  instrument.status = :trading
+}
+
+fn Register.release(edit self, ticker: Ticker, day: Day) -> InstrumentId {
+  id = @holder(ticker, day - 1)
+  if @symbols.release(ticker, day) is none {
+    fail Contradiction { message: "another notice also ends {ticker} on {days.show(day)}" }
+  }
+
+  id
+}
+
+fn Register.holder(self, ticker: Ticker, day: Int) -> InstrumentId {
+  @symbols.holder(ticker, day) else {
+    when = Day.of(day).map(known => days.show(known)) else "the day before"
+    fail Contradiction { message: "no instrument has {ticker} on {when}" }
+  }
+}

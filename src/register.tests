@@ -1,0 +1,72 @@
+import ./samples { day, notices_of, refusal }
+
+fn register_of(rows: [Str]) -> Register { build(notices_of(rows)) }
+
+fn contradictions(rows: [Str]) -> Text {
+  refusal(() => { _ = register_of(rows) })
+}
+
+fn Register.who(self, symbol: Str, date: Str, market: Str = "X") -> Text {
+  id = @symbols.holder(Ticker { market, symbol }, day(date)) else return "nobody"
+  @instrument(id).name
+}
+
+const list_a = "a,2024-01-01,X,list,,A"
+const list_b = "b,2024-01-01,X,list,,B"
+const delist_a = "gone,2024-02-01,X,delist,A"
+
+test "a rename keeps the instrument, whatever order the notices come in" {
+  register = register_of(["1,2024-02-01,X,rename,A,B", list_a])
+  expect register.who("A", "2024-01-31") == "a" and register.who("B", "2024-01-31") == "nobody"
+  expect register.who("A", "2024-02-01") == "nobody" and register.who("B", "2024-02-01") == "a"
+}
+
+test "two renames on one day swap symbols" {
+  register = register_of([list_a, list_b, "1,2024-02-01,X,rename,A,B", "2,2024-02-01,X,rename,B,A"])
+  expect register.who("A", "2024-01-31") == "a" and register.who("B", "2024-01-31") == "b"
+  expect register.who("A", "2024-02-01") == "b" and register.who("B", "2024-02-01") == "a"
+}
+
+test "half of a swap is refused" {
+  expect contradictions([list_a, list_b, "1,2024-02-01,X,rename,A,B"])
+    == "n:4: notice 1: X:B belongs to instrument b on 2024-02-01"
+}
+
+test "a reused symbol starts a new instrument, even on the day of the delisting" {
+  register = register_of([list_a, delist_a, "c,2024-02-01,X,list,,A"])
+  expect register.who("A", "2024-01-31") == "a" and register.who("A", "2024-02-01") == "c"
+}
+
+test "a relisting continues the old instrument" {
+  register = register_of([list_a, delist_a, "1,2024-03-01,X,relist,,A,a"])
+  expect register.who("A", "2024-02-15") == "nobody" and register.who("A", "2024-03-01") == "a"
+  expect register.instruments.size == 1
+}
+
+test "an instrument can move to another market overnight" {
+  register = register_of([list_a, delist_a, "1,2024-02-01,Y,relist,,Z,a"])
+  expect register.who("Z", "2024-02-01", market: "Y") == "a"
+}
+
+test "only a delisted instrument can be relisted, and only once" {
+  relist = "1,2024-03-01,X,relist,,B,a"
+  expect contradictions([relist]) == "n:2: notice 1: no instrument has been listed as a"
+  expect contradictions([list_a, relist]) == "n:3: notice 1: instrument a isn't delisted"
+  expect contradictions([list_a, delist_a, relist, "2,2024-03-01,X,relist,,C,a"])
+    == "n:5: notice 2: instrument a isn't delisted"
+}
+
+test "a symbol can only be given up once, by an instrument that has it" {
+  expect contradictions([delist_a]) == "n:2: notice gone: no instrument has X:A on 2024-01-31"
+  expect contradictions(["1,0000-01-01,X,delist,A"])
+    == "n:2: notice 1: no instrument has X:A on the day before"
+  expect contradictions([list_a, delist_a, "z,2024-02-01,X,rename,A,B"])
+    == "n:4: notice z: another notice also ends X:A on 2024-02-01"
+}
+
+test "every contradiction is reported" {
+  expect contradictions([list_a, "c,2024-01-05,X,list,,A", "d,2024-01-06,X,delist,B"]).lines() == [
+    "n:3: notice c: X:A belongs to instrument a on 2024-01-05",
+    "n:4: notice d: no instrument has X:B on 2024-01-05",
+  ]
+}
