@@ -1,0 +1,37 @@
+// Lays out the result files. Each function passes the bytes of one file to `add`, a row at a time.
+import csv
+import ./days
+import ./register { Register }
+
+fn line(cells: [Text]) -> Text {
+  var text = ""
+  csv.add_exact_row(edit text, cells, ',', line_ending: :lf)
+  text
+}
+
+// The lookup table.
+pub fn write_symbols<E>(register: Register, add: fn([u8]) fails E) {
+  add("market,symbol,first_day,last_day,instrument\n")
+  for ticker in register.symbols.tickers() {
+    for span in register.symbols.spans(ticker) {
+      last_day = if span.end is some(end) { days.show(end - 1) } else { "" }
+      name = register.instrument(span.instrument).name
+      add(line([ticker.market, ticker.symbol, days.show(span.start), last_day, name]))
+    }
+  }
+}
+
+pub fn write_instruments<E>(register: Register, add: fn([u8]) fails E) {
+  add("instrument,market,symbol,first_day,last_day,status\n")
+  for instrument in register.instruments {
+    ending: List<Text> = match instrument.status {
+      :trading => ["", "trading"]
+      :delisted(end) => [days.show(end - 1), "delisted"]
+    }
+
+    ticker = instrument.ticker
+    add(
+      line([instrument.name, ticker.market, ticker.symbol, days.show(instrument.listed)] + ending)
+    )
+  }
+}
