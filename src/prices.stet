@@ -1,0 +1,73 @@
+// Reads the price files. Every line after the header that isn't empty becomes one Row.
+import csv
+import system
+import ./days { Day }
+import ./input { Header, Source, refused }
+import ./symbols { Ticker }
+
+// `close` is the cell just as it was written, and may not be a number at all. The quotes of one
+// ticker share its text, since there are millions of them.
+pub data Quote { source: Source, ticker: Frozen<Ticker>, day: Day, close: Text }
+
+// A line that doesn't say which ticker and day it's for.
+pub data Unreadable { source: Source, flaw: Flaw, text: Text }
+pub type Flaw = bad_csv | no_symbol | bad_date
+
+pub type Row = quote(Quote) | unreadable(Unreadable)
+
+const required_columns: List<Text> = ["date", "market", "symbol", "close"]
+
+// Adds a file's rows to `rows`. It only fails if the header is wrong.
+pub fn read_rows(name: Str, contents: [u8], edit rows: List<Row>) {
+  file = Frozen.of(copy name)
+  var reader = csv.line_reader(','), header: Header? = none, line_number = 0
+  var tickers = Map<Ticker, Frozen<Ticker>>()
+  reader.max_row_bytes = system.no_limit
+
+  for ending_in_cr in contents.split('\n') {
+    line = ending_in_cr.strip_suffix("\r") else ending_in_cr
+    line_number += 1
+    source = Source { file, line: line_number }
+
+    // A row ends with its line, so that a stray quote can't swallow the rows after it.
+    var outcome = reader.add_line(line)
+    if outcome is :need_input { outcome = reader.end() }
+
+    match outcome {
+      :need_input => {}
+      :row if header is some(columns) => {
+        rows.push(read_row(columns, reader.row, source, edit tickers) catch Flaw(flaw) {
+          unreadable(source, flaw, line)
+        })
+      }
+      :row => header = Header.read(reader.row, required_columns, source)
+      :invalid(kind) if header is none => fail refused(source, "{kind.message()}")
+      :invalid(_) => rows.push(unreadable(source, :bad_csv, line))
+    }
+  }
+
+  if header is none {
+    fail refused(Source { file, line: 1 }, "the file has no header")
+  }
+}
+
+fn unreadable(source: Source, flaw: Flaw, line: [u8]) -> Row {
+  :unreadable(Unreadable { source, flaw, text: line.utf8_lossy() })
+}
+
+fn read_row(
+  header: Header,
+  cells: [Text],
+  source: Source,
+  edit tickers: Map<Ticker, Frozen<Ticker>>,
+) -> Row {
+  if cells.size != header.width { fail Flaw.bad_csv }
+  day = days.parse(header.cell(cells, "date").trim()) else fail Flaw.bad_date
+  market = header.cell(cells, "market").trim()
+  symbol = header.cell(cells, "symbol").trim()
+  if market.is_empty() or symbol.is_empty() { fail Flaw.no_symbol }
+
+  key = Ticker { market, symbol }
+  ticker = tickers.get_or_insert_by(key, () => Frozen.of(key))
+  :quote(Quote { source, ticker, day, close: header.cell(cells, "close") })
+}

@@ -1,0 +1,45 @@
+import ./samples { refusal }
+
+const header_line = "date,market,symbol,close\n"
+
+fn described(contents: [u8]) -> List<Text> {
+  var rows = List<Row>()
+  read_rows("p", contents, edit rows)
+  rows.map(row => match row {
+    :quote(quote) => "{quote.source} {quote.ticker.value} {days.show(quote.day)} [{quote.close}]"
+    :unreadable(bad) => "{bad.source} {bad.flaw.name} [{bad.text}]"
+  })
+}
+
+test "the close is kept as it was written" {
+  text = "\u{feff}Close,volume,symbol,market,date\r\n\r\n 010.50,7, A ,X,2024-01-02\r\n"
+    + "\"1,5\",7,B,X,2024-01-03"
+  expect described(text) == ["p:3 X:A 2024-01-02 [ 010.50]", "p:4 X:B 2024-01-03 [1,5]"]
+}
+
+test "a damaged line costs only itself" {
+  lines: List<Str> = ["2024-01-02,X,\"A,1", "2024-01-02,X,A", "2024-13-02,X,A,1", "2024-01-02,X,,1"]
+  expect described("{header_line}{lines.join("\n")}\n2024-01-02,X,A,1\n") == [
+    "p:2 bad_csv [2024-01-02,X,\"A,1]",
+    "p:3 bad_csv [2024-01-02,X,A]",
+    "p:4 bad_date [2024-13-02,X,A,1]",
+    "p:5 no_symbol [2024-01-02,X,,1]",
+    "p:6 X:A 2024-01-02 [1]",
+  ]
+  expect described(concat([header_line, "2024-01-02,X,", [0xff], ",1"]))
+    == ["p:2 bad_csv [2024-01-02,X,\u{fffd},1]"]
+}
+
+test "a file with a wrong header is refused" {
+  expect refusal(() => { _ = described("") }) == "p:1: the file has no header"
+  expect refusal(() => { _ = described("date,symbol\n") }) == "p:1: the header lacks market, close"
+  expect refusal(() => { _ = described("\"date\n") }) == "p:1: a quote isn't closed"
+}
+
+const pieces: List<Str> = ["2024-01-02,X,A,1", ",", "\"", "\n", "\n", "\r", " ", "\u{feff}", "\0"]
+
+test "every line that isn't empty is one row" (choices: List<u8>) {
+  body = choices.map(choice => pieces[Int(choice) % pieces.size]).join("")
+  lines = body.split('\n').list().count(line => line != "" and line != "\r")
+  expect described(header_line + body).size == lines
+}
