@@ -1,5 +1,6 @@
 // Reads the exchange's notices. register.stet works out what they mean together.
 import csv
+import ./corrections { Version }
 import ./days { Day }
 import ./input { Header, Problem, Refused, Source, refused }
 import ./symbols { Ticker }
@@ -16,7 +17,7 @@ pub type Event =
 pub data Notice { id: Text, day: Day, event: Event, source: Source }
 
 // A row of a notices file, before its cells are checked.
-pub type Draft { id: Text, terms: Terms, source: Source }
+pub type Draft { id: Text, issued: Text, terms: Terms, source: Source }
 
 type Terms {
   date: Text,
@@ -57,35 +58,61 @@ fn Draft.of(header: Header, row: [Text], source: Source) -> Draft {
     instrument: header.cell(row, "instrument").trim(),
   }
 
-  Draft { id: header.cell(row, "id").trim(), terms, source }
+  issued = header.cell(row, "issued").trim()
+  Draft { id: header.cell(row, "id").trim(), issued, terms, source }
 }
 
-// Returns the notices, or fails with every mistake in them.
+// Applies the corrections, and returns the notices that stand, or fails with every mistake in them.
 pub fn check_all(drafts: [Draft]) -> List<Notice> {
-  var notices = List<Notice>(), problems = List<Problem>(), seen = Map<Text, Source>()
-  for draft in drafts {
-    if seen.get(draft.id) is some(first) {
-      problems.push(Problem { source: draft.source, message: "{first} has the same id" })
+  var notices = List<Notice>(), problems = List<Problem>()
+  for _, same_id in drafts.group_by(draft => draft.id) {
+    notice = settle(same_id) catch Problem(problem) {
+      problems.push(problem)
       continue
     }
 
-    seen[draft.id] = draft.source
-    notices.push(draft.notice() catch Mistake { message } {
-      problems.push(Problem { source: draft.source, message })
-      continue
-    })
+    if notice is some(standing) { notices.push(standing) }
   }
 
   if not problems.is_empty() { fail Refused { problems } }
   notices
 }
 
+// Returns the latest version of one notice, or none if that cancels it. Only that version's terms
+// are checked, so a correction can mend a notice that couldn't be read.
+fn settle(same_id: [Draft]) -> Notice? {
+  standings = corrections.standings(same_id.map(draft => draft.version()))
+  current = standings.find(:current) else {
+    first = same_id[standings.find(:conflict) else panic("with none current, some conflict")]
+    fail first.problem("notice {first.id} has differing versions, and none was issued last")
+  }
+
+  draft = same_id[current]
+  if draft.terms.kind != corrections.cancel { return draft.notice() }
+
+  // With a mistyped id, the notice that was meant would be left standing.
+  if same_id.all(other => other.terms.kind == corrections.cancel) {
+    fail draft.problem("there's no notice {draft.id} to cancel")
+  }
+
+  none
+}
+
+fn Draft.problem(self, message: Str) -> Problem { Problem { source: @source, message } }
+
+fn Draft.version(self) -> Version<Terms> {
+  if @id.is_empty() { fail @problem("id is empty") }
+  if @issued.is_empty() { return Version { issued: none, content: @terms } }
+  issued = days.parse(@issued) else fail @problem("issued must be a real YYYY-MM-DD")
+  Version { issued, content: @terms }
+}
+
 type Mistake { message: Text }
 
 fn Draft.notice(self) -> Notice {
-  id = needed(@id, "id")
-  day = days.parse(@terms.date) else fail Mistake { message: "date must be a real YYYY-MM-DD" }
-  Notice { id, day, event: @terms.event(), source: @source }
+  day = days.parse(@terms.date) else fail @problem("date must be a real YYYY-MM-DD")
+  event = @terms.event() catch Mistake { message } { fail @problem(message) }
+  Notice { id: @id, day, event, source: @source }
 }
 
 // The columns that each kind of notice may fill in.

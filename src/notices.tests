@@ -36,5 +36,26 @@ test "each mistake in a notice is named" {
 
 test "all the mistakes are reported together" {
   expect mistakes(["1,2024-01-02,X,list", "2,2024-01-02,X,list,,A", "2,2024-01-02,X,list,,B"])
-    == "n:2: new_symbol is empty\nn:4: n:3 has the same id"
+    == "n:2: new_symbol is empty\nn:3: notice 2 has differing versions, and none was issued last"
+}
+
+test "the latest correction replaces a notice, even one that couldn't be read" {
+  [notice] = notices_of([
+    "1,2024-01-04,X,list,,C,,,2024-06-02",
+    "1,someday,X,list,,A",
+    "1,2024-01-03,X,list,,B,,,2024-06-01",
+  ]) else panic("there's one notice")
+  expect notice.day == day("2024-01-04") and notice.source.line == 2
+}
+
+test "a notice that's sent twice counts once" {
+  expect notices_of(["1,2024-01-02,X,list,,A", "1,2024-01-02,X,list,,A"]).size == 1
+}
+
+test "a notice can be canceled, and then issued again" {
+  (original, cancel) = ("1,2024-01-02,X,list,,A", "1,,,cancel,,,,,2024-06-01")
+  expect notices_of([original, cancel]).is_empty()
+  expect notices_of([original, cancel, "1,2024-01-02,X,list,,A,,,2024-06-02"]).size == 1
+  expect mistakes([cancel]) == "n:2: there's no notice 1 to cancel"
+  expect mistakes([original, "1,,,cancel,,,,,June"]) == "n:3: issued must be a real YYYY-MM-DD"
 }

@@ -3,7 +3,7 @@ import ./days { Day }
 import ./input { Refused }
 import ./notices { Notice }
 
-pub const notice_header = "id,date,market,kind,old_symbol,new_symbol,instrument"
+pub const notice_header = "id,date,market,kind,old_symbol,new_symbol,instrument,ratio,issued"
 
 pub fn day(date: Str) -> Day { days.parse(date) else panic("the test has a bad date") }
 
