@@ -2,8 +2,10 @@
 import ./days { Day }
 import ./input { Refused }
 import ./notices { Notice }
+import ./prices { Row }
 
 pub const notice_header = "id,date,market,kind,old_symbol,new_symbol,instrument,ratio,issued"
+pub const price_header = "date,market,symbol,close,issued"
 
 pub fn day(date: Str) -> Day { days.parse(date) else panic("the test has a bad date") }
 
@@ -19,6 +21,12 @@ pub fn csv_file(header: Str, rows: [Str]) -> Text {
 
 pub fn notices_of(rows: [Str]) -> List<Notice> {
   notices.check_all(notices.read_drafts("n", csv_file(notice_header, rows)))
+}
+
+pub fn rows_of(lines: [Str]) -> List<Row> {
+  var rows = List<Row>()
+  prices.read_rows("p", csv_file(price_header, lines), edit rows)
+  rows
 }
 
 // Returns the messages that an action is refused with, one on each line.

@@ -1,0 +1,114 @@
+// Decides where each price row goes: into an instrument's history, or aside with a reason.
+import ./corrections { Standing, Version }
+import ./days { Day }
+import ./fractions { Fraction }
+import ./prices { Flaw, Quote, Row }
+import ./symbols { InstrumentId, SymbolTable, Ticker }
+
+pub type Reason = unreadable(Flaw) | not_current(Standing) | bad_price | unlisted
+
+pub fn Reason.word(self) -> Text {
+  match self {
+    :unreadable(flaw) => flaw.name
+    :not_current(standing) => standing.name
+    :bad_price => "bad_price"
+    :unlisted => "unlisted"
+  }
+}
+
+pub data Assigned { quote: Quote, instrument: InstrumentId }
+pub data SetAside { row: Row, reason: Reason }
+
+// `assigned` is in order of instrument and then day, and `set_aside` in the order of the input.
+pub data Placement { assigned: List<Assigned>, set_aside: List<SetAside> }
+
+spec fn times_placed(row: Row, assigned: [Assigned], set_aside: [SetAside]) -> Int {
+  assigned.count(each => row is :quote(quote) and each.quote == quote)
+    + set_aside.count(each => each.row == row)
+}
+
+spec fn is_with_holder(price: Assigned, symbols: SymbolTable) -> Bool {
+  symbols.holder(price.quote.ticker.value, price.quote.day) == price.instrument
+}
+
+pub fn place(take rows: List<Row>, symbols: SymbolTable) -> Placement {
+  // Every row is assigned once or set aside, unchanged, and no row is made up.
+  claim every row: Row {
+    times_placed(row, result.assigned, result.set_aside) == (old rows).count(each => each == row)
+  }
+
+  // A price only goes to the instrument that had its symbol on its day.
+  claim every price in result.assigned { is_with_holder(price, symbols) }
+
+  standings = standings_of(rows)
+  var assigned = List<Assigned>(), set_aside = List<SetAside>()
+  for at, row in take rows {
+    invariant every one: Row {
+      times_placed(one, assigned, set_aside) == (old rows)[..at].count(each => each == one)
+    }
+
+    match take row {
+      :quote(quote) => match fate(quote, standings[at], symbols) {
+        :assign(instrument) => assigned.push(Assigned { quote, instrument })
+        :set_aside(reason) => set_aside.push(SetAside { row: :quote(quote), reason })
+      }
+      :unreadable(line) => {
+        reason: Reason = :unreadable(line.flaw)
+        set_aside.push(SetAside { row: :unreadable(line), reason })
+      }
+    }
+  }
+
+  assigned.sort_by(price => (Int(price.instrument), price.quote.day))
+  Placement { assigned, set_aside }
+}
+
+type Fate = assign(InstrumentId) | set_aside(Reason)
+
+fn fate(quote: Quote, standing: Standing, symbols: SymbolTable) -> Fate {
+  if standing is not :current { return :set_aside(:not_current(standing)) }
+  if not fractions.is_positive_decimal(quote.close.trim()) { return :set_aside(:bad_price) }
+  instrument = symbols.holder(quote.ticker.value, quote.day) else return :set_aside(:unlisted)
+  :assign(instrument)
+}
+
+pub fn Assigned.close(self) -> Fraction {
+  fractions.parse_decimal(@quote.close.trim()) else panic("a bad price is set aside")
+}
+
+// Returns each row's standing among the rows for the same ticker and day.
+fn standings_of(rows: [Row]) -> List<Standing> {
+  var by_ticker = Map<Ticker, List<(Day, Size)>>()
+  for at, row in rows {
+    if row is :quote(quote) {
+      by_ticker.get_or_insert(quote.ticker.value, []).push((quote.day, at))
+    }
+  }
+
+  var standings = List.filled(rows.size, Standing.current)
+  for _, edit positions in by_ticker {
+    positions.sort()
+    for rivals in positions.chunks_by(((day, _)) => day) {
+      if rivals.size == 1 { continue }
+      for rival, standing in corrections.standings(rivals.map(((_, at)) => version_of(rows[at]))) {
+        standings[rivals[rival].1] = standing
+      }
+    }
+  }
+
+  standings
+}
+
+// What a quote says, in a form in which 10.5 and 10.50 are the same.
+type Content = price(Fraction) | other(Text)
+
+fn version_of(row: Row) -> Version<Content> {
+  :quote(quote) = row else panic("only quotes have rivals")
+  close = quote.close.trim()
+  content: Content = match fractions.parse_decimal(close) {
+    some(price) => :price(price.reduced())
+    none => :other(close)
+  }
+
+  Version { issued: none, content }
+}

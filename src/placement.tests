@@ -1,0 +1,46 @@
+import ./register
+import ./samples { notices_of, rows_of }
+
+// Returns the instrument or the reason for each row, in the order of the input.
+fn fates(price_rows: [Str]) -> List<Text> {
+  known = register.build(notices_of([
+    "a,2024-01-02,X,list,,A",
+    "1,2024-01-04,X,delist,A",
+    "b,2024-01-05,X,list,,A",
+  ]))
+  placed = place(rows_of(price_rows), known.symbols)
+
+  var found = List.filled(price_rows.size, Text())
+  for price in placed.assigned {
+    found[price.quote.source.line - 2] += known.instrument(price.instrument).name
+  }
+
+  for entry in placed.set_aside {
+    line = match entry.row {
+      :quote(quote) => quote.source.line
+      :unreadable(bad) => bad.source.line
+    }
+
+    found[line - 2] += entry.reason.word()
+  }
+
+  found
+}
+
+test "a price goes to whoever had the symbol that day" {
+  expect fates(["2024-01-05,X,A,7", "2024-01-04,X,A,7", "2024-01-03,X,A,7", "2024-01-01,X,A,7"])
+    == ["b", "unlisted", "a", "unlisted"]
+  expect fates(["2024-01-02,Y,A,7", "2024-01-02,X,a,7", "9999-12-31,X,A,7"])
+    == ["unlisted", "unlisted", "b"]
+}
+
+test "a row that can't be a price is set aside" {
+  expect fates(["2024-01-02,X,A,0", "2024-01-03,X,A,n/a", "soon,X,A,7"])
+    == ["bad_price", "bad_price", "bad_date"]
+}
+
+test "a repeated price counts once, and of prices that differ none is picked" {
+  expect fates(["2024-01-02,X,A,7.5", "2024-01-03,X,A,8", "2024-01-02,X,A,7.50"])
+    == ["a", "a", "duplicate"]
+  expect fates(["2024-01-02,X,A,7", "2024-01-02,X,A,8"]) == ["conflict", "conflict"]
+}
