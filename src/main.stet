@@ -5,18 +5,23 @@ import io
 import system
 import ./input { Refused }
 import ./notices { Draft }
+import ./placement { Placement }
+import ./prices { Row }
 import ./register { Register }
 import ./reports
 
 // Rekeys price history from ticker symbols to permanent instruments.
 data Options {
   notices: Files,  // a CSV file of notices (repeat for more)
+  prices: Files,   // a CSV file of daily prices (repeat for more)
   out: cli.File,   // the folder to create for the results
 }
 
 type Files = List<cli.File> where it.size > 0, "is required"
 
-Options is cli.Cli { notices as "--notices FILE", out as "--out FOLDER" }
+Options is cli.Cli {
+  notices as "--notices FILE", prices as "--prices FILE", out as "--out FOLDER"
+}
 
 type NotSaved { reason: Text }
 
@@ -29,8 +34,17 @@ fn read_register(files: [cli.File]) -> Register {
   register.build(notices.check_all(drafts))
 }
 
+fn read_prices(files: [cli.File]) -> List<Row> {
+  var rows = List<Row>()
+  for file in files {
+    prices.read_rows(file.text(), io.read(file.path()), edit rows)
+  }
+
+  rows
+}
+
 // The folder appears whole or not at all, so files from two runs are never mixed.
-fn save(out: Path, known: Register) {
+fn save(out: Path, known: Register, placed: Placement) {
   tree_options = system.TreeOptions {
     max_total_bytes: Size.largest(),
     mode: 0o666,
@@ -40,6 +54,8 @@ fn save(out: Path, known: Register) {
   file_trees.save_tree_with(out, tree_options, (edit tree) => {
     tree.add_file("symbols.csv", add => reports.write_symbols(known, add))
     tree.add_file("instruments.csv", add => reports.write_instruments(known, add))
+    tree.add_file("history.csv", add => reports.write_history(known, placed.assigned, add))
+    tree.add_file("set_aside.csv", add => reports.write_set_aside(placed.set_aside, add))
   }) catch e {
     fail NotSaved { reason: e.operator_message() }
   }
@@ -47,8 +63,12 @@ fn save(out: Path, known: Register) {
 
 fn run(options: Options) {
   known = read_register(options.notices)
-  save(options.out.path(), known)
+  placed = placement.place(read_prices(options.prices), known.symbols)
+  save(options.out.path(), known, placed)
+
   Console.print("instruments: {known.instruments.size}")
+  Console.print("rows assigned: {placed.assigned.size}")
+  Console.print("rows set aside: {placed.set_aside.size}")
 }
 
 fn report(exit_code: u8, message: Str) -> u8 {

@@ -2,9 +2,9 @@
 import server/scenarios {
   CommandResult, check_all_or_nothing, check_concurrent, read_file, run_command, write_file,
 }
-import ./samples { csv_file, notice_header }
+import ./samples { csv_file, notice_header, price_header }
 
-const command = "--notices n --out out"
+const command = "--notices n --prices p --out out"
 
 const swap_and_reuse: List<Str> = [
   "a,2024-01-01,X,list,,A",
@@ -15,9 +15,20 @@ const swap_and_reuse: List<Str> = [
   "c,2024-01-05,X,list,,A",
 ]
 
-fn with_input(notice_rows: [Str], scene: fn()) {
+const some_prices: List<Str> = [
+  "2024-01-03,X,A,20.0",
+  "2024-01-03,X,B,10.50",
+  "2024-01-02,X,A,010.25",
+  "2024-01-02,X,B,21",
+  "2024-01-04,X,A,19",
+  "Friday,X,A,5",
+  "2024-01-05,X,A,5",
+]
+
+fn with_input(notice_rows: [Str], price_rows: [Str], scene: fn()) {
   scenarios.run(main, autostart: false, () => {
     write_file("n", csv_file(notice_header, notice_rows))
+    write_file("p", csv_file(price_header, price_rows))
     scene()
   })
 }
@@ -28,7 +39,7 @@ fn output(name: Str) -> List<Text> {
 }
 
 test "writes the lookup table and the instruments" with scenarios {
-  with_input(swap_and_reuse, () => {
+  with_input(swap_and_reuse, some_prices, () => {
     expect run_command(command).exit_code == 0
     expect output("symbols.csv") == [
       "market,symbol,first_day,last_day,instrument",
@@ -47,8 +58,28 @@ test "writes the lookup table and the instruments" with scenarios {
   })
 }
 
+test "histories follow a swap, and the other rows are set aside" with scenarios {
+  with_input(swap_and_reuse, some_prices, () => {
+    stdout = "instruments: 3\nrows assigned: 5\nrows set aside: 2\n"
+    expect run_command(command) == CommandResult { stdout }
+    expect output("history.csv") == [
+      "instrument,date,market,symbol,close,file,line",
+      "a,2024-01-02,X,A,010.25,p,4",
+      "a,2024-01-03,X,B,10.50,p,3",
+      "b,2024-01-02,X,B,21,p,5",
+      "b,2024-01-03,X,A,20.0,p,2",
+      "c,2024-01-05,X,A,5,p,8",
+    ]
+    expect output("set_aside.csv") == [
+      "file,line,reason,date,market,symbol,close,text",
+      "p,6,unlisted,2024-01-04,X,A,19,",
+      "p,7,bad_date,,,,,\"Friday,X,A,5,\"",
+    ]
+  })
+}
+
 test "contradictory notices exit with 1, and write nothing" with scenarios {
-  with_input(["a,2024-01-01,X,list,,A", "b,2024-01-02,X,list,,A"], () => {
+  with_input(["a,2024-01-01,X,list,,A", "b,2024-01-02,X,list,,A"], some_prices, () => {
     stderr = "rekey: n:3: notice b: X:A belongs to instrument a on 2024-01-02\n"
       + "rekey: nothing was written\n"
     expect run_command(command) == CommandResult { exit_code: 1, stderr }
@@ -57,7 +88,7 @@ test "contradictory notices exit with 1, and write nothing" with scenarios {
 }
 
 test "a missing file or option exits with 2" with scenarios {
-  with_input([], () => {
+  with_input([], [], () => {
     expect run_command("{command} --notices lost")
       == CommandResult { exit_code: 2, stderr: "rekey: \"lost\": no such file or folder\n" }
     expect run_command("--out out").exit_code == 2
@@ -66,7 +97,7 @@ test "a missing file or option exits with 2" with scenarios {
 }
 
 test "a folder that has anything in it is left alone" with scenarios {
-  with_input(swap_and_reuse, () => {
+  with_input(swap_and_reuse, some_prices, () => {
     write_file("out/symbols.csv", "mine")
     stderr = "rekey: can't save the results: out: it already exists\n"
     expect run_command(command) == CommandResult { exit_code: 3, stderr }
@@ -75,11 +106,11 @@ test "a folder that has anything in it is left alone" with scenarios {
 }
 
 test "whatever fails, the results appear whole or not at all" with scenarios {
-  with_input(swap_and_reuse, () => check_all_or_nothing(command))
+  with_input(swap_and_reuse, some_prices, () => check_all_or_nothing(command))
 }
 
 test "two runs at once don't mix their results" with scenarios {
-  with_input(swap_and_reuse, () => {
+  with_input(swap_and_reuse, some_prices, () => {
     write_file("more", csv_file(notice_header, ["d,2024-01-01,X,list,,D"]))
     check_concurrent(command, "{command} --notices more", busy: ["in progress"])
   })

@@ -15,14 +15,7 @@ fn fates(price_rows: [Str]) -> List<Text> {
     found[price.quote.source.line - 2] += known.instrument(price.instrument).name
   }
 
-  for entry in placed.set_aside {
-    line = match entry.row {
-      :quote(quote) => quote.source.line
-      :unreadable(bad) => bad.source.line
-    }
-
-    found[line - 2] += entry.reason.word()
-  }
+  for entry in placed.set_aside { found[entry.row.source().line - 2] += entry.reason.word() }
 
   found
 }

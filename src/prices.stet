@@ -15,6 +15,13 @@ pub type Flaw = bad_csv | no_symbol | bad_date
 
 pub type Row = quote(Quote) | unreadable(Unreadable)
 
+pub fn Row.source(self) -> read Source {
+  match self {
+    :quote(quote) => quote.source
+    :unreadable(line) => line.source
+  }
+}
+
 const required_columns: List<Text> = ["date", "market", "symbol", "close"]
 
 // Adds a file's rows to `rows`. It only fails if the header is wrong.

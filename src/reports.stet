@@ -1,6 +1,7 @@
 // Lays out the result files. Each function passes the bytes of one file to `add`, a row at a time.
 import csv
 import ./days
+import ./placement { Assigned, SetAside }
 import ./register { Register }
 
 fn line(cells: [Text]) -> Text {
@@ -33,5 +34,42 @@ pub fn write_instruments<E>(register: Register, add: fn([u8]) fails E) {
     add(
       line([instrument.name, ticker.market, ticker.symbol, days.show(instrument.listed)] + ending)
     )
+  }
+}
+
+pub fn write_history<E>(register: Register, assigned: [Assigned], add: fn([u8]) fails E) {
+  add("instrument,date,market,symbol,close,file,line\n")
+  for price in assigned {
+    quote = price.quote
+    add(line([
+      register.instrument(price.instrument).name,
+      days.show(quote.day),
+      quote.ticker.market,
+      quote.ticker.symbol,
+      quote.close,
+      quote.source.file.value,
+      "{quote.source.line}",
+    ]))
+  }
+}
+
+// A line that couldn't be split into a ticker and a day is given whole, as `text`.
+pub fn write_set_aside<E>(set_aside: [SetAside], add: fn([u8]) fails E) {
+  add("file,line,reason,date,market,symbol,close,text\n")
+  for entry in set_aside {
+    source = entry.row.source()
+    contents: List<Text> = match entry.row {
+      :quote(quote) => [
+        days.show(quote.day),
+        quote.ticker.market,
+        quote.ticker.symbol,
+        quote.close,
+        "",
+      ]
+      :unreadable(unreadable) => ["", "", "", "", unreadable.text]
+    }
+
+    origin: List<Text> = [source.file.value, "{source.line}", entry.reason.word()]
+    add(line(origin + contents))
   }
 }

@@ -14,8 +14,10 @@ expect_exit() {
 }
 
 printf 'id,date,market,kind,new_symbol\na,2024-01-01,X,list,A\n' > notices.csv
-expect_exit 0 --notices notices.csv --out results
+printf 'date,market,symbol,close\n2024-01-02,X,A,1.50\n' > prices.csv
+expect_exit 0 --notices notices.csv --prices prices.csv --out results
 grep -qx 'X,A,2024-01-01,,a' results/symbols.csv
+grep -q '^a,2024-01-02,X,A,1.50,' results/history.csv
 
-expect_exit 3 --notices notices.csv --out results
-expect_exit 2 --notices missing.csv --out other
+expect_exit 3 --notices notices.csv --prices prices.csv --out results
+expect_exit 2 --notices missing.csv --prices prices.csv --out other
