@@ -5,12 +5,13 @@ import ./fractions { Fraction }
 import ./prices { Flaw, Quote, Row }
 import ./symbols { InstrumentId, SymbolTable, Ticker }
 
-pub type Reason = unreadable(Flaw) | not_current(Standing) | bad_price | unlisted
+pub type Reason = unreadable(Flaw) | not_current(Standing) | cancellation | bad_price | unlisted
 
 pub fn Reason.word(self) -> Text {
   match self {
     :unreadable(flaw) => flaw.name
     :not_current(standing) => standing.name
+    :cancellation => "cancellation"
     :bad_price => "bad_price"
     :unlisted => "unlisted"
   }
@@ -67,7 +68,9 @@ type Fate = assign(InstrumentId) | set_aside(Reason)
 
 fn fate(quote: Quote, standing: Standing, symbols: SymbolTable) -> Fate {
   if standing is not :current { return :set_aside(:not_current(standing)) }
-  if not fractions.is_positive_decimal(quote.close.trim()) { return :set_aside(:bad_price) }
+  close = quote.close.trim()
+  if close == corrections.cancel { return :set_aside(:cancellation) }
+  if not fractions.is_positive_decimal(close) { return :set_aside(:bad_price) }
   instrument = symbols.holder(quote.ticker.value, quote.day) else return :set_aside(:unlisted)
   :assign(instrument)
 }
@@ -110,5 +113,5 @@ fn version_of(row: Row) -> Version<Content> {
     none => :other(close)
   }
 
-  Version { issued: none, content }
+  Version { issued: quote.issued, content }
 }

@@ -37,3 +37,23 @@ test "a repeated price counts once, and of prices that differ none is picked" {
     == ["a", "a", "duplicate"]
   expect fates(["2024-01-02,X,A,7", "2024-01-02,X,A,8"]) == ["conflict", "conflict"]
 }
+
+test "the latest correction is assigned, and what it replaces is set aside" {
+  expect fates(["2024-01-02,X,A,9,2024-03-01", "2024-01-02,X,A,7", "2024-01-02,X,A,8,2024-02-01"])
+    == ["a", "superseded", "superseded"]
+}
+
+test "a correction can withdraw a price, or supply one that was missing" {
+  expect fates([
+    "2024-01-02,X,A,7", "2024-01-02,X,A,cancel,2024-02-01", "2024-01-03,X,A,7,2024-02-01",
+  ]) == ["superseded", "cancellation", "a"]
+}
+
+test "a correction with a bad price doesn't bring the old one back" {
+  expect fates(["2024-01-02,X,A,7", "2024-01-02,X,A,8..1,2024-02-01"])
+    == ["superseded", "bad_price"]
+}
+
+test "a correction with no readable day of issue replaces nothing" {
+  expect fates(["2024-01-02,X,A,7", "2024-01-02,X,A,8,later"]) == ["a", "bad_issued"]
+}

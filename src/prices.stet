@@ -6,12 +6,12 @@ import ./input { Header, Source, refused }
 import ./symbols { Ticker }
 
 // `close` is the cell just as it was written, and may not be a number at all. The quotes of one
-// ticker share its text, since there are millions of them.
-pub data Quote { source: Source, ticker: Frozen<Ticker>, day: Day, close: Text }
+// ticker share its text, since there are millions of them. Only a correction has `issued`.
+pub data Quote { source: Source, ticker: Frozen<Ticker>, day: Day, close: Text, issued: Day? }
 
-// A line that doesn't say which ticker and day it's for.
+// A line that doesn't say which ticker and day it's for, or when it was issued.
 pub data Unreadable { source: Source, flaw: Flaw, text: Text }
-pub type Flaw = bad_csv | no_symbol | bad_date
+pub type Flaw = bad_csv | no_symbol | bad_date | bad_issued
 
 pub type Row = quote(Quote) | unreadable(Unreadable)
 
@@ -74,7 +74,11 @@ fn read_row(
   symbol = header.cell(cells, "symbol").trim()
   if market.is_empty() or symbol.is_empty() { fail Flaw.no_symbol }
 
+  issued_cell = header.cell(cells, "issued").trim()
+  issued = days.parse(issued_cell)
+  if issued is none and not issued_cell.is_empty() { fail Flaw.bad_issued }
+
   key = Ticker { market, symbol }
   ticker = tickers.get_or_insert_by(key, () => Frozen.of(key))
-  :quote(Quote { source, ticker, day, close: header.cell(cells, "close") })
+  :quote(Quote { source, ticker, day, close: header.cell(cells, "close"), issued })
 }
