@@ -50,10 +50,10 @@ test "writes the lookup table and the instruments" with scenarios {
       "X,B,2024-01-03,,a",
     ]
     expect output("instruments.csv") == [
-      "instrument,market,symbol,first_day,last_day,status",
-      "a,X,B,2024-01-01,,trading",
-      "b,X,A,2024-01-01,2024-01-03,delisted",
-      "c,X,A,2024-01-05,,trading",
+      "instrument,market,symbol,first_day,last_day,status,successor,ratio",
+      "a,X,B,2024-01-01,,trading,,",
+      "b,X,A,2024-01-01,2024-01-03,delisted,,",
+      "c,X,A,2024-01-05,,trading,,",
     ]
   })
 }
@@ -75,6 +75,18 @@ test "histories follow a swap, and the other rows are set aside" with scenarios 
       "p,6,unlisted,2024-01-04,X,A,19,",
       "p,7,bad_date,,,,,\"Friday,X,A,5,\"",
     ]
+  })
+}
+
+test "a merger ends one history, and names its successor" with scenarios {
+  merger: List<Str> = [
+    "a,2024-01-01,X,list,,A", "b,2024-01-01,X,list,,B", "1,2024-01-03,X,merge,A,B,,0.5:1",
+  ]
+  with_input(merger, some_prices, () => {
+    expect run_command(command).exit_code == 0
+    expect output("instruments.csv")[1] == "a,X,A,2024-01-01,2024-01-02,merged,b,1:2"
+    expect output("history.csv")[1..].map(line => line[..12])
+      == ["a,2024-01-02", "b,2024-01-02", "b,2024-01-03"]
   })
 }
 

@@ -2,16 +2,19 @@
 import csv
 import ./corrections { Version }
 import ./days { Day }
+import ./fractions { Fraction }
 import ./input { Header, Problem, Refused, Source, refused }
 import ./symbols { Ticker }
 
 // `was` is a ticker as of the day before the notice takes effect, and `now` is one as of that day.
-// That keeps a notice's meaning clear when symbols change hands on the same day.
+// That keeps a notice's meaning clear when symbols change hands on the same day. A ratio is the
+// number of new shares for each old one.
 pub type Event =
   | list(now: Ticker)
   | delist(was: Ticker)
   | rename(was: Ticker, now: Ticker)
   | relist(now: Ticker, instrument: Text)
+  | merge(was: Ticker, now: Ticker, ratio: Fraction?)  // `now` is the successor's.
 
 // `day` is the first day on which the event is in effect.
 pub data Notice { id: Text, day: Day, event: Event, source: Source }
@@ -26,6 +29,7 @@ type Terms {
   old_symbol: Text,
   new_symbol: Text,
   instrument: Text,
+  ratio: Text,
 }
 
 const required_columns: List<Text> = ["id", "date", "market", "kind"]
@@ -56,6 +60,7 @@ fn Draft.of(header: Header, row: [Text], source: Source) -> Draft {
     old_symbol: header.cell(row, "old_symbol").trim(),
     new_symbol: header.cell(row, "new_symbol").trim(),
     instrument: header.cell(row, "instrument").trim(),
+    ratio: header.cell(row, "ratio").trim(),
   }
 
   issued = header.cell(row, "issued").trim()
@@ -121,6 +126,7 @@ table Kind | columns: Str {
   delist   | "old_symbol"
   rename   | "old_symbol new_symbol"
   relist   | "new_symbol instrument"
+  merge    | "old_symbol new_symbol ratio"
 }
 
 fn Terms.event(self) -> Event {
@@ -135,6 +141,7 @@ fn Terms.event(self) -> Event {
     :rename if @was() == @now() => fail Mistake { message: "a rename needs two different symbols" }
     :rename => :rename(@was(), @now())
     :relist => :relist(@now(), needed(@instrument, "instrument"))
+    :merge => :merge(@was(), @now(), if @ratio.is_empty() { none } else { @shares_ratio() })
   }
 }
 
@@ -144,6 +151,7 @@ fn Terms.refuse_stray_cells(self, kind: Kind) {
     ("old_symbol", @old_symbol),
     ("new_symbol", @new_symbol),
     ("instrument", @instrument),
+    ("ratio", @ratio),
   ]
 
   for (column, cell) in cells {
@@ -158,6 +166,10 @@ fn Terms.now(self) -> Ticker { @ticker(needed(@new_symbol, "new_symbol")) }
 
 fn Terms.ticker(self, symbol: Str) -> Ticker {
   Ticker { market: needed(@market, "market"), symbol }
+}
+
+fn Terms.shares_ratio(self) -> Fraction {
+  fractions.parse_ratio(@ratio) else fail Mistake { message: "ratio must be NEW:OLD, as in 3:2" }
 }
 
 fn needed(cell: Str, column: Str) -> Text {

@@ -1,15 +1,25 @@
 // Replays the notices in order of date, to find the instruments and their symbols.
 import ./days { Day }
+import ./fractions { Fraction }
 import ./input { Problem, Refused }
 import ./notices { Notice }
 import ./symbols { InstrumentId, SymbolTable, Ticker }
 
 // `name` is the id of the notice that first listed the instrument. Unlike a serial number, that
 // stays the same when a later run has more notices. `ticker` is the latest one that it had.
-pub data Instrument { name: Text, listed: Day, ticker: Ticker, status: Status = :trading }
+pub data Instrument {
+  name: Text,
+  listed: Day,
+  ticker: Ticker,
+  status: Status = :trading,
+  successor: Successor? = none,
+}
 
 // The day is the first one on which the instrument no longer traded.
-pub type Status = trading | delisted(Day)
+pub type Status = trading | delisted(Day) | merged(Day)
+
+// The instrument that absorbed another, and how many of its shares were given for each of those.
+pub data Successor { instrument: InstrumentId, ratio: Fraction? }
 
 pub type Register {
   pub readonly instruments: List<Instrument> = [],
@@ -35,8 +45,8 @@ pub fn build(all: [Notice]) -> Register {
 pub fn Register.instrument(self, id: InstrumentId) -> read Instrument { @instruments[Int(id)] }
 
 // A day's notices all take effect at once, so every symbol is given up before any is taken. That's
-// what lets two renames make a swap.
-type Phase = give_up | take_up
+// what lets two renames make a swap. What only refers to a symbol's new holder comes last.
+type Phase = give_up | take_up | refer
 
 fn Register.apply_day(edit self, one_day: [Notice]) -> List<Problem> {
   var problems = List<Problem>(), rejected = Set<Text>()
@@ -57,6 +67,7 @@ fn Register.apply(edit self, phase: Phase, notice: Notice) {
   match phase {
     :give_up => @give_up(notice)
     :take_up => @take_up(notice)
+    :refer => @refer(notice)
   }
 }
 
@@ -65,6 +76,10 @@ fn Register.give_up(edit self, notice: Notice) {
     :delist(was) => {
       id = @release(was, notice.day)
       @instruments[Int(id)].status = :delisted(notice.day)
+    }
+    :merge(was, _, _) => {
+      id = @release(was, notice.day)
+      @instruments[Int(id)].status = :merged(notice.day)
     }
     :rename(was, _) => _ = @release(was, notice.day)
     :list(_) | :relist(_, _) => {}
@@ -76,7 +91,18 @@ fn Register.take_up(edit self, notice: Notice) {
     :list(now) => @list(notice.id, now, notice.day)
     :rename(was, now) => @assign(now, notice.day, @holder(was, notice.day - 1))
     :relist(now, name) => @relist(name, now, notice.day)
-    :delist(_) => {}
+    :delist(_) | :merge(_, _, _) => {}
+  }
+}
+
+fn Register.refer(edit self, notice: Notice) {
+  match notice.event {
+    :merge(was, now, ratio) => {
+      absorbed = @holder(was, notice.day - 1)
+      successor = Successor { instrument: @holder(now, notice.day), ratio }
+      @instruments[Int(absorbed)].successor = successor
+    }
+    :list(_) | :delist(_) | :rename(_, _) | :relist(_, _) => {}
   }
 }
 
@@ -99,6 +125,7 @@ fn Register.relist(edit self, name: Str, ticker: Ticker, day: Day) {
 
   match @instrument(id).status {
     :trading => fail Contradiction { message: "instrument {name} isn't delisted" }
+    :merged(_) => fail Contradiction { message: "instrument {name} ended in a merger" }
     :delisted(_) => @assign(ticker, day, id)
   }
 }

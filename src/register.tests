@@ -70,3 +70,16 @@ test "every contradiction is reported" {
     "n:4: notice d: no instrument has X:B on 2024-01-05",
   ]
 }
+
+test "the survivor of a merger can take the absorbed company's symbol" {
+  register = register_of([list_a, list_b, "1,2024-02-01,X,merge,A,A", "2,2024-02-01,X,rename,B,A"])
+  expect register.who("A", "2024-01-31") == "a" and register.who("A", "2024-02-01") == "b"
+  expect register.instruments[0].successor?.instrument == InstrumentId(1)
+}
+
+test "a merger needs a successor, and is final" {
+  merge = "1,2024-02-01,X,merge,A,B"
+  expect contradictions([list_a, merge]) == "n:3: notice 1: no instrument has X:B on 2024-02-01"
+  expect contradictions([list_a, list_b, merge, "2,2024-02-01,X,relist,,A,a"])
+    == "n:5: notice 2: instrument a ended in a merger"
+}

@@ -23,17 +23,24 @@ pub fn write_symbols<E>(register: Register, add: fn([u8]) fails E) {
 }
 
 pub fn write_instruments<E>(register: Register, add: fn([u8]) fails E) {
-  add("instrument,market,symbol,first_day,last_day,status\n")
+  add("instrument,market,symbol,first_day,last_day,status,successor,ratio\n")
   for instrument in register.instruments {
-    ending: List<Text> = match instrument.status {
-      :trading => ["", "trading"]
-      :delisted(end) => [days.show(end - 1), "delisted"]
+    (last_day, status): (Text, Text) = match instrument.status {
+      :trading => ("", "trading")
+      :delisted(end) => (days.show(end - 1), "delisted")
+      :merged(end) => (days.show(end - 1), "merged")
     }
 
-    ticker = instrument.ticker
-    add(
-      line([instrument.name, ticker.market, ticker.symbol, days.show(instrument.listed)] + ending)
-    )
+    add(line([
+      instrument.name,
+      instrument.ticker.market,
+      instrument.ticker.symbol,
+      days.show(instrument.listed),
+      last_day,
+      status,
+      instrument.successor.map(next => register.instrument(next.instrument).name) else "",
+      instrument.successor?.ratio.map(ratio => ratio.to_ratio()) else "",
+    ]))
   }
 }
 
