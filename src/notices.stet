@@ -14,7 +14,8 @@ pub type Event =
   | delist(was: Ticker)
   | rename(was: Ticker, now: Ticker)
   | relist(now: Ticker, instrument: Text)
-  | merge(was: Ticker, now: Ticker, ratio: Fraction?)  // `now` is the successor's.
+  | merge(was: Ticker, now: Ticker, ratio: Fraction?)   // `now` is the successor's.
+  | split(was: Ticker?, now: Ticker?, ratio: Fraction)  // It has one ticker or both.
 
 // `day` is the first day on which the event is in effect.
 pub data Notice { id: Text, day: Day, event: Event, source: Source }
@@ -127,6 +128,7 @@ table Kind | columns: Str {
   rename   | "old_symbol new_symbol"
   relist   | "new_symbol instrument"
   merge    | "old_symbol new_symbol ratio"
+  split    | "old_symbol new_symbol ratio"
 }
 
 fn Terms.event(self) -> Event {
@@ -142,7 +144,15 @@ fn Terms.event(self) -> Event {
     :rename => :rename(@was(), @now())
     :relist => :relist(@now(), needed(@instrument, "instrument"))
     :merge => :merge(@was(), @now(), if @ratio.is_empty() { none } else { @shares_ratio() })
+    :split => @split()
   }
+}
+
+fn Terms.split(self) -> Event {
+  was: Ticker? = if @old_symbol.is_empty() { none } else { @was() }
+  now: Ticker? = if @new_symbol.is_empty() { none } else { @now() }
+  if was is none and now is none { fail Mistake { message: "a split needs a symbol" } }
+  :split(was, now, @shares_ratio())
 }
 
 // A cell that would be ignored most likely means that the notice has the wrong kind.

@@ -33,6 +33,7 @@ test "each mistake in a notice is named" {
   expect mistakes(["1,2024-01-02,X,relist,,A"]) == "n:2: instrument is empty"
   expect mistakes(["1,2024-01-02,X,delist,A,B"]) == "n:2: a delist notice takes no new_symbol"
   expect mistakes(["1,2024-01-02,X,merge,A,B,,2"]) == "n:2: ratio must be NEW:OLD, as in 3:2"
+  expect mistakes(["1,2024-01-02,X,split,,,,2:1"]) == "n:2: a split needs a symbol"
 }
 
 test "all the mistakes are reported together" {

@@ -1,4 +1,5 @@
 // Replays the notices in order of date, to find the instruments and their symbols.
+import ./adjustments { Split }
 import ./days { Day }
 import ./fractions { Fraction }
 import ./input { Problem, Refused }
@@ -13,6 +14,7 @@ pub data Instrument {
   ticker: Ticker,
   status: Status = :trading,
   successor: Successor? = none,
+  splits: List<Split> = [],
 }
 
 // The day is the first one on which the instrument no longer traded.
@@ -82,7 +84,7 @@ fn Register.give_up(edit self, notice: Notice) {
       @instruments[Int(id)].status = :merged(notice.day)
     }
     :rename(was, _) => _ = @release(was, notice.day)
-    :list(_) | :relist(_, _) => {}
+    :list(_) | :relist(_, _) | :split(_, _, _) => {}
   }
 }
 
@@ -91,7 +93,7 @@ fn Register.take_up(edit self, notice: Notice) {
     :list(now) => @list(notice.id, now, notice.day)
     :rename(was, now) => @assign(now, notice.day, @holder(was, notice.day - 1))
     :relist(now, name) => @relist(name, now, notice.day)
-    :delist(_) | :merge(_, _, _) => {}
+    :delist(_) | :merge(_, _, _) | :split(_, _, _) => {}
   }
 }
 
@@ -102,6 +104,7 @@ fn Register.refer(edit self, notice: Notice) {
       successor = Successor { instrument: @holder(now, notice.day), ratio }
       @instruments[Int(absorbed)].successor = successor
     }
+    :split(was, now, ratio) => @split(was, now, Split { day: notice.day, ratio })
     :list(_) | :delist(_) | :rename(_, _) | :relist(_, _) => {}
   }
 }
@@ -128,6 +131,23 @@ fn Register.relist(edit self, name: Str, ticker: Ticker, day: Day) {
     :merged(_) => fail Contradiction { message: "instrument {name} ended in a merger" }
     :delisted(_) => @assign(ticker, day, id)
   }
+}
+
+fn Register.split(edit self, was: Ticker?, now: Ticker?, split: Split) {
+  before = was.map(ticker => @holder(ticker, split.day - 1))
+  after = now.map(ticker => @holder(ticker, split.day))
+  id = before else after else panic("a split names a ticker")
+  if after is some(other) and other != id {
+    fail Contradiction { message: "its two symbols belong to different instruments" }
+  }
+
+  // One split that's announced under two ids would otherwise be applied twice.
+  edit instrument = @instruments[Int(id)]
+  if instrument.splits.last()?.day == split.day {
+    fail Contradiction { message: "instrument {instrument.name} has another split on that day" }
+  }
+
+  instrument.splits.push(split)
 }
 
 fn Register.assign(edit self, ticker: Ticker, day: Day, id: InstrumentId) {

@@ -83,3 +83,17 @@ test "a merger needs a successor, and is final" {
   expect contradictions([list_a, list_b, merge, "2,2024-02-01,X,relist,,A,a"])
     == "n:5: notice 2: instrument a ended in a merger"
 }
+
+test "a split on the day of a swap goes to the instrument that its column means" {
+  swap: List<Str> = [list_a, list_b, "1,2024-02-01,X,rename,A,B", "2,2024-02-01,X,rename,B,A"]
+  (symbols, who) = each(("A,", 0), (",A", 1), ("A,B", 0))
+  register = build(notices_of(swap + ["0,2024-02-01,X,split,{symbols},,2:1"]))
+  expect register.instruments[who].splits.size == 1 and register.instruments[1 - who].splits == []
+  expect contradictions(swap + ["0,2024-02-01,X,split,A,A,,2:1"])
+    == "n:6: notice 0: its two symbols belong to different instruments"
+}
+
+test "a split isn't applied twice" {
+  expect contradictions([list_a, "1,2024-02-01,X,split,A,,,2:1", "2,2024-02-01,X,split,,A,,2:1"])
+    == "n:4: notice 2: instrument a has another split on that day"
+}
