@@ -15,6 +15,7 @@ data Options {
   notices: Files,  // a CSV file of notices (repeat for more)
   prices: Files,   // a CSV file of daily prices (repeat for more)
   out: cli.File,   // the folder to create for the results
+  places: u8 = 6,  // round adjusted closes to N decimal places
 }
 
 type Files = List<cli.File> where it.size > 0, "is required"
@@ -44,17 +45,20 @@ fn read_prices(files: [cli.File]) -> List<Row> {
 }
 
 // The folder appears whole or not at all, so files from two runs are never mixed.
-fn save(out: Path, known: Register, placed: Placement) {
+fn save(options: Options, known: Register, placed: Placement) {
   tree_options = system.TreeOptions {
     max_total_bytes: Size.largest(),
     mode: 0o666,
     allow_empty_target: true,
   }
 
-  file_trees.save_tree_with(out, tree_options, (edit tree) => {
+  file_trees.save_tree_with(options.out.path(), tree_options, (edit tree) => {
     tree.add_file("symbols.csv", add => reports.write_symbols(known, add))
     tree.add_file("instruments.csv", add => reports.write_instruments(known, add))
-    tree.add_file("history.csv", add => reports.write_history(known, placed.assigned, add))
+    tree.add_file(
+      "history.csv",
+      add => reports.write_history(known, placed.assigned, options.places, add),
+    )
     tree.add_file("set_aside.csv", add => reports.write_set_aside(placed.set_aside, add))
   }) catch e {
     fail NotSaved { reason: e.operator_message() }
@@ -64,7 +68,7 @@ fn save(out: Path, known: Register, placed: Placement) {
 fn run(options: Options) {
   known = read_register(options.notices)
   placed = placement.place(read_prices(options.prices), known.symbols)
-  save(options.out.path(), known, placed)
+  save(options, known, placed)
 
   Console.print("instruments: {known.instruments.size}")
   Console.print("rows assigned: {placed.assigned.size}")

@@ -63,17 +63,28 @@ test "histories follow a swap, and the other rows are set aside" with scenarios 
     stdout = "instruments: 3\nrows assigned: 5\nrows set aside: 2\n"
     expect run_command(command) == CommandResult { stdout }
     expect output("history.csv") == [
-      "instrument,date,market,symbol,close,file,line",
-      "a,2024-01-02,X,A,010.25,p,4",
-      "a,2024-01-03,X,B,10.50,p,3",
-      "b,2024-01-02,X,B,21,p,5",
-      "b,2024-01-03,X,A,20.0,p,2",
-      "c,2024-01-05,X,A,5,p,8",
+      "instrument,date,market,symbol,close,factor_num,factor_den,adjusted_close,file,line",
+      "a,2024-01-02,X,A,010.25,1,1,10.250000,p,4",
+      "a,2024-01-03,X,B,10.50,1,1,10.500000,p,3",
+      "b,2024-01-02,X,B,21,1,1,21.000000,p,5",
+      "b,2024-01-03,X,A,20.0,1,1,20.000000,p,2",
+      "c,2024-01-05,X,A,5,1,1,5.000000,p,8",
     ]
     expect output("set_aside.csv") == [
       "file,line,reason,date,market,symbol,close,text",
       "p,6,unlisted,2024-01-04,X,A,19,",
       "p,7,bad_date,,,,,\"Friday,X,A,5,\"",
+    ]
+  })
+}
+
+test "a split adjusts its instrument's earlier prices, under any symbol" with scenarios {
+  with_input(swap_and_reuse + ["4,2024-01-03,X,split,,B,,3:1"], some_prices, () => {
+    expect run_command("{command} --places 2").exit_code == 0
+    expect output("history.csv")[1..4] == [
+      "a,2024-01-02,X,A,010.25,1,3,3.42,p,4",
+      "a,2024-01-03,X,B,10.50,1,1,10.50,p,3",
+      "b,2024-01-02,X,B,21,1,1,21.00,p,5",
     ]
   })
 }

@@ -3,6 +3,7 @@ import csv
 import ./days
 import ./placement { Assigned, SetAside }
 import ./register { Register }
+import ./series
 
 fn line(cells: [Text]) -> Text {
   var text = ""
@@ -44,20 +45,32 @@ pub fn write_instruments<E>(register: Register, add: fn([u8]) fails E) {
   }
 }
 
-pub fn write_history<E>(register: Register, assigned: [Assigned], add: fn([u8]) fails E) {
-  add("instrument,date,market,symbol,close,file,line\n")
-  for price in assigned {
-    quote = price.quote
-    add(line([
-      register.instrument(price.instrument).name,
-      days.show(quote.day),
-      quote.ticker.market,
-      quote.ticker.symbol,
-      quote.close,
-      quote.source.file.value,
-      "{quote.source.line}",
-    ]))
-  }
+// The factor is exact, and the adjusted close is rounded to `places`.
+pub fn write_history<E>(
+  register: Register,
+  assigned: [Assigned],
+  places: Size,
+  add: fn([u8]) fails E,
+) {
+  add("instrument,date,market,symbol,close,factor_num,factor_den,adjusted_close,file,line\n")
+  series.for_each(register, assigned, history => {
+    for price in history.prices {
+      quote = price.quote
+      factor = history.factor(price)
+      add(line([
+        register.instrument(price.instrument).name,
+        days.show(quote.day),
+        quote.ticker.market,
+        quote.ticker.symbol,
+        quote.close,
+        factor.numerator.decimal(),
+        factor.denominator.decimal(),
+        history.adjusted_close(price).to_decimal(places),
+        quote.source.file.value,
+        "{quote.source.line}",
+      ]))
+    }
+  })
 }
 
 // A line that couldn't be split into a ticker and a day is given whole, as `text`.
