@@ -4,6 +4,7 @@ import file_trees
 import io
 import system
 import ./input { Refused }
+import ./jumps { Jump }
 import ./notices { Draft }
 import ./placement { Placement }
 import ./prices { Row }
@@ -12,10 +13,11 @@ import ./reports
 
 // Rekeys price history from ticker symbols to permanent instruments.
 data Options {
-  notices: Files,  // a CSV file of notices (repeat for more)
-  prices: Files,   // a CSV file of daily prices (repeat for more)
-  out: cli.File,   // the folder to create for the results
-  places: u8 = 6,  // round adjusted closes to N decimal places
+  notices: Files,          // a CSV file of notices (repeat for more)
+  prices: Files,           // a CSV file of daily prices (repeat for more)
+  out: cli.File,           // the folder to create for the results
+  places: u8 = 6,          // round adjusted closes to N decimal places
+  jump_percent: u32 = 40,  // report a close that's over N% above the one before or after it
 }
 
 type Files = List<cli.File> where it.size > 0, "is required"
@@ -45,7 +47,7 @@ fn read_prices(files: [cli.File]) -> List<Row> {
 }
 
 // The folder appears whole or not at all, so files from two runs are never mixed.
-fn save(options: Options, known: Register, placed: Placement) {
+fn save(options: Options, known: Register, placed: Placement, found_jumps: [Jump]) {
   tree_options = system.TreeOptions {
     max_total_bytes: Size.largest(),
     mode: 0o666,
@@ -60,6 +62,7 @@ fn save(options: Options, known: Register, placed: Placement) {
       add => reports.write_history(known, placed.assigned, options.places, add),
     )
     tree.add_file("set_aside.csv", add => reports.write_set_aside(placed.set_aside, add))
+    tree.add_file("jumps.csv", add => reports.write_jumps(known, found_jumps, add))
   }) catch e {
     fail NotSaved { reason: e.operator_message() }
   }
@@ -68,11 +71,13 @@ fn save(options: Options, known: Register, placed: Placement) {
 fn run(options: Options) {
   known = read_register(options.notices)
   placed = placement.place(read_prices(options.prices), known.symbols)
-  save(options, known, placed)
+  found_jumps = jumps.find(known, placed.assigned, options.jump_percent)
+  save(options, known, placed, found_jumps)
 
   Console.print("instruments: {known.instruments.size}")
   Console.print("rows assigned: {placed.assigned.size}")
   Console.print("rows set aside: {placed.set_aside.size}")
+  Console.print("jumps: {found_jumps.size}")
 }
 
 fn report(exit_code: u8, message: Str) -> u8 {

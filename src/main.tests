@@ -60,7 +60,7 @@ test "writes the lookup table and the instruments" with scenarios {
 
 test "histories follow a swap, and the other rows are set aside" with scenarios {
   with_input(swap_and_reuse, some_prices, () => {
-    stdout = "instruments: 3\nrows assigned: 5\nrows set aside: 2\n"
+    stdout = "instruments: 3\nrows assigned: 5\nrows set aside: 2\njumps: 0\n"
     expect run_command(command) == CommandResult { stdout }
     expect output("history.csv") == [
       "instrument,date,market,symbol,close,factor_num,factor_den,adjusted_close,file,line",
@@ -86,6 +86,18 @@ test "a split adjusts its instrument's earlier prices, under any symbol" with sc
       "a,2024-01-03,X,B,10.50,1,1,10.50,p,3",
       "b,2024-01-02,X,B,21,1,1,21.00,p,5",
     ]
+  })
+}
+
+test "a swap that no notice announced shows up as two jumps" with scenarios {
+  with_input(swap_and_reuse[..2], some_prices[..4], () => {
+    expect run_command(command).exit_code == 0
+    expect output("jumps.csv") == [
+      "instrument,from_date,from_symbol,from_close,to_date,to_symbol,to_close,adjusted_ratio",
+      "a,2024-01-02,A,010.25,2024-01-03,A,20.0,1.951220",
+      "b,2024-01-02,B,21,2024-01-03,B,10.50,0.500000",
+    ]
+    expect run_command("{command}2 --jump-percent 99").stdout.contains("jumps: 1\n")
   })
 }
 

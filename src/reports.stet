@@ -1,6 +1,7 @@
 // Lays out the result files. Each function passes the bytes of one file to `add`, a row at a time.
 import csv
 import ./days
+import ./jumps { Jump }
 import ./placement { Assigned, SetAside }
 import ./register { Register }
 import ./series
@@ -91,5 +92,18 @@ pub fn write_set_aside<E>(set_aside: [SetAside], add: fn([u8]) fails E) {
 
     origin: List<Text> = [source.file.value, "{source.line}", entry.reason.word()]
     add(line(origin + contents))
+  }
+}
+
+pub fn write_jumps<E>(register: Register, jumps: [Jump], add: fn([u8]) fails E) {
+  add("instrument,from_date,from_symbol,from_close,to_date,to_symbol,to_close,adjusted_ratio\n")
+  for jump in jumps {
+    var cells: List<Text> = [register.instrument(jump.after.instrument).name]
+    for quote in [jump.before.quote, jump.after.quote] {
+      cells.append([days.show(quote.day), quote.ticker.symbol, quote.close])
+    }
+
+    cells.push(jump.ratio.to_decimal(6))
+    add(line(cells))
   }
 }
