@@ -3,6 +3,7 @@ import cli
 import file_trees
 import io
 import system
+import ./gaps { Gap }
 import ./input { Refused }
 import ./jumps { Jump }
 import ./notices { Draft }
@@ -46,38 +47,47 @@ fn read_prices(files: [cli.File]) -> List<Row> {
   rows
 }
 
+type Results { known: Register, placed: Placement, gaps: List<Gap>, jumps: List<Jump> }
+
+fn work_out(options: Options) -> Results {
+  known = read_register(options.notices)
+  placed = placement.place(read_prices(options.prices), known.symbols)
+  found_gaps = gaps.find(known, placed.assigned)
+  found_jumps = jumps.find(known, placed.assigned, options.jump_percent)
+  Results { known, placed, gaps: found_gaps, jumps: found_jumps }
+}
+
 // The folder appears whole or not at all, so files from two runs are never mixed.
-fn save(options: Options, known: Register, placed: Placement, found_jumps: [Jump]) {
+fn save(out: Path, results: Results, places: Size) {
+  known = results.known
+  placed = results.placed
   tree_options = system.TreeOptions {
     max_total_bytes: Size.largest(),
     mode: 0o666,
     allow_empty_target: true,
   }
 
-  file_trees.save_tree_with(options.out.path(), tree_options, (edit tree) => {
+  file_trees.save_tree_with(out, tree_options, (edit tree) => {
     tree.add_file("symbols.csv", add => reports.write_symbols(known, add))
     tree.add_file("instruments.csv", add => reports.write_instruments(known, add))
-    tree.add_file(
-      "history.csv",
-      add => reports.write_history(known, placed.assigned, options.places, add),
-    )
+    tree.add_file("history.csv", add => reports.write_history(known, placed.assigned, places, add))
     tree.add_file("set_aside.csv", add => reports.write_set_aside(placed.set_aside, add))
-    tree.add_file("jumps.csv", add => reports.write_jumps(known, found_jumps, add))
+    tree.add_file("gaps.csv", add => reports.write_gaps(known, results.gaps, add))
+    tree.add_file("jumps.csv", add => reports.write_jumps(known, results.jumps, add))
   }) catch e {
     fail NotSaved { reason: e.operator_message() }
   }
 }
 
 fn run(options: Options) {
-  known = read_register(options.notices)
-  placed = placement.place(read_prices(options.prices), known.symbols)
-  found_jumps = jumps.find(known, placed.assigned, options.jump_percent)
-  save(options, known, placed, found_jumps)
+  results = work_out(options)
+  save(options.out.path(), results, options.places)
 
-  Console.print("instruments: {known.instruments.size}")
-  Console.print("rows assigned: {placed.assigned.size}")
-  Console.print("rows set aside: {placed.set_aside.size}")
-  Console.print("jumps: {found_jumps.size}")
+  Console.print("instruments: {results.known.instruments.size}")
+  Console.print("rows assigned: {results.placed.assigned.size}")
+  Console.print("rows set aside: {results.placed.set_aside.size}")
+  Console.print("gaps: {results.gaps.size}")
+  Console.print("jumps: {results.jumps.size}")
 }
 
 fn report(exit_code: u8, message: Str) -> u8 {

@@ -60,7 +60,7 @@ test "writes the lookup table and the instruments" with scenarios {
 
 test "histories follow a swap, and the other rows are set aside" with scenarios {
   with_input(swap_and_reuse, some_prices, () => {
-    stdout = "instruments: 3\nrows assigned: 5\nrows set aside: 2\njumps: 0\n"
+    stdout = "instruments: 3\nrows assigned: 5\nrows set aside: 2\ngaps: 2\njumps: 0\n"
     expect run_command(command) == CommandResult { stdout }
     expect output("history.csv") == [
       "instrument,date,market,symbol,close,factor_num,factor_den,adjusted_close,file,line",
@@ -74,6 +74,11 @@ test "histories follow a swap, and the other rows are set aside" with scenarios 
       "file,line,reason,date,market,symbol,close,text",
       "p,6,unlisted,2024-01-04,X,A,19,",
       "p,7,bad_date,,,,,\"Friday,X,A,5,\"",
+    ]
+    expect output("gaps.csv") == [
+      "market,symbol,instrument,first_day,last_day,days_missing",
+      "X,,,2024-01-04,2024-01-04,1",
+      "X,B,a,2024-01-05,2024-01-05,1",
     ]
   })
 }

@@ -16,6 +16,7 @@ pub type Event =
   | relist(now: Ticker, instrument: Text)
   | merge(was: Ticker, now: Ticker, ratio: Fraction?)   // `now` is the successor's.
   | split(was: Ticker?, now: Ticker?, ratio: Fraction)  // It has one ticker or both.
+  | holiday(market: Text)
 
 // `day` is the first day on which the event is in effect.
 pub data Notice { id: Text, day: Day, event: Event, source: Source }
@@ -129,6 +130,7 @@ table Kind | columns: Str {
   relist   | "new_symbol instrument"
   merge    | "old_symbol new_symbol ratio"
   split    | "old_symbol new_symbol ratio"
+  holiday  | ""
 }
 
 fn Terms.event(self) -> Event {
@@ -145,6 +147,7 @@ fn Terms.event(self) -> Event {
     :relist => :relist(@now(), needed(@instrument, "instrument"))
     :merge => :merge(@was(), @now(), if @ratio.is_empty() { none } else { @shares_ratio() })
     :split => @split()
+    :holiday => :holiday(needed(@market, "market"))
   }
 }
 

@@ -27,6 +27,7 @@ pub type Register {
   pub readonly instruments: List<Instrument> = [],
   pub readonly symbols: SymbolTable = SymbolTable.new(),
   by_name: Map<Text, InstrumentId> = Map(),
+  holidays: Set<(Text, Day)> = Set(),
 }
 
 // A notice that can't be true, given the ones before it.
@@ -45,6 +46,10 @@ pub fn build(all: [Notice]) -> Register {
 }
 
 pub fn Register.instrument(self, id: InstrumentId) -> read Instrument { @instruments[Int(id)] }
+
+pub fn Register.is_holiday(self, market: Str, day: Day) -> Bool {
+  @holidays.has((copy market, day))
+}
 
 // A day's notices all take effect at once, so every symbol is given up before any is taken. That's
 // what lets two renames make a swap. What only refers to a symbol's new holder comes last.
@@ -84,7 +89,7 @@ fn Register.give_up(edit self, notice: Notice) {
       @instruments[Int(id)].status = :merged(notice.day)
     }
     :rename(was, _) => _ = @release(was, notice.day)
-    :list(_) | :relist(_, _) | :split(_, _, _) => {}
+    :list(_) | :relist(_, _) | :split(_, _, _) | :holiday(_) => {}
   }
 }
 
@@ -93,7 +98,7 @@ fn Register.take_up(edit self, notice: Notice) {
     :list(now) => @list(notice.id, now, notice.day)
     :rename(was, now) => @assign(now, notice.day, @holder(was, notice.day - 1))
     :relist(now, name) => @relist(name, now, notice.day)
-    :delist(_) | :merge(_, _, _) | :split(_, _, _) => {}
+    :delist(_) | :merge(_, _, _) | :split(_, _, _) | :holiday(_) => {}
   }
 }
 
@@ -105,6 +110,7 @@ fn Register.refer(edit self, notice: Notice) {
       @instruments[Int(absorbed)].successor = successor
     }
     :split(was, now, ratio) => @split(was, now, Split { day: notice.day, ratio })
+    :holiday(market) => @holidays.add((market, notice.day))
     :list(_) | :delist(_) | :rename(_, _) | :relist(_, _) => {}
   }
 }

@@ -1,6 +1,7 @@
 // Lays out the result files. Each function passes the bytes of one file to `add`, a row at a time.
 import csv
 import ./days
+import ./gaps { Gap, Run }
 import ./jumps { Jump }
 import ./placement { Assigned, SetAside }
 import ./register { Register }
@@ -93,6 +94,22 @@ pub fn write_set_aside<E>(set_aside: [SetAside], add: fn([u8]) fails E) {
     origin: List<Text> = [source.file.value, "{source.line}", entry.reason.word()]
     add(line(origin + contents))
   }
+}
+
+// A gap in a whole market has no symbol or instrument.
+pub fn write_gaps<E>(register: Register, gaps: [Gap], add: fn([u8]) fails E) {
+  add("market,symbol,instrument,first_day,last_day,days_missing\n")
+  for gap in gaps {
+    add(match gap {
+      :of_market(market, run) => gap_line(market, "", "", run)
+      :of_instrument(id, ticker, run) =>
+        gap_line(ticker.market, ticker.symbol, register.instrument(id).name, run)
+    })
+  }
+}
+
+fn gap_line(market: Str, symbol: Str, instrument: Str, run: Run) -> Text {
+  line([market, symbol, instrument, days.show(run.first), days.show(run.last), "{run.count}"])
 }
 
 pub fn write_jumps<E>(register: Register, jumps: [Jump], add: fn([u8]) fails E) {

@@ -1,0 +1,114 @@
+// Finds the days that should have had a price, and that no notice accounts for.
+import time
+import ./days { Day }
+import ./placement { Assigned }
+import ./register { Register }
+import ./symbols { InstrumentId, Span, Ticker }
+
+// Consecutive expected days with no price. `count` leaves out the days between that weren't
+// expected.
+pub data Run { first: Day, last: Day, count: Size }
+
+// A day on which a whole market has no price is reported once, and not for each instrument.
+pub type Gap = of_market(Text, Run) | of_instrument(InstrumentId, Ticker, Run)
+
+// The days from `start` up to but not including `end`.
+type Period { start: Int, end: Int }
+
+fn period_of(span: Span) -> Period {
+  Period { start: span.start, end: span.end else Int.max_value() }
+}
+
+// `assigned` is in order of instrument and then day.
+pub fn find(register: Register, assigned: [Assigned]) -> List<Gap> {
+  var gaps = List<Gap>()
+  priced_days = days_by_market(assigned)
+  for market, tickers in register.symbols.tickers().group_by(ticker => ticker.market) {
+    priced = (priced_days.get(market) else continue).keys().sorted()
+
+    weekdays = weekdays_between(priced[0], priced[priced.size - 1])
+      .filter(day => not register.is_holiday(market, day))
+    for period in listed_periods(register, tickers) {
+      for run in missing_runs(weekdays, priced, period) { gaps.push(:of_market(market, run)) }
+    }
+
+    trading_days = priced.filter(day => not register.is_holiday(market, day))
+    for ticker in tickers {
+      for span in register.symbols.spans(ticker) {
+        for run in missing_runs(trading_days, days_priced(assigned, span), period_of(span)) {
+          gaps.push(:of_instrument(span.instrument, ticker, run))
+        }
+      }
+    }
+  }
+
+  gaps
+}
+
+fn days_by_market(assigned: [Assigned]) -> Map<Text, Set<Day>> {
+  var by_market = Map<Text, Set<Day>>()
+  for price in assigned {
+    by_market.get_or_insert_by(price.quote.ticker.market, () => Set()).add(price.quote.day)
+  }
+
+  by_market
+}
+
+fn weekdays_between(first: Day, last: Day) -> List<Day> {
+  var weekdays = List<Day>()
+  for day in first..=last {
+    if time.Date.from_day_number(day).weekday() <= 5 { weekdays.push(day) }
+  }
+
+  weekdays
+}
+
+// Returns the periods in which at least one of the tickers was in use.
+fn listed_periods(register: Register, tickers: [Ticker]) -> List<Period> {
+  all_periods = tickers.flat_map(ticker => register.symbols.spans(ticker).map(period_of))
+  var joined = List<Period>()
+  for period in all_periods.sorted_by(each => each.start) {
+    if edit joined.last() is some(latest) and period.start <= latest.end {
+      latest.end = max(latest.end, period.end)
+    } else {
+      joined.push(period)
+    }
+  }
+
+  joined
+}
+
+fn days_priced(assigned: [Assigned], span: Span) -> List<Day> {
+  period = period_of(span)
+  first = position(assigned, span.instrument, period.start)
+  assigned[first..position(assigned, span.instrument, period.end)].map(price => price.quote.day)
+}
+
+// Returns where the instrument's prices from that day on begin.
+fn position(assigned: [Assigned], instrument: InstrumentId, day: Int) -> Size {
+  assigned.partition_point(price => {
+    price.instrument < instrument or (price.instrument == instrument and price.quote.day < day)
+  })
+}
+
+// Returns the runs of expected days in the period that have no price. Both lists are in order.
+fn missing_runs(expected: [Day], priced: [Day], period: Period) -> List<Run> {
+  var runs = List<Run>(), start = period.start
+  for day in within(priced, period) {
+    if run_in(expected, Period { start, end: day }) is some(run) { runs.push(run) }
+    start = day + 1
+  }
+
+  if run_in(expected, Period { start, end: period.end }) is some(run) { runs.push(run) }
+  runs
+}
+
+fn run_in(expected: [Day], period: Period) -> Run? {
+  missing = within(expected, period)
+  Run { first: try missing.first(), last: try missing.last(), count: missing.size }
+}
+
+fn within(in_order: [Day], period: Period) -> [Day] {
+  first = in_order.partition_point(day => day < period.start)
+  in_order[first..in_order.partition_point(day => day < period.end)]
+}
