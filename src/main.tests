@@ -2,6 +2,7 @@
 import server/scenarios {
   CommandResult, check_all_or_nothing, check_concurrent, read_file, run_command, write_file,
 }
+import ./exchange { Exchange }
 import ./samples { csv_file, notice_header, price_header }
 
 const command = "--notices n --prices p --out out"
@@ -115,6 +116,24 @@ test "a merger ends one history, and names its successor" with scenarios {
     expect output("instruments.csv")[1] == "a,X,A,2024-01-01,2024-01-02,merged,b,1:2"
     expect output("history.csv")[1..].map(line => line[..12])
       == ["a,2024-01-02", "b,2024-01-02", "b,2024-01-03"]
+  })
+}
+
+// Returns a range of columns from a file whose cells have no commas, with its rows sorted.
+fn columns(name: Str, first: Size, end: Size) -> List<Text> {
+  output(name)[1..].map(line => line.split(',').list()[first..end].join(",")).sorted()
+}
+
+test "recovers the true history of a made-up exchange" (seed: u32) with scenarios {
+  truth = Exchange.new(seed)
+  with_input(truth.notice_rows.map(row => row[..]), truth.price_rows.map(row => row[..]), () => {
+    result = run_command(command)
+    expect result.stderr == "" and result.exit_code == 0
+    expect output("symbols.csv")[1..] == truth.symbols()
+    expect columns("history.csv", 0, 7) == truth.history().sorted()
+    expect columns("set_aside.csv", 2, 3) == truth.reasons.sorted()
+    expect columns("gaps.csv", 0, 6) == truth.gaps().sorted()
+    expect columns("jumps.csv", 0, 7) == truth.jumps().sorted()
   })
 }
 

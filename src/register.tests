@@ -97,3 +97,39 @@ test "a split isn't applied twice" {
   expect contradictions([list_a, "1,2024-02-01,X,split,A,,,2:1", "2,2024-02-01,X,split,,A,,2:1"])
     == "n:4: notice 2: instrument a has another split on that day"
 }
+
+const any_terms: List<Str> = [
+  "list,,A", "list,,B", "delist,A", "delist,B", "rename,A,B", "rename,B,A", "rename,A,C",
+  "relist,,A,0", "relist,,C,0", "relist,,C,1", "merge,A,B", "merge,B,B", "split,A,,,2:1",
+]
+
+test "any notices are refused, or give no instrument two symbols at once" {
+  var rows: List<Text> = ["0,2024-01-01,X,list,,A", "1,2024-01-01,X,list,,B"]
+  for first in any_terms {
+    for second in any_terms {
+      for third in any_terms {
+        for last_day in [2, 3] {
+          rows.truncate(2)
+          rows.push("2,2024-01-02,X,{first}")
+          rows.push("3,2024-01-02,X,{second}")
+          rows.push("4,2024-01-0{last_day},X,{third}")
+          expect_one_symbol_each(rows)
+        }
+      }
+    }
+  }
+}
+
+fn expect_one_symbol_each(rows: [Text]) {
+  register = register_of(rows.map(row => row[..])) catch _ { return }
+  for date in ["2024-01-01", "2024-01-02", "2024-01-03"] {
+    holders =
+      ["A", "B", "C"].map(symbol => register.who(symbol, date)).filter(who => who != "nobody")
+    expect Set.of(holders).size == holders.size
+  }
+
+  for instrument in register.instruments {
+    has_symbol = register.who(instrument.ticker.symbol, "2024-01-03") == instrument.name
+    expect has_symbol == (instrument.status is :trading)
+  }
+}
