@@ -32,6 +32,18 @@ spec fn is_with_holder(price: Assigned, symbols: SymbolTable) -> Bool {
   symbols.holder(price.quote.ticker.value, price.quote.day) == price.instrument
 }
 
+// That a quote has a rival, and isn't current, is only tested.
+spec fn is_justified(entry: SetAside, symbols: SymbolTable) -> Bool {
+  :quote(quote) = entry.row else return entry.reason is :unreadable(_)
+  match entry.reason {
+    :unreadable(_) => false
+    :not_current(standing) => standing is not :current
+    :cancellation => quote.close.trim() == "cancel"
+    :bad_price => not fractions.is_positive_decimal(quote.close.trim())
+    :unlisted => symbols.holder(quote.ticker.value, quote.day) is none
+  }
+}
+
 pub fn place(take rows: List<Row>, symbols: SymbolTable) -> Placement {
   // Every row is assigned once or set aside, unchanged, and no row is made up.
   claim every row: Row {
@@ -40,6 +52,9 @@ pub fn place(take rows: List<Row>, symbols: SymbolTable) -> Placement {
 
   // A price only goes to the instrument that had its symbol on its day.
   claim every price in result.assigned { is_with_holder(price, symbols) }
+
+  // A good price isn't set aside on a false pretext.
+  claim every entry in result.set_aside { is_justified(entry, symbols) }
 
   standings = standings_of(rows)
   var assigned = List<Assigned>(), set_aside = List<SetAside>()
