@@ -14,8 +14,8 @@ import ./reports
 
 // Rekeys price history from ticker symbols to permanent instruments.
 data Options {
-  notices: Files,          // a CSV file of notices (repeat for more)
-  prices: Files,           // a CSV file of daily prices (repeat for more)
+  notices: Files,          // a CSV file of notices
+  prices: Files,           // a CSV file of daily prices
   out: cli.File,           // the folder to create for the results
   places: u8 = 6,          // round adjusted closes to N decimal places
   jump_percent: u32 = 40,  // report a close that's over N% above the one before or after it
@@ -79,7 +79,14 @@ fn save(out: Path, results: Results, places: Size) {
   }
 }
 
+// Saves the user a long wait. It's `save` that makes sure, and that reports any other obstacle.
+fn refuse_used_folder(out: Path) {
+  names = io.list_names(out) catch _ { return }
+  if not names.is_empty() { fail NotSaved { reason: "{out}: it already exists" } }
+}
+
 fn run(options: Options) {
+  refuse_used_folder(options.out.path())
   results = work_out(options)
   save(options.out.path(), results, options.places)
 

@@ -160,6 +160,7 @@ test "a folder that has anything in it is left alone" with scenarios {
     write_file("out/symbols.csv", "mine")
     stderr = "rekey: can't save the results: out: it already exists\n"
     expect run_command(command) == CommandResult { exit_code: 3, stderr }
+    expect run_command("{command} --prices not_read") == CommandResult { exit_code: 3, stderr }
     expect output("symbols.csv") == ["mine"] and read_file("out/instruments.csv") is none
   })
 }
