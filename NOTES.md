@@ -23,3 +23,25 @@ SPEC.md is a brief, so these are decisions that the owner may want to change.
 5. An adjustment fraction is exactly the product of the splits after the price's day.
 6. The latest correction wins, whatever order the files and rows come in.
 7. The results appear whole or not at all, and never replace anyone's files.
+
+## Other rules
+- Symbols, markets and ids are compared exactly, apart from spaces around them. Column names may be
+  in any case, and unknown columns are ignored.
+- A notice's id is unique across all markets and files.
+- A notice is refused if it fills in a symbol, an instrument or a ratio that its kind doesn't use,
+  if it cancels an id that doesn't exist, or if its latest versions differ.
+- Two splits of one instrument on one day are refused, since they're likely the same one.
+- A merger's successor has to be trading on the same market that day. Record any other takeover as
+  a delisting.
+- Every split in the notices is applied, even one that's dated after the last price. The clock is
+  never read.
+- A price row is one line, so a quoted cell in a price file can't hold a line break. An empty line
+  isn't a row. A line that isn't UTF-8 is `bad_csv`, and its bad bytes are shown as U+FFFD.
+- Closes that are equal as numbers, such as 7.5 and 7.50, are duplicates, and the first is kept.
+- A correction whose close is bad still supersedes the old price. A row that couldn't be read at
+  all replaces nothing.
+- Gaps are only sought between a market's first and last assigned prices. A weekend counts only if
+  the market has a price then. A gap that spans a rename has a row for each symbol.
+- A price on a holiday is assigned like any other.
+- Rounding takes a half up.
+- The results are for loading into a database, so cells aren't escaped for spreadsheets.
