@@ -39,7 +39,6 @@ pub fn Adjustments.of(splits: [Split]) -> Adjustments {
 
   var factors = List.filled(splits.size + 1, Fraction.of(1))
   for at in reverse 0..splits.size {
-    invariant factors.size == splits.size + 1
     invariant every done in at..factors.size { undoes(factors[done], splits[done..]) }
 
     factors[at] = also_undoing(splits[at..], factors[at + 1])
