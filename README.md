@@ -77,9 +77,9 @@ Proved, for all inputs:
   instrument that the lookup table gives for its symbol and day, and it's set aside as `unlisted`
   only if there's none.
 - Listing adds a new instrument and gives it the symbol, whoever had that before.
-- Among the versions of one notice or price, none is used if another was issued later or the latest
-  ones disagree, and otherwise exactly one is. Finding which rows are versions of each other is
-  only tested.
+- Of the versions of one notice or price, only the latest can be chosen. If several tie, exactly
+  one is chosen when they agree, and none when they don't. Finding which rows are versions of each
+  other, and acting on the choice, are only tested.
 - A day's factor is exactly the product of old shares over new for the instrument's later splits.
   That putting it in lowest terms divides evenly is checked on every call.
 
