@@ -84,6 +84,57 @@ test "histories follow a swap, and the other rows are set aside" with scenarios 
   })
 }
 
+test "every file is read, and corrections win in either order of the files" with scenarios {
+  with_input(swap_and_reuse[..2], some_prices[2..4], () => {
+    write_file("late_n", csv_file(notice_header, ["b,2024-01-01,X,list,,C,,,2024-02-01"]))
+    write_file("late_p", csv_file(price_header, ["2024-01-02,X,A,11,2024-02-01"]))
+    write_file("more_p", csv_file(price_header, ["2024-01-02,X,C,7"]))
+    files = each(
+      "--notices n --notices late_n --prices p --prices late_p --prices more_p",
+      "--notices late_n --notices n --prices more_p --prices late_p --prices p",
+    )
+
+    expect run_command("{files} --out out").exit_code == 0
+    expect output("history.csv")[1..] == [
+      "a,2024-01-02,X,A,11,1,1,11.000000,late_p,2",
+      "b,2024-01-02,X,C,7,1,1,7.000000,more_p,2",
+    ]
+    expect output("set_aside.csv")[1..] == [
+      "p,2,superseded,2024-01-02,X,A,010.25,",
+      "p,3,unlisted,2024-01-02,X,B,21,",
+    ]
+  })
+}
+
+test "a file that's given twice has each of its prices assigned once" with scenarios {
+  with_input(swap_and_reuse, some_prices[..1], () => {
+    expect run_command("{command} --prices p --notices n").exit_code == 0
+    expect output("history.csv")[1..] == ["b,2024-01-03,X,A,20.0,1,1,20.000000,p,2"]
+    expect output("set_aside.csv")[1..] == ["p,2,duplicate,2024-01-03,X,A,20.0,"]
+  })
+}
+
+test "every result has the close just as it was written" with scenarios {
+  odd_closes: List<Str> = [
+    "2024-01-01,X,A, 010.50\t",
+    "2024-01-02,X,A,\" 30. \"",
+    "2024-01-02,X,A,  30.00 ",
+    "2024-01-02,X,B,\" N/A \"\"x\"\"\"",
+  ]
+  with_input(swap_and_reuse, odd_closes, () => {
+    expect run_command(command).exit_code == 0
+    expect output("history.csv")[1..] == [
+      "a,2024-01-01,X,A, 010.50\t,1,1,10.500000,p,2",
+      "a,2024-01-02,X,A, 30. ,1,1,30.000000,p,3",
+    ]
+    expect output("set_aside.csv")[1..] == [
+      "p,4,duplicate,2024-01-02,X,A,  30.00 ,",
+      "p,5,bad_price,2024-01-02,X,B,\" N/A \"\"x\"\"\",",
+    ]
+    expect output("jumps.csv")[1..] == ["a,2024-01-01,A, 010.50\t,2024-01-02,A, 30. ,2.857143"]
+  })
+}
+
 test "a split adjusts its instrument's earlier prices, under any symbol" with scenarios {
   with_input(swap_and_reuse + ["4,2024-01-03,X,split,,B,,3:1"], some_prices, () => {
     expect run_command("{command} --places 2").exit_code == 0
