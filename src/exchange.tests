@@ -2,6 +2,7 @@
 // files notices and prices as it goes, with mistakes that it later corrects, and says what the
 // results should be.
 import random
+import ./samples { notice_header, price_header }
 
 const markets: List<Text> = ["X", "Y"]
 const letters: List<Text> = ["A", "B", "C"]
@@ -16,9 +17,30 @@ fn market(slot: Int) -> Text { markets[slot / letters.size] }
 fn symbol(slot: Int) -> Text { letters[slot % letters.size] }
 fn date(day: Int) -> Text { "2024-01-{day.zero_pad(2)}" }
 
-// The price has to be multiplied by top / bottom to allow for the splits so far.
-type Price { day: Int, slot: Int, close: Int, top: Int = 1, bottom: Int = 1 }
-type Company { name: Text, is_merged: Bool = false, prices: List<Price> = [] }
+// Writes top / bottom to that many places, with a half rounded up.
+fn rounded(top: i128, bottom: i128, places: Size) -> Text {
+  scale = 10.pow(places)
+  units = Int((2 * top * scale + bottom) / (2 * bottom))
+  if places == 0 { "{units}" } else { "{units / scale}.{(units % scale).zero_pad(places)}" }
+}
+
+// The close is in thousandths. It has to be multiplied by top / bottom for the splits so far.
+type Price { day: Int, slot: Int, close: i128, top: Int = 1, bottom: Int = 1 }
+
+// `slot` is the latest that it had, and `left` is the first day on which it had none.
+type Company {
+  name: Text,
+  listed: Int,
+  slot: Int,
+  left: Int? = none,
+  merger: Merger? = none,
+  prices: List<Price> = [],
+}
+
+type Merger { buyer: Int, ratio: Text }
+
+// A row of a price file. `fault` is the reason for setting it aside, unless it has the true price.
+type Filing { day: Int, slot: Int, close: Text, issued: Text, fault: Text, origin: Text = "" }
 
 pub type Exchange {
   rng: random.Rng,
@@ -26,24 +48,72 @@ pub type Exchange {
   holders: List<List<Int?>> = [List.filled(slots, none)],  // by day and then slot
   relistings: List<(Int, Int)> = [],                       // the day and the slot
   holidays: Set<(Text, Int)> = Set(),
-  pub notice_rows: List<Text> = [],
-  pub price_rows: List<Text> = [],
-  pub reasons: List<Text> = [],  // for the rows that should be set aside
+  notice_rows: List<Text> = [],
+  filings: List<Filing> = [],
+  pub files: List<File> = [],
 }
+
+pub data File { option: Text, name: Text, contents: Text }
 
 pub fn Exchange.new(seed: u32) -> Exchange {
   var exchange = Exchange { rng: random.new(seed) }
   for day in 1..=last_day {
     exchange.change_symbols(day)
-    for slot in 0..slots {
-      exchange.maybe_split(day, slot)
-      exchange.trade(day, slot)
-    }
+    for company in 0..exchange.companies.size { exchange.maybe_split(day, company) }
+    for slot in 0..slots { exchange.trade(day, slot) }
   }
 
-  exchange.rng.shuffle(edit exchange.notice_rows)
-  exchange.rng.shuffle(edit exchange.price_rows)
+  exchange.write_notices()
+  exchange.write_prices()
   exchange
+}
+
+// Returns where each of one to three files begins, and where the last ends. Some may have no rows.
+fn Exchange.cuts(edit self, rows: Size) -> List<Int> {
+  var cuts: List<Int> = [0, rows]
+  for _ in 0..@rng.below(3) { cuts.push(@rng.below(rows + 1)) }
+  cuts.sorted()
+}
+
+fn Exchange.write_notices(edit self) {
+  @rng.shuffle(edit @notice_rows)
+  cuts = @cuts(@notice_rows.size)
+  for file in 1..cuts.size {
+    contents = "{notice_header}\n{@notice_rows[cuts[file - 1]..cuts[file]].join("\n")}"
+    @files.push(File { option: "--notices", name: "n{file}", contents })
+  }
+}
+
+// Each file has its own order of columns and its own line ending, and some lines are empty.
+fn Exchange.write_prices(edit self) {
+  @rng.shuffle(edit @filings)
+  cuts = @cuts(@filings.size)
+  for file in 1..cuts.size {
+    var order: List<Int> = [0, 1, 2, 3, 4]
+    @rng.shuffle(edit order)
+    names = price_header.split(',').list()
+    var lines: List<Text> = [order.map(column => names[column]).join(",")]
+    for at in cuts[file - 1]..cuts[file] {
+      if @one_in(10) { lines.push("") }
+      edit row = @filings[at]
+      cells: List<Text> = [date(row.day), market(row.slot), symbol(row.slot), row.close, row.issued]
+      lines.push(order.map(column => cells[column]).join(","))
+      row.origin = "p{file},{lines.size}"
+    }
+
+    contents = lines.join(if @one_in(2) { "\n" } else { "\r\n" })
+    @files.push(File { option: "--prices", name: "p{file}", contents })
+  }
+}
+
+// Writes a number of thousandths in any of the ways that mean the same.
+fn Exchange.spell(edit self, thousandths: Int) -> Text {
+  var text = "{thousandths / 1000}.{(thousandths % 1000).zero_pad(3)}0"
+  while text.contains(".") and (text.ends_with("0") or text.ends_with(".")) and not @one_in(5) {
+    _ = text.pop()
+  }
+
+  if @one_in(5) { "0{text}" } else { text }
 }
 
 fn Exchange.one_in(edit self, n: Int) -> Bool { @rng.below(n) == 0 }
@@ -83,9 +153,12 @@ fn Exchange.change_symbols(edit self, day: Int) {
 
   for slot in leaving {
     buyer = all_slots.first_where(to => market(to) == market(slot) and today[to] is not none)
-    if buyer is some(to) and yesterday[slot] is some(company) and @one_in(2) {
-      @companies[company].is_merged = true
-      _ = @announce(day, slot, "merge,{symbol(slot)},{symbol(to)},,2:3")
+    company = yesterday[slot] else panic("only a holder leaves")
+    @companies[company].left = day
+    if buyer is some(to) and today[to] is some(successor) and @one_in(2) {
+      (written, ratio) = [("", ""), ("2:3", "2:3"), ("1.5:0.25", "6:1")][@rng.below(3)]
+      @companies[company].merger = Merger { buyer: successor, ratio }
+      _ = @announce(day, slot, "merge,{symbol(slot)},{symbol(to)},,{written}")
     } else {
       _ = @announce(day, slot, "delist,{symbol(slot)},,,")
     }
@@ -94,14 +167,21 @@ fn Exchange.change_symbols(edit self, day: Int) {
   for slot in 0..slots {
     if today[slot] is not none or @one_in(2) { continue }
     company = @rng.below(@companies.size + 1)
-    if company == @companies.size or @companies[company].is_merged or today.has(company) {
+    if company == @companies.size or @companies[company].merger is not none or today.has(company) {
       today[slot] = @companies.size
-      @companies.push(Company { name: @announce(day, slot, "list,,{symbol(slot)},,") })
+      name = @announce(day, slot, "list,,{symbol(slot)},,")
+      @companies.push(Company { name, listed: day, slot })
     } else {
       today[slot] = company
       @relistings.push((day, slot))
       _ = @announce(day, slot, "relist,,{symbol(slot)},{@companies[company].name},")
     }
+  }
+
+  for slot, holder in today {
+    company = holder else continue
+    @companies[company].slot = slot
+    @companies[company].left = none
   }
 
   @holders.push(today)
@@ -111,11 +191,22 @@ fn Exchange.change_symbols(edit self, day: Int) {
   }
 }
 
-fn Exchange.maybe_split(edit self, day: Int, slot: Int) {
-  company = @holders[day][slot] else return
+// A split names its company by yesterday's symbol, by today's or by both.
+fn Exchange.maybe_split(edit self, day: Int, company: Int) {
   if not @one_in(6) { return }
+  (before, after) = (@holders[day - 1].find(company), @holders[day].find(company))
+  var namings = List<(Int, Text)>()
+  if before is some(from) { namings.push((from, "{symbol(from)},")) }
+  if after is some(to) { namings.push((to, ",{symbol(to)}")) }
+  if before is some(from) and after is some(to) and market(from) == market(to) {
+    namings.push((to, "{symbol(from)},{symbol(to)}"))
+  }
+
+  if namings.is_empty() { return }
+  (slot, symbols) = namings[@rng.below(namings.size)]
   (new, was) = (1 + @rng.below(3), 1 + @rng.below(3))
-  _ = @announce(day, slot, "split,,{symbol(slot)},,{new}:{was}")
+  unit = [1000, 350, 5][@rng.below(3)]
+  _ = @announce(day, slot, "split,{symbols},,{@spell(new * unit)}:{@spell(was * unit)}")
   for edit price in @companies[company].prices {
     price.top *= was
     price.bottom *= new
@@ -124,23 +215,41 @@ fn Exchange.maybe_split(edit self, day: Int, slot: Int) {
 
 fn Exchange.trade(edit self, day: Int, slot: Int) {
   if @one_in(3) { return }
-  key = "{date(day)},{market(slot)},{symbol(slot)}"
-  close = 10 + @rng.below(6)
-  (rows, reasons, stands): (List<Text>, List<Text>, Bool) = match @rng.below(10) {
-    0 => (["{close},", "{close},"], ["duplicate"], true)
-    1 => (["99,", "98,2024-02-01", "{close},2024-03-01"], ["superseded", "superseded"], true)
-    2 => (["{close},", "99,"], ["conflict", "conflict"], false)
-    3 => (["{close},", "cancel,2024-02-01"], ["superseded", "cancellation"], false)
-    else => (["{close},"], [], true)
+  close = 1000 * (10 + @rng.below(6)) + if @one_in(2) { 0 } else { @rng.below(1000) }
+  (right, again) = (if @one_in(4) { " {@spell(close)} " } else { @spell(close) }, @spell(close))
+  wrong = @spell(close + 1)
+  (early, late) = ("2024-02-01", "2024-03-01")
+
+  // Each row's close, day of issue and fault.
+  rows: List<(Str, Str, Str)> = match @rng.below(16) {
+    0 => [(right, "", ""), (again, "", "")]
+    1 => [("99", "", "superseded"), (wrong, early, "superseded"), (right, late, "")]
+    2 => [(right, "", "conflict"), (wrong, "", "conflict")]
+    3 => [(right, "", "superseded"), ("cancel", early, "cancellation")]
+    4 => [(right, "", "superseded"), (right, late, ""), (again, late, "")]
+    5 => [(right, "", "superseded"), (right, late, "conflict"), ("cancel", late, "conflict")]
+    6 => [("cancel", early, "superseded"), (right, late, "")]
+    7 => [(right, "", "superseded"), ("0.00", early, "bad_price")]
+    else => [(right, "", "")]
   }
 
-  @price_rows.append(rows.map(row => "{key},{row}"))
-  @reasons.append(reasons)
-  if not stands { return }
-  match @holders[day][slot] {
-    some(company) => @companies[company].prices.push(Price { day, slot, close })
-    none => @reasons.push("unlisted")
+  for (written, issued, fault) in rows {
+    @filings.push(Filing { day, slot, close: written, issued, fault })
   }
+
+  if @holders[day][slot] is some(company) and rows.any(((_, _, fault)) => fault == "") {
+    @companies[company].prices.push(Price { day, slot, close })
+  }
+}
+
+// Of the rows that have a day's true price, the first to be read is the one that counts.
+fn Exchange.first_filing(self, day: Int, slot: Int) -> read Filing {
+  @filings.first_where(row => row.day == day and row.slot == slot and row.fault == "")
+    else panic("a true price was filed")
+}
+
+fn Exchange.companies_in_order(self) -> List<Company> {
+  @companies.sorted_by(company => (company.listed, company.name[..]))
 }
 
 // This differs between two days unless they're in one assignment of the symbol. A relisting starts
@@ -162,25 +271,62 @@ pub fn Exchange.symbols(self) -> List<Text> {
   lines
 }
 
-// The columns as far as the factor.
-pub fn Exchange.history(self) -> List<Text> {
-  @companies.flat_map(company => company.prices.map(price => {
+pub fn Exchange.instruments(self) -> List<Text> {
+  @companies_in_order().map(company => {
+    ending = match (company.left, company.merger) {
+      (none, _) => ",trading,,"
+      (some(left), none) => "{date(left - 1)},delisted,,"
+      (some(left), some(merger)) =>
+        "{date(left - 1)},merged,{@companies[merger.buyer].name},{merger.ratio}"
+    }
+
+    "{company.name},{market(company.slot)},{symbol(company.slot)},{date(company.listed)},{ending}"
+  })
+}
+
+pub fn Exchange.history(self, places: Size) -> List<Text> {
+  @companies_in_order().flat_map(company => company.prices.map(price => {
+    row = @first_filing(price.day, price.slot)
     common = price.top.gcd(price.bottom)
-    "{company.name},{date(price.day)},{market(price.slot)},{symbol(price.slot)},{price.close},"
-      + "{price.top / common},{price.bottom / common}"
+    adjusted = rounded(price.close * price.top, 1000 * price.bottom, places)
+    "{company.name},{date(price.day)},{market(price.slot)},{symbol(price.slot)},{row.close},"
+      + "{price.top / common},{price.bottom / common},{adjusted},{row.origin}"
   }))
 }
 
-// The columns before the ratio.
+pub fn Exchange.set_aside(self) -> List<Text> {
+  var lines = List<Text>()
+  for row in @filings {
+    reason: Str = if row.fault != "" {
+      row.fault
+    } else if @first_filing(row.day, row.slot).origin != row.origin {
+      "duplicate"
+    } else if @holders[row.day][row.slot] is none {
+      "unlisted"
+    } else {
+      continue
+    }
+
+    lines.push(
+      "{row.origin},{reason},{date(row.day)},{market(row.slot)},{symbol(row.slot)},{row.close},"
+    )
+  }
+
+  lines
+}
+
 pub fn Exchange.jumps(self) -> List<Text> {
   var lines = List<Text>()
-  for company in @companies {
+  for company in @companies_in_order() {
     for at in 1..company.prices.size {
       (one, next) = (company.prices[at - 1], company.prices[at])
       (before, after) = (one.close * one.top * next.bottom, next.close * next.top * one.bottom)
       if 10 * max(before, after) <= 14 * min(before, after) { continue }
-      ends = [one, next].map(price => "{date(price.day)},{symbol(price.slot)},{price.close}")
-      lines.push("{company.name},{ends.join(",")}")
+      ends = [one, next].map(price => {
+        "{date(price.day)},{symbol(price.slot)},{@first_filing(price.day, price.slot).close}"
+      })
+
+      lines.push("{company.name},{ends.join(",")},{rounded(after, before, 6)}")
     }
   }
 

@@ -170,21 +170,20 @@ test "a merger ends one history, and names its successor" with scenarios {
   })
 }
 
-// Returns a range of columns from a file whose cells have no commas, with its rows sorted.
-fn columns(name: Str, first: Size, end: Size) -> List<Text> {
-  output(name)[1..].map(line => line.split(',').list()[first..end].join(",")).sorted()
-}
-
 test "recovers the true history of a made-up exchange" (seed: u32) with scenarios {
   truth = Exchange.new(seed)
-  with_input(truth.notice_rows.map(row => row[..]), truth.price_rows.map(row => row[..]), () => {
-    result = run_command(command)
+  places = Size(seed % 7)
+  scenarios.run(main, autostart: false, () => {
+    for file in truth.files { write_file(file.name, file.contents) }
+    inputs = truth.files.map(file => "{file.option} {file.name}").join(" ")
+    result = run_command("{inputs} --places {places} --out out")
     expect result.stderr == "" and result.exit_code == 0
     expect output("symbols.csv")[1..] == truth.symbols()
-    expect columns("history.csv", 0, 7) == truth.history().sorted()
-    expect columns("set_aside.csv", 2, 3) == truth.reasons.sorted()
-    expect columns("gaps.csv", 0, 6) == truth.gaps().sorted()
-    expect columns("jumps.csv", 0, 7) == truth.jumps().sorted()
+    expect output("instruments.csv")[1..] == truth.instruments()
+    expect output("history.csv")[1..] == truth.history(places)
+    expect output("set_aside.csv")[1..] == truth.set_aside()
+    expect output("gaps.csv")[1..].sorted() == truth.gaps().sorted()
+    expect output("jumps.csv")[1..] == truth.jumps()
   })
 }
 
