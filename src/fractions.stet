@@ -17,27 +17,72 @@ pub fn Fraction.of(numerator: u64, denominator: u64 = 1) -> Fraction {
   Fraction { numerator: Nat.from_u64(numerator), denominator: Nat.from_u64(denominator) }
 }
 
-// Accepts digits with at most one point among them, unless they're all zeros.
+// Digits with at most one point among them, that aren't all zeros.
+pub spec fn is_number(text: [u8]) -> Bool {
+  (every byte in digits_of(text) { '0' <= byte <= '9' }) and top_of(text) > 0
+}
+
+// A decimal stands for top / bottom, so 12.50 is 1250 / 100.
+pub spec fn top_of(text: [u8]) -> Int { value_of_digits(digits_of(text), 10) }
+
+pub spec fn bottom_of(text: [u8]) -> Int {
+  claim result > 0
+
+  big.power(10, if text.find('.') is some(point) { text.size - point - 1 } else { 0 })
+}
+
+spec fn digits_of(text: [u8]) -> [u8] {
+  if text.find('.') is some(point) { text[..point] + text[point + 1..] } else { text }
+}
+
+pub spec fn Fraction.is_decimal(self, text: [u8]) -> Bool { @equals(top_of(text), bottom_of(text)) }
+
 pub fn is_positive_decimal(text: Str) -> Bool {
+  claim result == is_number(text)
+
+  proof positive_digits(digits_of(text))
   text.bytes.all(byte => byte.is_digit() or byte == '.')
     and text.bytes.count(byte => byte == '.') <= 1
     and text.bytes.any(byte => byte is '1'..='9')
 }
 
+proof fn positive_digits(number: [u8]) {
+  claim if every byte in number { '0' <= byte <= '9' } {
+    (value_of_digits(number, 10) > 0) == any byte in number { byte != '0' }
+  }
+}
+
 pub fn parse_decimal(text: Str) -> Fraction? {
+  // Every positive decimal is read, as exactly the number that was written, and nothing else is.
+  claim (result is not none) == is_number(text)
+  claim if result is some(number) { number.is_decimal(text) }
+
   if not is_positive_decimal(text) { return none }
   (whole, after_point) = text.cut('.')
   decimals = after_point else ""
   numerator = try Nat.parse_decimal("{whole}{decimals}", system.no_limit)
-  if numerator.is_zero() { panic("a positive decimal has a digit that isn't 0") }
-
   Fraction { numerator, denominator: power_of_ten(decimals.size) }
 }
 
 fn power_of_ten(exponent: Size) -> Nat { Nat.from_u64(10).pow(exponent) }
 
+// Two numbers with a colon between them.
+pub spec fn is_two_numbers(text: [u8]) -> Bool {
+  text.find(':') is some(colon) and is_number(text[..colon]) and is_number(text[colon + 1..])
+}
+
+// Says that the fraction is exactly the number before the colon over the one after it.
+pub spec fn Fraction.is_ratio(self, text: [u8]) -> Bool {
+  colon = text.find(':') else return false
+  (left, right) = (text[..colon], text[colon + 1..])
+  @equals(top_of(left) * bottom_of(right), bottom_of(left) * top_of(right))
+}
+
 // Reads a ratio such as 3:2 or 1.05:1.
 pub fn parse_ratio(text: Str) -> Fraction? {
+  claim (result is not none) == is_two_numbers(text)
+  claim if result is some(ratio) { ratio.is_ratio(text) }
+
   (left, right) = text.cut(':')
   (try parse_decimal(left)).over(try parse_decimal(try right)).reduced()
 }

@@ -133,7 +133,34 @@ table Kind | columns: Str {
   holiday  | ""
 }
 
+spec fn Terms.names(self, ticker: Ticker?, symbol: Str) -> Bool {
+  match ticker {
+    some(named) => named.market == @market and named.symbol == symbol
+    none => symbol == ""
+  }
+}
+
+spec fn Terms.has_symbols(self, was: Ticker?, now: Ticker?) -> Bool {
+  @names(was, @old_symbol) and @names(now, @new_symbol)
+}
+
 fn Terms.event(self) -> Event {
+  // The event has the kind, the symbols and exactly the ratio that were written.
+  claim if succeeds {
+    match result {
+      :list(now) => @kind == "list" and @names(now, @new_symbol)
+      :delist(was) => @kind == "delist" and @names(was, @old_symbol)
+      :rename(was, now) => @kind == "rename" and @has_symbols(was, now)
+      :relist(now, name) => @kind == "relist" and @names(now, @new_symbol) and name == @instrument
+      :merge(was, now, ratio) => @kind == "merge"
+        and @has_symbols(was, now)
+        and if ratio is some(terms) { terms.is_ratio(@ratio) } else { @ratio == "" }
+      :split(was, now, ratio) =>
+        @kind == "split" and @has_symbols(was, now) and ratio.is_ratio(@ratio)
+      :holiday(market) => @kind == "holiday" and market == @market
+    }
+  }
+
   kind = Kind.from_name(@kind) else fail Mistake {
     message: "kind must be one of {Kind.all.map(each => each.name).join(", ")}",
   }

@@ -91,6 +91,8 @@ fn fate(quote: Quote, standing: Standing, symbols: SymbolTable) -> Fate {
 }
 
 pub fn Assigned.close(self) -> Fraction {
+  claim result.is_decimal(@quote.close.trim())
+
   fractions.parse_decimal(@quote.close.trim()) else panic("a bad price is set aside")
 }
 
