@@ -17,10 +17,12 @@ pub fn Fraction.of(numerator: u64, denominator: u64 = 1) -> Fraction {
   Fraction { numerator: Nat.from_u64(numerator), denominator: Nat.from_u64(denominator) }
 }
 
-// Digits with at most one point among them, that aren't all zeros.
-pub spec fn is_number(text: [u8]) -> Bool {
-  (every byte in digits_of(text) { '0' <= byte <= '9' }) and top_of(text) > 0
+// Digits with at most one point among them.
+pub spec fn is_plain(text: [u8]) -> Bool {
+  every byte in digits_of(text) { '0' <= byte <= '9' }
 }
+
+pub spec fn is_number(text: [u8]) -> Bool { is_plain(text) and top_of(text) > 0 }
 
 // A decimal stands for top / bottom, so 12.50 is 1250 / 100.
 pub spec fn top_of(text: [u8]) -> Int { value_of_digits(digits_of(text), 10) }
@@ -129,16 +131,49 @@ fn divide_exactly(number: Nat, divisor: Nat) -> Nat {
   division.quotient
 }
 
+// Says that units / scale is at most half a unit too high, and less than half a unit too low.
+spec fn Fraction.rounds_to(self, units: Int, scale: Int) -> Bool {
+  error = units * @denominator.value() - scale * @numerator.value()
+  -@denominator.value() < 2 * error <= @denominator.value()
+}
+
 // Returns the nearest decimal with that many places. A half is rounded up.
 pub fn Fraction.to_decimal(self, places: Size) -> Text {
-  division =
-    @numerator.mul(power_of_ten(places)).div_rem(@denominator) else panic("a denominator isn't 0")
+  claim is_plain(result) and bottom_of(result) == big.power(10, places)
+  claim @rounds_to(top_of(result), bottom_of(result))
+
+  with_point(@nearest_units(power_of_ten(places)), places)
+}
+
+fn Fraction.nearest_units(self, scale: Nat) -> Nat {
+  claim @rounds_to(result.value(), scale.value())
+
+  division = @numerator.mul(scale).div_rem(@denominator) else panic("a denominator isn't 0")
   rounds_up = division.remainder.add(division.remainder).compare(@denominator) >= 0
-  units = if rounds_up { division.quotient.add(Nat.from_u64(1)) } else { division.quotient }
+  if rounds_up { division.quotient.add(Nat.from_u64(1)) } else { division.quotient }
+}
+
+fn with_point(units: Nat, places: Size) -> Text {
+  claim is_plain(result) and bottom_of(result) == big.power(10, places)
+  claim top_of(result) == units.value()
 
   var digits = units.decimal().pad_start(places + 1, '0')
+  spec padded = digits
+  proof decimal_back(units.value())
+  proof leading_zeros(padded, decimal(units.value()))
   if places > 0 { digits.insert(digits.size - places, ".") }
+  prove digits_of(digits) == padded
   digits
+}
+
+proof fn leading_zeros(padded: [u8], number: [u8]) {
+  require padded.size >= number.size and padded[padded.size - number.size..] == number
+  require every at in 0..padded.size - number.size { padded[at] == '0' }
+  claim value_of_digits(padded, 10) == value_of_digits(number, 10)
+
+  if padded.size > 0 {
+    leading_zeros(padded[..padded.size - 1], number[..max(number.size - 1, 0)])
+  }
 }
 
 pub fn Fraction.to_ratio(self) -> Text { "{@numerator}:{@denominator}" }
