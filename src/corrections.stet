@@ -16,13 +16,31 @@ pub const cancel = "cancel"
 // An original comes before any correction.
 fn rank(issued: Day?) -> Int { issued else Int.min_value() }
 
-spec fn is_later(one: Day?, other: Day?) -> Bool {
+pub spec fn is_later(one: Day?, other: Day?) -> Bool {
   one is some(day) and if other is some(other_day) { day > other_day } else { true }
+}
+
+// The standing that a version ought to have.
+pub spec fn due<C: Equal>(versions: [Version<C>], at: Int) -> Standing {
+  version = versions.get(at) else return :current
+  if any other in versions { is_later(other.issued, version.issued) } { return :superseded }
+  if any other in versions {
+    other.issued == version.issued and other.content != version.content
+  } {
+    return :conflict
+  }
+
+  if any earlier in 0..at { versions[earlier].issued == version.issued } {
+    :duplicate
+  } else {
+    :current
+  }
 }
 
 // Returns the standing of each version, in the same order.
 pub fn standings<C: Equal>(versions: [Version<C>]) -> List<Standing> {
   claim result.size == versions.size
+  claim every at in 0..versions.size { result[at] == due(versions, at) }
 
   // A version is superseded if, and only if, another was issued later.
   claim every at, version in versions {

@@ -57,13 +57,84 @@ proof fn positive_digits(number: [u8]) {
 pub fn parse_decimal(text: Str) -> Fraction? {
   // Every positive decimal is read, as exactly the number that was written, and nothing else is.
   claim (result is not none) == is_number(text)
-  claim if result is some(number) { number.is_decimal(text) }
+  claim if result is some(number) { number.is_decimal(text) and is_shortest(number) }
 
   if not is_positive_decimal(text) { return none }
   (whole, after_point) = text.cut('.')
-  decimals = after_point else ""
+
+  // Dropping the last zeros makes 7.5 and 7.50 the same Fraction, with no unproved gcd.
+  var decimals: Str = after_point else ""
+  while decimals.ends_with("0") {
+    invariant is_shortened(text, whole, decimals)
+
+    spec longer = decimals
+    decimals = decimals[..decimals.size - 1]
+    proof drop_zero(text, whole, longer)
+  }
+
   numerator = try Nat.parse_decimal("{whole}{decimals}", system.no_limit)
+  proof powers_of_ten(decimals.size)
   Fraction { numerator, denominator: power_of_ten(decimals.size) }
+}
+
+spec fn is_shortened(text: [u8], whole: [u8], decimals: [u8]) -> Bool {
+  (every byte in whole + decimals { '0' <= byte <= '9' })
+    and value_of_digits(whole + decimals, 10) > 0
+    and value_of_digits(whole + decimals, 10) * bottom_of(text)
+      == top_of(text) * big.power(10, decimals.size)
+}
+
+proof fn drop_zero(text: [u8], whole: [u8], decimals: [u8]) {
+  require is_shortened(text, whole, decimals), decimals.last() == '0'
+  claim is_shortened(text, whole, decimals[..decimals.size - 1])
+
+  prove (whole + decimals)[..whole.size + decimals.size - 1]
+    == whole + decimals[..decimals.size - 1]
+}
+
+spec fn is_power_of_ten(number: Int) -> Bool {
+  if number < 10 { number == 1 } else { number % 10 == 0 and is_power_of_ten(number / 10) }
+}
+
+proof fn powers_of_ten(exponent: Int) { claim is_power_of_ten(big.power(10, exponent)) }
+
+// A decimal with no needless zeros after its point.
+pub spec fn is_shortest(number: Fraction) -> Bool {
+  is_power_of_ten(number.denominator.value())
+    and (number.denominator.value() == 1 or number.numerator.value() % 10 != 0)
+}
+
+pub spec fn is_same_number(one: [u8], other: [u8]) -> Bool {
+  top_of(one) * bottom_of(other) == top_of(other) * bottom_of(one)
+}
+
+// Two decimals are read as equal fractions if, and only if, they're the same number.
+pub proof fn read_alike(one: Fraction, one_text: [u8], other: Fraction, other_text: [u8]) {
+  require one.is_decimal(one_text), is_shortest(one)
+  require other.is_decimal(other_text), is_shortest(other)
+  claim (one == other) == is_same_number(one_text, other_text)
+
+  one.numerator.equals_by_value(other.numerator)
+  one.denominator.equals_by_value(other.denominator)
+  prove is_same_number(one_text, other_text)
+    == one.equals(other.numerator.value(), other.denominator.value())
+  one_shortest(
+    one.numerator.value(),
+    one.denominator.value(),
+    other.numerator.value(),
+    other.denominator.value(),
+  )
+}
+
+proof fn one_shortest(a: Int, b: Int, c: Int, d: Int) {
+  require is_power_of_ten(b), is_power_of_ten(d)
+  claim if a * d == c * b and (b <= d or a % 10 != 0) and (d <= b or c % 10 != 0) {
+    a == c and b == d
+  }
+
+  decreases b
+
+  if b >= 10 and d >= 10 { one_shortest(a, b / 10, c, d / 10) }
 }
 
 fn power_of_ten(exponent: Size) -> Nat { Nat.from_u64(10).pow(exponent) }

@@ -1,9 +1,9 @@
 // Decides where each price row goes: into an instrument's history, or aside with a reason.
-import ./corrections { Standing, Version }
-import ./days { Day }
+import ./corrections { Standing }
 import ./fractions { Fraction }
 import ./prices { Flaw, Quote, Row }
-import ./symbols { InstrumentId, SymbolTable, Ticker }
+import ./rivals
+import ./symbols { InstrumentId, SymbolTable }
 
 pub type Reason = unreadable(Flaw) | not_current(Standing) | cancellation | bad_price | unlisted
 
@@ -56,7 +56,7 @@ pub fn place(take rows: List<Row>, symbols: SymbolTable) -> Placement {
   // A good price isn't set aside on a false pretext.
   claim every entry in result.set_aside { is_justified(entry, symbols) }
 
-  standings = standings_of(rows)
+  standings = rivals.standings_of(rows)
   var assigned = List<Assigned>(), set_aside = List<SetAside>()
   for at, row in take rows {
     invariant every one: Row {
@@ -94,41 +94,4 @@ pub fn Assigned.close(self) -> Fraction {
   claim result.is_decimal(@quote.close.trim())
 
   fractions.parse_decimal(@quote.close.trim()) else panic("a bad price is set aside")
-}
-
-// Returns each row's standing among the rows for the same ticker and day.
-fn standings_of(rows: [Row]) -> List<Standing> {
-  var by_ticker = Map<Ticker, List<(Day, Size)>>()
-  for at, row in rows {
-    if row is :quote(quote) {
-      by_ticker.get_or_insert(quote.ticker.value, []).push((quote.day, at))
-    }
-  }
-
-  var standings = List.filled(rows.size, Standing.current)
-  for _, edit positions in by_ticker {
-    positions.sort()
-    for rivals in positions.chunks_by(((day, _)) => day) {
-      if rivals.size == 1 { continue }
-      for rival, standing in corrections.standings(rivals.map(((_, at)) => version_of(rows[at]))) {
-        standings[rivals[rival].1] = standing
-      }
-    }
-  }
-
-  standings
-}
-
-// What a quote says, in a form in which 10.5 and 10.50 are the same.
-type Content = price(Fraction) | other(Text)
-
-fn version_of(row: Row) -> Version<Content> {
-  :quote(quote) = row else panic("only quotes have rivals")
-  close = quote.close.trim()
-  content: Content = match fractions.parse_decimal(close) {
-    some(price) => :price(price.reduced())
-    none => :other(close)
-  }
-
-  Version { issued: quote.issued, content }
 }

@@ -38,6 +38,13 @@ test "a repeated price counts once, and of prices that differ none is picked" {
   expect fates(["2024-01-02,X,A,7", "2024-01-02,X,A,8"]) == ["conflict", "conflict"]
 }
 
+test "only the zeros that don't change a price are ignored" {
+  expect fates(["2024-01-02,X,A,100", "2024-01-02,X,A,{each("100.", "100.00", "0100.0")}"])
+    == ["a", "duplicate"]
+  expect fates(["2024-01-02,X,A,100", "2024-01-02,X,A,{each("1", "10.0", "1.00", "100.01")}"])
+    == ["conflict", "conflict"]
+}
+
 test "the latest correction is assigned, and what it replaces is set aside" {
   expect fates(["2024-01-02,X,A,9,2024-03-01", "2024-01-02,X,A,7", "2024-01-02,X,A,8,2024-02-01"])
     == ["a", "superseded", "superseded"]

@@ -1,0 +1,254 @@
+// Finds the price rows that are for the same ticker and day, and has corrections.stet choose.
+import ./corrections { Standing, Version, is_later }
+import ./days { Day }
+import ./fractions { Fraction }
+import ./prices { Quote, Row }
+import ./runs
+import ./symbols { Ticker }
+
+pub spec fn are_rivals(one: Quote, other: Quote) -> Bool {
+  one.ticker.value == other.ticker.value and one.day == other.day
+}
+
+// Two closes agree if they're the same number, or the same words.
+pub spec fn agree(one: [u8], other: [u8]) -> Bool {
+  opaque
+
+  if fractions.is_number(one) and fractions.is_number(other) {
+    fractions.is_same_number(one, other)
+  } else {
+    one == other
+  }
+}
+
+pub spec fn replaces(row: Row, quote: Quote) -> Bool {
+  row is :quote(other) and are_rivals(other, quote) and is_later(other.issued, quote.issued)
+}
+
+// A quote ties with its own row too.
+pub spec fn ties(row: Row, quote: Quote) -> Bool {
+  row is :quote(other) and are_rivals(other, quote) and other.issued == quote.issued
+}
+
+pub spec fn disputes(row: Row, quote: Quote) -> Bool {
+  ties(row, quote) and row is :quote(other) and not agree(other.close.trim(), quote.close.trim())
+}
+
+// The standing that a row ought to have. Only the choice among duplicates depends on the order.
+pub spec fn due(rows: [Row], at: Int) -> Standing {
+  opaque
+
+  some(:quote(quote)) = rows.get(at) else return :current
+  if rows.any(row => replaces(row, quote)) { return :superseded }
+  if rows.any(row => disputes(row, quote)) { return :conflict }
+  if any earlier in 0..at { ties(rows[earlier], quote) } { :duplicate } else { :current }
+}
+
+// Returns each row's standing among the rows for the same ticker and day.
+pub fn standings_of(rows: [Row]) -> List<Standing> {
+  claim result.size == rows.size
+  claim every at in 0..rows.size { result[at] == due(rows, at) }
+
+  var by_ticker = positions_by_ticker(rows)
+  var standings = List.filled(rows.size, Standing.current)
+  for _, edit positions in by_ticker {
+    invariant are_current_or_due(standings, rows)
+    invariant every at, row in rows {
+      if row is :quote(quote) and not _rest.has(quote.ticker.value) {
+        standings[at] == due(rows, at)
+      }
+    }
+
+    positions.sort()
+    settle_ticker(rows, positions, edit standings)
+  }
+
+  standings
+}
+
+// A quote's day, and its place among the rows.
+type Position = (Day, Size)
+
+fn day_of(position: Position) -> Day { position.0 }
+
+fn positions_by_ticker(rows: [Row]) -> Map<Ticker, List<Position>> {
+  claim every ticker, positions in result { lists_quotes(positions, rows, ticker, rows.size) }
+  claim every row in rows {
+    if row is :quote(quote) { result.has(quote.ticker.value) }
+  }
+
+  var by_ticker = Map<Ticker, List<Position>>()
+  for at, row in rows {
+    invariant every ticker, positions in by_ticker { lists_quotes(positions, rows, ticker, at) }
+    invariant every done in 0..at {
+      if rows[done] is :quote(quote) { by_ticker.has(quote.ticker.value) }
+    }
+
+    if row is :quote(quote) {
+      by_ticker.get_or_insert(quote.ticker.value, []).push((quote.day, at))
+    }
+  }
+
+  by_ticker
+}
+
+fn settle_ticker(rows: [Row], positions: [Position], edit standings: [Standing]) {
+  proved require are_current_or_due(standings, rows) and has_all_rivals(positions, rows)
+  claim only_mends(standings, old standings, rows)
+  claim every (_, at) in positions { standings[at] == due(rows, at) }
+
+  by_day = positions.chunks_by(day_of)
+  proof runs.cover_all(positions, day_of)
+  for run, rivals in by_day {
+    invariant only_mends(standings, old standings, rows)
+    invariant every i, position in positions {
+      if i < runs.start(by_day, run) { standings[position.1] == due(rows, position.1) }
+    }
+
+    proof runs.run_at(positions, day_of, run)
+    proof one_day(rows, positions, runs.start(by_day, run), runs.start(by_day, run + 1))
+    settle_day(rows, rivals, edit standings)
+  }
+}
+
+fn settle_day(rows: [Row], rivals: [Position], edit standings: [Standing]) {
+  proved require are_current_or_due(standings, rows) and has_all_rivals(rivals, rows)
+  proved require every (day, _) in rivals { day == rivals[0].0 }
+  claim only_mends(standings, old standings, rows)
+  claim every (_, at) in rivals { standings[at] == due(rows, at) }
+
+  if rivals.size == 1 { return }
+  versions = rivals.map(((_, at)) => version_of(rows[at]))
+  chosen = corrections.standings(versions)
+  prove every i, rival in rivals { chosen[i] == due(rows, rival.1) } by {
+    choice_is_due(rows, rivals, versions, i)
+  }
+
+  for rival, standing in chosen { standings[rivals[rival].1] = standing }
+}
+
+// What a quote says, in a form in which 10.5 and 10.50 are the same.
+type Content = price(Fraction) | other(Text)
+
+fn version_of(row: Row) -> Version<Content> {
+  claim is_version_of(result, row)
+
+  :quote(quote) = row else panic("only quotes have rivals")
+  close = quote.close.trim()
+  content: Content = match fractions.parse_decimal(close) {
+    some(price) => :price(price)
+    none => :other(close)
+  }
+
+  Version { issued: quote.issued, content }
+}
+
+spec fn are_current_or_due(standings: [Standing], rows: [Row]) -> Bool {
+  standings.size == rows.size
+    and every at, standing in standings { standing is :current or standing == due(rows, at) }
+}
+
+spec fn only_mends(standings: [Standing], before: [Standing], rows: [Row]) -> Bool {
+  standings.size == before.size
+    and every at, standing in standings { standing == before[at] or standing == due(rows, at) }
+}
+
+spec fn ticker_at(rows: [Row], at: Int) -> Ticker? {
+  if rows.get(at) is some(:quote(quote)) { quote.ticker.value } else { none }
+}
+
+spec fn is_true(position: Position, rows: [Row]) -> Bool {
+  rows.get(position.1) is some(:quote(quote)) and quote.day == position.0
+}
+
+// Says that the positions are those of the ticker's quotes before `end`, once each.
+spec fn lists_quotes(positions: [Position], rows: [Row], ticker: Ticker, end: Int) -> Bool {
+  (every one in positions {
+    one.1 < end and is_true(one, rows) and ticker_at(rows, one.1) == ticker
+  })
+    and (every j in 0..positions.size {
+      every i in 0..j { positions[i].1 != positions[j].1 }
+    })
+    and every at in 0..end {
+      if ticker_at(rows, at) == ticker {
+        any position in positions { position.1 == at }
+      }
+    }
+}
+
+// Says that the positions are one ticker's, in order, and take in all the rivals of their quotes.
+spec fn has_all_rivals(positions: [Position], rows: [Row]) -> Bool {
+  (every j in 0..positions.size {
+    every i in 0..j { positions[i] < positions[j] }
+  })
+    and (every one in positions {
+      is_true(one, rows) and ticker_at(rows, one.1) == ticker_at(rows, positions[0].1)
+    })
+    and every one in positions {
+      every at, row in rows {
+        if row is :quote(a) and rows[one.1] is :quote(b) and are_rivals(a, b) {
+          any other in positions { other.1 == at }
+        }
+      }
+    }
+}
+
+proof fn one_day(rows: [Row], positions: [Position], from: Int, to: Int) {
+  require has_all_rivals(positions, rows), runs.is_run(positions, day_of, from, to)
+  claim has_all_rivals(positions[from..to], rows)
+}
+
+spec fn says(close: [u8], content: Content) -> Bool {
+  opaque
+
+  match content {
+    :price(price) =>
+      fractions.is_number(close) and price.is_decimal(close) and fractions.is_shortest(price)
+    :other(words) => not fractions.is_number(close) and words == close
+  }
+}
+
+proof fn contents_agree(one: [u8], first: Content, other: [u8], second: Content) {
+  about says(one, first), says(other, second)
+  claim if says(one, first) and says(other, second) { (first == second) == agree(one, other) }
+
+  if says(one, first) and says(other, second) and first is :price(a) and second is :price(b) {
+    fractions.read_alike(a, one, b, other)
+  }
+}
+
+spec fn is_version_of(version: Version<Content>, row: Row) -> Bool {
+  row is :quote(quote)
+    and version.issued == quote.issued
+    and says(quote.close.trim(), version.content)
+}
+
+proof fn choice_is_due(rows: [Row], rivals: [Position], versions: [Version<Content>], i: Int) {
+  require has_all_rivals(rivals, rows), every (day, _) in rivals { day == rivals[0].0 }
+  require 0 <= i < rivals.size, versions.size == rivals.size
+  require every j, rival in rivals { is_version_of(versions[j], rows[rival.1]) }
+  claim corrections.due(versions, i) == due(rows, rivals[i].1)
+
+  :quote(quote) = rows[rivals[i].1] else return
+  prove every j, rival in rivals {
+    replaces(rows[rival.1], quote) == is_later(versions[j].issued, quote.issued)
+  }
+
+  prove every j, rival in rivals {
+    ties(rows[rival.1], quote) == (versions[j].issued == quote.issued)
+  }
+
+  prove every j, rival in rivals {
+    disputes(rows[rival.1], quote)
+      == (versions[j].issued == quote.issued and versions[j].content != versions[i].content)
+  }
+
+  prove rows.any(row => replaces(row, quote))
+    == any other in versions { is_later(other.issued, quote.issued) }
+  prove rows.any(row => disputes(row, quote)) == any other in versions {
+    other.issued == quote.issued and other.content != versions[i].content
+  }
+
+  prove (any earlier in 0..rivals[i].1 { ties(rows[earlier], quote) })
+    == any earlier in 0..i { versions[earlier].issued == quote.issued }
+}
