@@ -2,8 +2,8 @@
 import ./corrections { Standing }
 import ./fractions { Fraction }
 import ./prices { Flaw, Quote, Row }
-import ./rivals
-import ./symbols { InstrumentId, SymbolTable }
+import ./rivals { is_disputed, is_replaced, stands, ties }
+import ./symbols { InstrumentId, SymbolTable, Ticker }
 
 pub type Reason = unreadable(Flaw) | not_current(Standing) | cancellation | bad_price | unlisted
 
@@ -32,17 +32,35 @@ spec fn is_with_holder(price: Assigned, symbols: SymbolTable) -> Bool {
   symbols.holder(price.quote.ticker.value, price.quote.day) == price.instrument
 }
 
-// That a quote has a rival, and isn't current, is only tested.
-spec fn is_justified(entry: SetAside, symbols: SymbolTable) -> Bool {
-  :quote(quote) = entry.row else return entry.reason is :unreadable(_)
-  match entry.reason {
-    :unreadable(_) => false
-    :not_current(standing) => standing is not :current
-    :cancellation => quote.close.trim() == "cancel"
-    :bad_price => not fractions.is_positive_decimal(quote.close.trim())
-    :unlisted => symbols.holder(quote.ticker.value, quote.day) is none
+spec fn is_good(quote: Quote, rows: [Row], symbols: SymbolTable) -> Bool {
+  stands(quote, rows)
+    and fractions.is_number(quote.close.trim())
+    and symbols.holder(quote.ticker.value, quote.day) is not none
+}
+
+spec fn is_repeated(quote: Quote, rows: [Row]) -> Bool {
+  any at, row in rows {
+    row == :quote(quote) and any earlier in 0..at { ties(rows[earlier], quote) }
   }
 }
+
+spec fn is_justified(entry: SetAside, rows: [Row], symbols: SymbolTable) -> Bool {
+  :quote(quote) =
+    entry.row else return entry.row is :unreadable(line) and entry.reason == :unreadable(line.flaw)
+
+  close = quote.close.trim()
+  match entry.reason {
+    :unreadable(_) | :not_current(:current) => false
+    :not_current(:superseded) => is_replaced(quote, rows)
+    :not_current(:conflict) => not is_replaced(quote, rows) and is_disputed(quote, rows)
+    :not_current(:duplicate) => stands(quote, rows) and is_repeated(quote, rows)
+    :cancellation => stands(quote, rows) and close == "cancel"
+    :bad_price => stands(quote, rows) and close != "cancel" and not fractions.is_number(close)
+    :unlisted => stands(quote, rows) and symbols.holder(quote.ticker.value, quote.day) is none
+  }
+}
+
+spec fn slot_of(price: Assigned) -> (Ticker, Int) { (price.quote.ticker.value, price.quote.day) }
 
 pub fn place(take rows: List<Row>, symbols: SymbolTable) -> Placement {
   // Every row is assigned once or set aside, unchanged, and no row is made up.
@@ -53,8 +71,21 @@ pub fn place(take rows: List<Row>, symbols: SymbolTable) -> Placement {
   // A price only goes to the instrument that had its symbol on its day.
   claim every price in result.assigned { is_with_holder(price, symbols) }
 
-  // A good price isn't set aside on a false pretext.
-  claim every entry in result.set_aside { is_justified(entry, symbols) }
+  // A price that was superseded, canceled or disputed is never assigned, and nor is a bad one.
+  claim every price in result.assigned { is_good(price.quote, old rows, symbols) }
+
+  // Every good price is assigned, or another row that says the same is.
+  claim every row in old rows {
+    if row is :quote(quote) and is_good(quote, old rows, symbols) {
+      any price in result.assigned { ties(row, price.quote) }
+    }
+  }
+
+  // A ticker has one price at most on a day.
+  claim result.assigned.all_distinct(slot_of)
+
+  // The reason for setting a row aside is true.
+  claim every entry in result.set_aside { is_justified(entry, old rows, symbols) }
 
   standings = rivals.standings_of(rows)
   var assigned = List<Assigned>(), set_aside = List<SetAside>()
@@ -63,6 +94,23 @@ pub fn place(take rows: List<Row>, symbols: SymbolTable) -> Placement {
       times_placed(one, assigned, set_aside) == (old rows)[..at].count(each => each == one)
     }
 
+    invariant every price in assigned {
+      is_with_holder(price, symbols) and is_good(price.quote, old rows, symbols)
+    }
+
+    invariant every entry in set_aside { is_justified(entry, old rows, symbols) }
+    invariant every price in assigned {
+      any done in 0..at { (old rows)[done] == :quote(price.quote) }
+    }
+
+    invariant assigned.all_distinct(slot_of)
+    invariant every done in 0..at {
+      if (old rows)[done] is :quote(quote) and is_good(quote, old rows, symbols) {
+        any price in assigned { ties((old rows)[done], price.quote) }
+      }
+    }
+
+    proof rivals.duplicate_has_original(old rows, at)
     match take row {
       :quote(quote) => match fate(quote, standings[at], symbols) {
         :assign(instrument) => assigned.push(Assigned { quote, instrument })

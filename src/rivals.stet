@@ -6,12 +6,12 @@ import ./prices { Quote, Row }
 import ./runs
 import ./symbols { Ticker }
 
-pub spec fn are_rivals(one: Quote, other: Quote) -> Bool {
+spec fn are_rivals(one: Quote, other: Quote) -> Bool {
   one.ticker.value == other.ticker.value and one.day == other.day
 }
 
 // Two closes agree if they're the same number, or the same words.
-pub spec fn agree(one: [u8], other: [u8]) -> Bool {
+spec fn agree(one: [u8], other: [u8]) -> Bool {
   opaque
 
   if fractions.is_number(one) and fractions.is_number(other) {
@@ -21,7 +21,7 @@ pub spec fn agree(one: [u8], other: [u8]) -> Bool {
   }
 }
 
-pub spec fn replaces(row: Row, quote: Quote) -> Bool {
+spec fn replaces(row: Row, quote: Quote) -> Bool {
   row is :quote(other) and are_rivals(other, quote) and is_later(other.issued, quote.issued)
 }
 
@@ -30,8 +30,16 @@ pub spec fn ties(row: Row, quote: Quote) -> Bool {
   row is :quote(other) and are_rivals(other, quote) and other.issued == quote.issued
 }
 
-pub spec fn disputes(row: Row, quote: Quote) -> Bool {
+spec fn disputes(row: Row, quote: Quote) -> Bool {
   ties(row, quote) and row is :quote(other) and not agree(other.close.trim(), quote.close.trim())
+}
+
+pub spec fn is_replaced(quote: Quote, rows: [Row]) -> Bool { rows.any(row => replaces(row, quote)) }
+pub spec fn is_disputed(quote: Quote, rows: [Row]) -> Bool { rows.any(row => disputes(row, quote)) }
+
+// No row for its ticker and day was issued later, and those that were issued with it agree.
+pub spec fn stands(quote: Quote, rows: [Row]) -> Bool {
+  not is_replaced(quote, rows) and not is_disputed(quote, rows)
 }
 
 // The standing that a row ought to have. Only the choice among duplicates depends on the order.
@@ -39,8 +47,8 @@ pub spec fn due(rows: [Row], at: Int) -> Standing {
   opaque
 
   some(:quote(quote)) = rows.get(at) else return :current
-  if rows.any(row => replaces(row, quote)) { return :superseded }
-  if rows.any(row => disputes(row, quote)) { return :conflict }
+  if is_replaced(quote, rows) { return :superseded }
+  if is_disputed(quote, rows) { return :conflict }
   if any earlier in 0..at { ties(rows[earlier], quote) } { :duplicate } else { :current }
 }
 
@@ -251,4 +259,30 @@ proof fn choice_is_due(rows: [Row], rivals: [Position], versions: [Version<Conte
 
   prove (any earlier in 0..rivals[i].1 { ties(rows[earlier], quote) })
     == any earlier in 0..i { versions[earlier].issued == quote.issued }
+}
+
+proof fn agreement_carries_over(one: [u8], other: [u8], third: [u8]) {
+  claim if agree(one, third) and agree(other, third) { agree(one, other) }
+}
+
+// A duplicate repeats an earlier row, which stands too.
+pub proof fn duplicate_has_original(rows: [Row], at: Int) {
+  claim if due(rows, at) is :duplicate and rows[at] is :quote(quote) {
+    any earlier in 0..at {
+      rows[earlier] is :quote(original)
+        and ties(rows[at], original)
+        and stands(original, rows)
+        and fractions.is_number(original.close.trim()) == fractions.is_number(quote.close.trim())
+    }
+  }
+
+  if due(rows, at) is not :duplicate { return }
+  :quote(quote) = rows[at] else return
+  earlier = rows[..at].find_where(row => ties(row, quote)) else return
+  :quote(original) = rows[earlier] else return
+  prove every row in rows { not disputes(row, original) } by {
+    if row is :quote(other) {
+      agreement_carries_over(other.close.trim(), original.close.trim(), quote.close.trim())
+    }
+  }
 }
