@@ -1,9 +1,12 @@
 // Replays the notices in order of date, to find the instruments and their symbols.
+part register_rules, proofs/replay
+
 import ./adjustments { Split }
 import ./days { Day }
 import ./fractions { Fraction }
 import ./input { Problem, Refused }
 import ./notices { Notice }
+import ./runs
 import ./symbols { InstrumentId, SymbolTable, Ticker }
 
 // `name` is the id of the notice that first listed the instrument. Unlike a serial number, that
@@ -29,21 +32,52 @@ pub type Register {
   by_name: Map<Text, InstrumentId> = Map(),
   holidays: Set<(Text, Day)> = Set(),
 }
+  claim every name, id in @by_name {
+    @instruments.get(Int(id)) is some(named) and named.name == name
+  }
 
 // A notice that can't be true, given the ones before it.
 type Contradiction { message: Text }
 
 // Fails with every notice that contradicts the others.
 pub fn build(all: [Notice]) -> Register {
-  var register = Register {}, problems = List<Problem>()
-  in_order = all.sorted_by(notice => (notice.day, notice.id[..]))
-  for one_day in in_order.chunks_by(notice => notice.day) {
-    problems.append(register.apply_day(one_day))
+  // A listing starts an instrument, a rename or a swap keeps it, and a relisting continues the one
+  // that it names.
+  claim if succeeds {
+    every notice in all { result.had_symbol(notice) and result.gave_symbol(notice) }
   }
 
+  // A delisting, a merger or a rename frees the symbol, and no symbol changes hands without a
+  // notice.
+  claim if succeeds { result.only_changes_by(all, all) }
+
+  // An instrument only starts with a listing, so a reused symbol never continues an old one that
+  // way.
+  claim if succeeds {
+    result.only_lists(all) and result.has_nothing_before_listing()
+  }
+
+  var register = Register {}, problems = List<Problem>()
+  in_order = all.sorted_by(notice => (notice.day, notice.id[..]))
+  by_day = in_order.chunks_by(day_of)
+  proof runs.cover_all(in_order, day_of)
+  for at, one_day in by_day {
+    invariant if problems.is_empty() {
+      register.has_replayed(up_to(in_order, runs.start(by_day, at)))
+    }
+
+    proof runs.run_at(in_order, day_of, at)
+    spec before = register
+    problems.append(register.apply_day(one_day))
+    proof next_day(before, register, in_order, runs.start(by_day, at), runs.start(by_day, at + 1))
+  }
+
+  proof all_replayed(register, in_order, all)
   if not problems.is_empty() { fail Refused { problems } }
   register
 }
+
+fn day_of(notice: Notice) -> Day { notice.day }
 
 pub fn Register.instrument(self, id: InstrumentId) -> read Instrument { @instruments[Int(id)] }
 
@@ -56,9 +90,19 @@ pub fn Register.is_holiday(self, market: Str, day: Day) -> Bool {
 type Phase = give_up | take_up | refer
 
 fn Register.apply_day(edit self, one_day: [Notice]) -> List<Problem> {
+  claim if result.is_empty() { got_through(old self, self, one_day, Phase.all.size, 0) }
+
   var problems = List<Problem>(), rejected = Set<Text>()
-  for phase in Phase.all {
-    for notice in one_day {
+  for phases_done, phase in Phase.all {
+    invariant if problems.is_empty() {
+      rejected.is_empty() and got_through(old self, self, one_day, phases_done, 0)
+    }
+
+    for at, notice in one_day {
+      invariant if problems.is_empty() {
+        rejected.is_empty() and got_through(old self, self, one_day, phases_done, at)
+      }
+
       if rejected.has(notice.id) { continue }
       @apply(phase, notice) catch Contradiction { message } {
         problems.push(Problem { source: notice.source, message: "notice {notice.id}: {message}" })
@@ -71,6 +115,8 @@ fn Register.apply_day(edit self, one_day: [Notice]) -> List<Problem> {
 }
 
 fn Register.apply(edit self, phase: Phase, notice: Notice) {
+  claim if succeeds { moved_on(old self, self, phase, notice) }
+
   match phase {
     :give_up => @give_up(notice)
     :take_up => @take_up(notice)
@@ -79,6 +125,8 @@ fn Register.apply(edit self, phase: Phase, notice: Notice) {
 }
 
 fn Register.give_up(edit self, notice: Notice) {
+  claim if succeeds { gave_up(old self, self, notice) }
+
   match notice.event {
     :delist(was) => {
       id = @release(was, notice.day)
@@ -94,6 +142,8 @@ fn Register.give_up(edit self, notice: Notice) {
 }
 
 fn Register.take_up(edit self, notice: Notice) {
+  claim if succeeds { took_up(old self, self, notice) }
+
   match notice.event {
     :list(now) => @list(notice.id, now, notice.day)
     :rename(was, now) => @assign(now, notice.day, @holder(was, notice.day - 1))
@@ -103,6 +153,8 @@ fn Register.take_up(edit self, notice: Notice) {
 }
 
 fn Register.refer(edit self, notice: Notice) {
+  claim if succeeds { referred(old self, self, notice) }
+
   match notice.event {
     :merge(was, now, ratio) => {
       absorbed = @holder(was, notice.day - 1)

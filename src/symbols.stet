@@ -61,6 +61,27 @@ pub fn SymbolTable.holder(self, ticker: Ticker, day: Int) -> InstrumentId? {
   @spans(ticker).last_where(span => span.covers(day))?.instrument
 }
 
+// Says that from that day on the ticker has passed from one holder to another, and that nothing
+// else has changed.
+pub spec fn SymbolTable.passes(
+  self,
+  before: SymbolTable,
+  ticker: Ticker,
+  day: Int,
+  from: InstrumentId?,
+  to: InstrumentId?,
+) -> Bool {
+  every other: Ticker {
+    every when: Int {
+      if other == ticker and when >= day {
+        before.holder(other, when) == from and @holder(other, when) == to
+      } else {
+        @holder(other, when) == before.holder(other, when)
+      }
+    }
+  }
+}
+
 // Gives the ticker to an instrument from that day on. Returns false, and changes nothing, unless
 // every earlier holder has given it up by then.
 pub fn SymbolTable.assign(edit self, ticker: Ticker, day: Day, instrument: InstrumentId) -> Bool {
@@ -73,6 +94,7 @@ pub fn SymbolTable.assign(edit self, ticker: Ticker, day: Day, instrument: Instr
     }
 
   claim every other: Ticker { other == ticker or @spans(other) == (old self).spans(other) }
+  claim if result { @passes(old self, ticker, day, none, instrument) }
 
   @timelines.get_or_insert(ticker, Timeline {}).assign(day, instrument)
 }
@@ -97,6 +119,7 @@ pub fn SymbolTable.release(edit self, ticker: Ticker, day: Day) -> InstrumentId?
   }
 
   claim every other: Ticker { other == ticker or @spans(other) == (old self).spans(other) }
+  claim if result is not none { @passes(old self, ticker, day, result, none) }
 
   edit timeline = @timelines.get(ticker) else return none
   timeline.release(day)
