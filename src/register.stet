@@ -1,5 +1,5 @@
 // Replays the notices in order of date, to find the instruments and their symbols.
-part register_rules, proofs/replay
+part register_rules, proofs/replay, proofs/one_ticker
 
 import ./adjustments { Split }
 import ./days { Day }
@@ -51,11 +51,14 @@ pub fn build(all: [Notice]) -> Register {
   // notice.
   claim if succeeds { result.only_changes_by(all, all) }
 
-  // An instrument only starts with a listing, so a reused symbol never continues an old one that
-  // way.
+  // Every instrument comes from a listing, and had no symbol before it. So a listing that reuses a
+  // symbol never continues the instrument that had it.
   claim if succeeds {
     result.only_lists(all) and result.has_nothing_before_listing()
   }
+
+  // An instrument has one symbol at most on a day, so two companies are never joined into one.
+  claim if succeeds { result.symbols.has_one_ticker_each() }
 
   var register = Register {}, problems = List<Problem>()
   in_order = all.sorted_by(notice => (notice.day, notice.id[..]))

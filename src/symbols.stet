@@ -61,6 +61,19 @@ pub fn SymbolTable.holder(self, ticker: Ticker, day: Int) -> InstrumentId? {
   @spans(ticker).last_where(span => span.covers(day))?.instrument
 }
 
+// Says that no instrument has two tickers on one day.
+pub spec fn SymbolTable.has_one_ticker_each(self) -> Bool {
+  every day: Int {
+    every one: Ticker {
+      every other: Ticker {
+        if @holder(one, day) is some(instrument) and @holder(other, day) == instrument {
+          one == other
+        }
+      }
+    }
+  }
+}
+
 // Says that from that day on the ticker has passed from one holder to another, and that nothing
 // else has changed.
 pub spec fn SymbolTable.passes(

@@ -3,7 +3,7 @@ part of register
 
 // `notices` is in order of date. Each phase has dealt with that many of them, and `day` is the day
 // that's being replayed.
-spec data Replay { notices: List<Notice>, day: Int, given_up: Int, taken_up: Int, referred: Int }
+spec data Replay { notices: List<Notice>, day: Day, given_up: Int, taken_up: Int, referred: Int }
 
 spec fn Replay.is_in_order(self) -> Bool {
   0 <= @referred <= @taken_up <= @given_up <= @notices.size
@@ -39,6 +39,7 @@ spec fn Register.has_replayed(self, so_far: Replay) -> Bool {
     and @only_lists(notices[..so_far.taken_up])
     and @has_nothing_before_listing()
     and (every instrument in @instruments { instrument.listed <= so_far.day })
+    and @keeps_apart(so_far)
 }
 
 spec fn keeps_instruments(before: Register, after: Register) -> Bool {
@@ -47,10 +48,16 @@ spec fn keeps_instruments(before: Register, after: Register) -> Bool {
   }
 }
 
+spec fn only_edits(before: Register, after: Register, id: InstrumentId) -> Bool {
+  every at, was in before.instruments { at == Int(id) or after.instruments.get(at) == was }
+}
+
 spec fn gave_up(before: Register, after: Register, notice: Notice) -> Bool {
   was = given_up_by(notice) else return identical(after, before)
   id = before.symbols.holder(was, notice.day - 1) else return false
   after.symbols.passes(before.symbols, was, notice.day, id, none)
+    and only_edits(before, after, id)
+    and (notice.event is not :rename(_, _) or after.instruments == before.instruments)
     and keeps_instruments(before, after)
     and after.instruments.size == before.instruments.size
 }
@@ -61,6 +68,10 @@ spec fn took_up(before: Register, after: Register, notice: Notice) -> Bool {
   after.symbols.passes(before.symbols, now, notice.day, none, id)
     and keeps_instruments(before, after)
     and after.gave_symbol(notice)
+    and only_edits(before, after, id)
+    and after.is_trading_as(id, now)
+    and (notice.event is not :relist(_, _)
+      or before.instruments.get(Int(id))?.status is some(:delisted(_)))
     and if notice.event is :list(_) {
       Int(id) == before.instruments.size and after.instruments.size == before.instruments.size + 1
     } else {
@@ -72,6 +83,9 @@ spec fn referred(before: Register, after: Register, _notice: Notice) -> Bool {
   identical(after.symbols, before.symbols)
     and keeps_instruments(before, after)
     and after.instruments.size == before.instruments.size
+    and every at, was in before.instruments {
+      after.instruments[at].ticker == was.ticker and after.instruments[at].status == was.status
+    }
 }
 
 proof fn one_more(notices: [Notice], count: Int) {
@@ -100,6 +114,7 @@ proof fn giving_up_moves_on(before: Register, after: Register, so_far: Replay, n
 
   notices = so_far.notices
   one_more(notices, so_far.given_up)
+  giving_up_keeps_apart(before, after, so_far, notice)
   prove after.only_changes_by(notices[..so_far.given_up + 1], notices[..so_far.taken_up])
   prove after.only_lists(notices[..so_far.taken_up])
   prove after.has_nothing_before_listing()
@@ -116,6 +131,7 @@ proof fn taking_up_moves_on(before: Register, after: Register, so_far: Replay, n
 
   notices = so_far.notices
   one_more(notices, so_far.taken_up)
+  taking_up_keeps_apart(before, after, so_far, notice)
   prove after.only_changes_by(notices[..so_far.given_up], notices[..so_far.taken_up + 1])
   prove after.only_lists(notices[..so_far.taken_up + 1])
   prove after.has_nothing_before_listing()
@@ -129,6 +145,8 @@ proof fn referring_moves_on(before: Register, after: Register, so_far: Replay, n
     referred(before, after, notice)
 
   claim after.has_replayed(so_far.after(:refer))
+
+  referring_keeps_apart(before, after, so_far, notice)
 }
 
 // Says that a phase's work on one notice moves any replay on by a step.
@@ -172,7 +190,7 @@ spec fn got_through(
 
 // The replay that has wholly dealt with that many notices.
 spec fn up_to(notices: [Notice], count: Int) -> Replay {
-  day = notices.get(count - 1)?.day else Int.min_value()
+  day = notices.get(max(count - 1, 0))?.day else 0
   Replay { notices, day, given_up: count, taken_up: count, referred: count }
 }
 
@@ -195,6 +213,7 @@ proof fn all_replayed(register: Register, in_order: [Notice], all: [Notice]) {
       and register.only_changes_by(all, all)
       and register.only_lists(all)
       and register.has_nothing_before_listing()
+      and register.symbols.has_one_ticker_each()
   }
 
   prove every notice in all { in_order.has(notice) }
