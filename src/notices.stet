@@ -21,6 +21,8 @@ pub type Event =
 // `day` is the first day on which the event is in effect.
 pub data Notice { id: Text, day: Day, event: Event, source: Source }
 
+pub spec fn have_distinct_ids(all: [Notice]) -> Bool { all.all_distinct(notice => notice.id) }
+
 // A row of a notices file, before its cells are checked.
 pub type Draft { id: Text, issued: Text, terms: Terms, source: Source }
 
@@ -69,10 +71,61 @@ fn Draft.of(header: Header, row: [Text], source: Source) -> Draft {
   Draft { id: header.cell(row, "id").trim(), issued, terms, source }
 }
 
+spec fn Draft.day_of_issue(self) -> Day? {
+  if @issued == "" { none } else { days.parse(@issued) }
+}
+
+// No version of the same notice was issued later.
+spec fn Draft.is_latest(self, drafts: [Draft]) -> Bool {
+  every other in drafts {
+    other.id != @id or not corrections.is_later(other.day_of_issue(), @day_of_issue())
+  }
+}
+
+spec fn Draft.is_read_as(self, notice: Notice) -> Bool {
+  notice.id == @id and days.parse(@terms.date) == notice.day and @terms.describe(notice.event)
+}
+
 // Applies the corrections, and returns the notices that stand, or fails with every mistake in them.
 pub fn check_all(drafts: [Draft]) -> List<Notice> {
+  claim if succeeds { have_distinct_ids(result) }
+
+  // Each notice is a latest version, so one that was replaced or canceled has no effect.
+  claim if succeeds {
+    every notice in result {
+      any draft in drafts { draft.is_latest(drafts) and draft.is_read_as(notice) }
+    }
+  }
+
+  // Every latest version is there, unless it's a cancellation.
+  claim if succeeds {
+    every draft in drafts {
+      if draft.is_latest(drafts) and draft.terms.kind != "cancel" {
+        any notice in result { draft.is_read_as(notice) }
+      }
+    }
+  }
+
   var notices = List<Notice>(), problems = List<Problem>()
-  for _, same_id in drafts.group_by(draft => draft.id) {
+  by_id = drafts.group_by(draft => draft.id)
+  for id, same_id in by_id {
+    invariant have_distinct_ids(notices) and every notice in notices { not _rest.has(notice.id) }
+    invariant every notice in notices {
+      any draft in drafts { draft.is_latest(drafts) and draft.is_read_as(notice) }
+    }
+
+    invariant every draft in drafts {
+      if problems.is_empty()
+          and not _rest.has(draft.id)
+          and draft.is_latest(drafts)
+          and draft.terms.kind != "cancel" {
+        any notice in notices { draft.is_read_as(notice) }
+      }
+    }
+
+    prove every draft in same_id { draft.id == id and drafts.has(draft) }
+    prove every draft in drafts { draft.id != id or same_id.has(draft) }
+    prove every draft in same_id { draft.is_latest(same_id) == draft.is_latest(drafts) }
     notice = settle(same_id) catch Problem(problem) {
       problems.push(problem)
       continue
@@ -88,6 +141,19 @@ pub fn check_all(drafts: [Draft]) -> List<Notice> {
 // Returns the latest version of one notice, or none if that cancels it. Only that version's terms
 // are checked, so a correction can mend a notice that couldn't be read.
 fn settle(same_id: [Draft]) -> Notice? {
+  proved require every draft in same_id { draft.id == same_id[0].id }
+  claim if succeeds {
+    any draft in same_id { draft.is_latest(same_id) }
+  }
+
+  claim if succeeds {
+    every draft in same_id {
+      if draft.is_latest(same_id) {
+        if result is some(notice) { draft.is_read_as(notice) } else { draft.terms.kind == "cancel" }
+      }
+    }
+  }
+
   standings = corrections.standings(same_id.map(draft => draft.version()))
   current = standings.find(:current) else {
     first = same_id[standings.find(:conflict) else panic("with none current, some conflict")]
@@ -108,6 +174,10 @@ fn settle(same_id: [Draft]) -> Notice? {
 fn Draft.problem(self, message: Str) -> Problem { Problem { source: @source, message } }
 
 fn Draft.version(self) -> Version<Terms> {
+  claim if succeeds {
+    result.issued == @day_of_issue() and result.content == @terms
+  }
+
   if @id.is_empty() { fail @problem("id is empty") }
   if @issued.is_empty() { return Version { issued: none, content: @terms } }
   issued = days.parse(@issued) else fail @problem("issued must be a real YYYY-MM-DD")
@@ -144,22 +214,26 @@ spec fn Terms.has_symbols(self, was: Ticker?, now: Ticker?) -> Bool {
   @names(was, @old_symbol) and @names(now, @new_symbol)
 }
 
-fn Terms.event(self) -> Event {
-  // The event has the kind, the symbols and exactly the ratio that were written.
-  claim if succeeds {
-    match result {
-      :list(now) => @kind == "list" and @names(now, @new_symbol)
-      :delist(was) => @kind == "delist" and @names(was, @old_symbol)
-      :rename(was, now) => @kind == "rename" and @has_symbols(was, now)
-      :relist(now, name) => @kind == "relist" and @names(now, @new_symbol) and name == @instrument
-      :merge(was, now, ratio) => @kind == "merge"
-        and @has_symbols(was, now)
-        and if ratio is some(terms) { terms.is_ratio(@ratio) } else { @ratio == "" }
-      :split(was, now, ratio) =>
-        @kind == "split" and @has_symbols(was, now) and ratio.is_ratio(@ratio)
-      :holiday(market) => @kind == "holiday" and market == @market
-    }
+// The event has the kind, the symbols and exactly the ratio that were written.
+spec fn Terms.describe(self, event: Event) -> Bool {
+  opaque
+
+  match event {
+    :list(now) => @kind == "list" and @names(now, @new_symbol)
+    :delist(was) => @kind == "delist" and @names(was, @old_symbol)
+    :rename(was, now) => @kind == "rename" and @has_symbols(was, now)
+    :relist(now, name) => @kind == "relist" and @names(now, @new_symbol) and name == @instrument
+    :merge(was, now, ratio) => @kind == "merge"
+      and @has_symbols(was, now)
+      and if ratio is some(terms) { terms.is_ratio(@ratio) } else { @ratio == "" }
+    :split(was, now, ratio) =>
+      @kind == "split" and @has_symbols(was, now) and ratio.is_ratio(@ratio)
+    :holiday(market) => @kind == "holiday" and market == @market
   }
+}
+
+fn Terms.event(self) -> Event {
+  claim if succeeds { @describe(result) }
 
   kind = Kind.from_name(@kind) else fail Mistake {
     message: "kind must be one of {Kind.all.map(each => each.name).join(", ")}",

@@ -41,6 +41,8 @@ type Contradiction { message: Text }
 
 // Fails with every notice that contradicts the others.
 pub fn build(all: [Notice]) -> Register {
+  proved require notices.have_distinct_ids(all)
+
   // A listing starts an instrument, a rename or a swap keeps it, and a relisting continues the one
   // that it names.
   claim if succeeds {
@@ -59,6 +61,11 @@ pub fn build(all: [Notice]) -> Register {
 
   // An instrument has one symbol at most on a day, so two companies are never joined into one.
   claim if succeeds { result.symbols.has_one_ticker_each() }
+
+  // The results know an instrument only by its name, so no two may share one.
+  claim if succeeds {
+    result.instruments.all_distinct(instrument => instrument.name)
+  }
 
   var register = Register {}, problems = List<Problem>()
   in_order = all.sorted_by(notice => (notice.day, notice.id[..]))
