@@ -1,5 +1,5 @@
 // Replays the notices in order of date, to find the instruments and their symbols.
-part register_rules, proofs/replay, proofs/one_ticker
+part register_rules, proofs/replay, proofs/one_ticker, proofs/splits
 
 import ./adjustments { Split }
 import ./days { Day }
@@ -66,6 +66,13 @@ pub fn build(all: [Notice]) -> Register {
   claim if succeeds {
     result.instruments.all_distinct(instrument => instrument.name)
   }
+
+  // A split reaches the instrument that had its symbol, once, and reaches no other.
+  claim if succeeds {
+    every notice in all { result.has_split(notice) }
+  }
+
+  claim if succeeds { result.only_splits_by(all) and result.has_splits_in_order() }
 
   var register = Register {}, problems = List<Problem>()
   in_order = all.sorted_by(notice => (notice.day, notice.id[..]))

@@ -75,3 +75,39 @@ spec fn Register.has_nothing_before_listing(self) -> Bool {
     }
   }
 }
+
+// The notice announces this split, and each symbol that it gives is this instrument's.
+spec fn Register.announces(self, notice: Notice, split: Split, id: InstrumentId) -> Bool {
+  :split(was, now, ratio) = notice.event else return false
+  split == Split { day: notice.day, ratio }
+    and (was is not none or now is not none)
+    and (if was is some(ticker) { @symbols.holder(ticker, notice.day - 1) == id } else { true })
+    and (if now is some(ticker) { @symbols.holder(ticker, notice.day) == id } else { true })
+}
+
+// If the notice is of a split, the instrument that it names has that split.
+spec fn Register.has_split(self, notice: Notice) -> Bool {
+  :split(_, _, ratio) = notice.event else return true
+  split = Split { day: notice.day, ratio }
+  any at, instrument in @instruments {
+    instrument.splits.has(split) and @announces(notice, split, InstrumentId(at))
+  }
+}
+
+// Each of an instrument's splits was announced for it by one of these notices.
+spec fn Register.only_splits_by(self, notices: [Notice]) -> Bool {
+  every at, instrument in @instruments {
+    every split in instrument.splits {
+      any notice in notices { @announces(notice, split, InstrumentId(at)) }
+    }
+  }
+}
+
+// Each instrument's splits are in order, with one at most on a day, so none is applied twice.
+spec fn Register.has_splits_in_order(self) -> Bool {
+  every instrument in @instruments {
+    every later, split in instrument.splits {
+      every at in 0..later { instrument.splits[at].day < split.day }
+    }
+  }
+}

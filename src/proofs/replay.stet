@@ -40,6 +40,7 @@ spec fn Register.has_replayed(self, so_far: Replay) -> Bool {
     and @has_nothing_before_listing()
     and (every instrument in @instruments { instrument.listed <= so_far.day })
     and @keeps_apart(so_far)
+    and @has_splits_of(so_far)
 }
 
 spec fn keeps_instruments(before: Register, after: Register) -> Bool {
@@ -56,6 +57,7 @@ spec fn gave_up(before: Register, after: Register, notice: Notice) -> Bool {
   was = given_up_by(notice) else return identical(after, before)
   id = before.symbols.holder(was, notice.day - 1) else return false
   after.symbols.passes(before.symbols, was, notice.day, id, none)
+    and keeps_splits(before, after)
     and only_edits(before, after, id)
     and (notice.event is not :rename(_, _) or after.instruments == before.instruments)
     and keeps_instruments(before, after)
@@ -68,6 +70,7 @@ spec fn took_up(before: Register, after: Register, notice: Notice) -> Bool {
   after.symbols.passes(before.symbols, now, notice.day, none, id)
     and keeps_instruments(before, after)
     and after.gave_symbol(notice)
+    and keeps_splits(before, after)
     and only_edits(before, after, id)
     and after.is_trading_as(id, now)
     and (notice.event is not :relist(_, _)
@@ -79,8 +82,9 @@ spec fn took_up(before: Register, after: Register, notice: Notice) -> Bool {
     }
 }
 
-spec fn referred(before: Register, after: Register, _notice: Notice) -> Bool {
+spec fn referred(before: Register, after: Register, notice: Notice) -> Bool {
   identical(after.symbols, before.symbols)
+    and adds_split(before, after, notice)
     and keeps_instruments(before, after)
     and after.instruments.size == before.instruments.size
     and every at, was in before.instruments {
@@ -115,6 +119,7 @@ proof fn giving_up_moves_on(before: Register, after: Register, so_far: Replay, n
   notices = so_far.notices
   one_more(notices, so_far.given_up)
   giving_up_keeps_apart(before, after, so_far, notice)
+  giving_up_keeps_splits(before, after, so_far, notice)
   prove after.only_changes_by(notices[..so_far.given_up + 1], notices[..so_far.taken_up])
   prove after.only_lists(notices[..so_far.taken_up])
   prove after.has_nothing_before_listing()
@@ -132,6 +137,7 @@ proof fn taking_up_moves_on(before: Register, after: Register, so_far: Replay, n
   notices = so_far.notices
   one_more(notices, so_far.taken_up)
   taking_up_keeps_apart(before, after, so_far, notice)
+  taking_up_keeps_splits(before, after, so_far, notice)
   prove after.only_changes_by(notices[..so_far.given_up], notices[..so_far.taken_up + 1])
   prove after.only_lists(notices[..so_far.taken_up + 1])
   prove after.has_nothing_before_listing()
@@ -147,6 +153,7 @@ proof fn referring_moves_on(before: Register, after: Register, so_far: Replay, n
   claim after.has_replayed(so_far.after(:refer))
 
   referring_keeps_apart(before, after, so_far, notice)
+  referring_keeps_splits(before, after, so_far, notice)
 }
 
 // Says that a phase's work on one notice moves any replay on by a step.
@@ -194,6 +201,14 @@ spec fn up_to(notices: [Notice], count: Int) -> Replay {
   Replay { notices, day, given_up: count, taken_up: count, referred: count }
 }
 
+proof fn later_day(register: Register, so_far: Replay, day: Day) {
+  require register.has_replayed(so_far), so_far.referred == so_far.given_up, day >= so_far.day
+  claim register.has_replayed(Replay { ..so_far, day })
+
+  prove register.keeps_apart(Replay { ..so_far, day })
+  prove register.has_splits_of(Replay { ..so_far, day })
+}
+
 proof fn next_day(before: Register, after: Register, notices: [Notice], from: Int, to: Int) {
   require notices.sorted((a, b) => a.day < b.day), runs.is_run(notices, day_of, from, to)
   claim if before.has_replayed(up_to(notices, from))
@@ -203,7 +218,12 @@ proof fn next_day(before: Register, after: Register, notices: [Notice], from: In
 
   if not before.has_replayed(up_to(notices, from)) { return }
   start = Replay { ..up_to(notices, from), day: notices[from].day }
-  prove before.has_replayed(start) and start.is_before(notices[from..to])
+
+  // Nothing happens on the days between.
+  prove start.is_in_order() and start.day >= up_to(notices, from).day
+  later_day(before, up_to(notices, from), start.day)
+  prove start.is_before(notices[from..to])
+  prove up_to(notices, to) == Replay { ..start, given_up: to, taken_up: to, referred: to }
 }
 
 proof fn all_replayed(register: Register, in_order: [Notice], all: [Notice]) {
@@ -214,6 +234,9 @@ proof fn all_replayed(register: Register, in_order: [Notice], all: [Notice]) {
       and register.only_lists(all)
       and register.has_nothing_before_listing()
       and register.symbols.has_one_ticker_each()
+      and (every notice in all { register.has_split(notice) })
+      and register.only_splits_by(all)
+      and register.has_splits_in_order()
   }
 
   prove every notice in all { in_order.has(notice) }
