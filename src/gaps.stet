@@ -19,8 +19,9 @@ fn period_of(span: Span) -> Period {
   Period { start: span.start, end: span.end else Int.max_value() }
 }
 
-// `assigned` is in order of instrument and then day.
 pub fn find(register: Register, assigned: [Assigned]) -> List<Gap> {
+  proved require placement.is_in_order(assigned)
+
   var gaps = List<Gap>()
   priced_days = days_by_market(assigned)
   for market, tickers in register.symbols.tickers().group_by(ticker => ticker.market) {
@@ -79,6 +80,8 @@ fn listed_periods(register: Register, tickers: [Ticker]) -> List<Period> {
 }
 
 fn days_priced(assigned: [Assigned], span: Span) -> List<Day> {
+  proved require placement.is_in_order(assigned)
+
   period = period_of(span)
   first = position(assigned, span.instrument, period.start)
   assigned[first..position(assigned, span.instrument, period.end)].map(price => price.quote.day)
@@ -86,6 +89,13 @@ fn days_priced(assigned: [Assigned], span: Span) -> List<Day> {
 
 // Returns where the instrument's prices from that day on begin.
 fn position(assigned: [Assigned], instrument: InstrumentId, day: Int) -> Size {
+  proved require placement.is_in_order(assigned)
+  claim every at, price in assigned {
+    (at < result)
+      == (price.instrument < instrument
+        or (price.instrument == instrument and price.quote.day < day))
+  }
+
   assigned.partition_point(price => {
     price.instrument < instrument or (price.instrument == instrument and price.quote.day < day)
   })

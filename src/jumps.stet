@@ -19,6 +19,8 @@ fn is_jump(ratio: Fraction, percent: u32) -> Bool {
 }
 
 pub fn find(register: Register, assigned: [Assigned], percent: u32) -> List<Jump> {
+  proved require placement.is_in_order(assigned)
+
   var jumps = List<Jump>()
   series.for_each(register, assigned, history => {
     var previous = history.adjusted_close(history.prices[0])

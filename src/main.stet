@@ -48,6 +48,7 @@ fn read_prices(files: [cli.File]) -> List<Row> {
 }
 
 type Results { known: Register, placed: Placement, gaps: List<Gap>, jumps: List<Jump> }
+  claim placement.is_in_order(@placed.assigned)
 
 fn work_out(options: Options) -> Results {
   known = read_register(options.notices)

@@ -60,9 +60,22 @@ spec fn is_justified(entry: SetAside, rows: [Row], symbols: SymbolTable) -> Bool
   }
 }
 
+// In order of instrument and then day, with one price at most for an instrument on a day.
+pub spec fn is_in_order(assigned: [Assigned]) -> Bool {
+  every later, price in assigned {
+    every at in 0..later {
+      assigned[at].instrument < price.instrument
+        or (assigned[at].instrument == price.instrument
+          and assigned[at].quote.day < price.quote.day)
+    }
+  }
+}
+
 spec fn slot_of(price: Assigned) -> (Ticker, Int) { (price.quote.ticker.value, price.quote.day) }
 
 pub fn place(take rows: List<Row>, symbols: SymbolTable) -> Placement {
+  proved require symbols.has_one_ticker_each()
+
   // Every row is assigned once or set aside, unchanged, and no row is made up.
   claim every row: Row {
     times_placed(row, result.assigned, result.set_aside) == (old rows).count(each => each == row)
@@ -83,6 +96,9 @@ pub fn place(take rows: List<Row>, symbols: SymbolTable) -> Placement {
 
   // A ticker has one price at most on a day.
   claim result.assigned.all_distinct(slot_of)
+
+  // So has an instrument, and the prices are in the order that histories, gaps and jumps rely on.
+  claim is_in_order(result.assigned)
 
   // The reason for setting a row aside is true.
   claim every entry in result.set_aside { is_justified(entry, old rows, symbols) }

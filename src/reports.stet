@@ -54,6 +54,8 @@ pub fn write_history<E>(
   places: Size,
   add: fn([u8]) fails E,
 ) {
+  proved require placement.is_in_order(assigned)
+
   add("instrument,date,market,symbol,close,factor_num,factor_den,adjusted_close,file,line\n")
   series.for_each(register, assigned, history => {
     for price in history.prices {

@@ -7,8 +7,10 @@ import ./symbols { InstrumentId }
 
 pub data Series { instrument: InstrumentId, prices: [Assigned], adjustments: Adjustments }
 
-// Visits each instrument that has a price. `assigned` is in order of instrument and then day.
+// Visits each instrument that has a price.
 pub fn for_each<E>(register: Register, assigned: [Assigned], visit: fn(Series) fails E) {
+  proved require placement.is_in_order(assigned)
+
   for prices in assigned.chunks_by(price => price.instrument) {
     instrument = prices[0].instrument
     adjustments = Adjustments.of(register.instrument(instrument).splits)
