@@ -5,13 +5,13 @@ import ./fractions { Fraction }
 // From `day` on, there are `ratio` new shares for each old one.
 pub data Split { day: Day, ratio: Fraction }
 
-spec fn new_shares(splits: [Split]) -> Int {
+pub spec fn new_shares(splits: [Split]) -> Int {
   claim result > 0
 
   if splits.size == 0 { 1 } else { splits[0].ratio.numerator.value() * new_shares(splits[1..]) }
 }
 
-spec fn old_shares(splits: [Split]) -> Int {
+pub spec fn old_shares(splits: [Split]) -> Int {
   claim result > 0
 
   if splits.size == 0 {
@@ -22,8 +22,12 @@ spec fn old_shares(splits: [Split]) -> Int {
 }
 
 // A holding is worth the same before the splits and after them.
-spec fn undoes(factor: Fraction, splits: [Split]) -> Bool {
+pub spec fn undoes(factor: Fraction, splits: [Split]) -> Bool {
   factor.equals(old_shares(splits), new_shares(splits))
+}
+
+pub spec fn later_than(splits: [Split], day: Int) -> [Split] {
+  splits.filter(split => split.day > day)
 }
 
 pub type Adjustments { pub readonly splits: List<Split>, factors: List<Fraction> }
@@ -59,9 +63,9 @@ fn also_undoing(splits: [Split], later: Fraction) -> Fraction {
 
 // Returns what a price of that day has to be multiplied by, in lowest terms.
 pub fn Adjustments.factor_on(self, day: Day) -> read Fraction {
-  claim undoes(result, @splits.filter(split => split.day > day))
+  claim undoes(result, later_than(@splits, day))
 
   first_later = @splits.partition_point(split => split.day <= day)
-  prove @splits.filter(split => split.day > day) == @splits[first_later..]
+  prove later_than(@splits, day) == @splits[first_later..]
   @factors[first_later]
 }

@@ -1,27 +1,52 @@
 // One instrument's prices, with the adjustments that make them continuous.
-import ./adjustments { Adjustments }
-import ./fractions { Fraction }
+import ./adjustments { Adjustments, later_than, new_shares, old_shares }
+import ./fractions { Fraction, bottom_of, top_of }
 import ./placement { Assigned }
 import ./register { Register }
+import ./runs
 import ./symbols { InstrumentId }
 
-pub data Series { instrument: InstrumentId, prices: [Assigned], adjustments: Adjustments }
+pub type Series { pub readonly prices: [Assigned], pub readonly adjustments: Adjustments }
+  // A series never mixes instruments, and its days only go forward.
+  claim @prices.size > 0 and every price in @prices { price.instrument == @prices[0].instrument }
+  claim every at in 1..@prices.size { @prices[at - 1].quote.day < @prices[at].quote.day }
+
+fn Series.of(register: Register, prices: [Assigned]) -> Series {
+  proved require prices.size > 0 and placement.is_in_order(prices)
+  proved require every price in prices { price.instrument == prices[0].instrument }
+
+  // Each price is adjusted by the splits of its own instrument.
+  claim result.prices == prices
+  claim every price in prices {
+    result.adjustments.splits == register.instrument(price.instrument).splits
+  }
+
+  Series { prices, adjustments: Adjustments.of(register.instrument(prices[0].instrument).splits) }
+}
+
+fn instrument_of(price: Assigned) -> InstrumentId { price.instrument }
 
 // Visits each instrument that has a price.
 pub fn for_each<E>(register: Register, assigned: [Assigned], visit: fn(Series) fails E) {
   proved require placement.is_in_order(assigned)
 
-  for prices in assigned.chunks_by(price => price.instrument) {
-    instrument = prices[0].instrument
-    adjustments = Adjustments.of(register.instrument(instrument).splits)
-    visit(Series { instrument, prices, adjustments })
+  for at, prices in assigned.chunks_by(instrument_of) {
+    proof runs.run_at(assigned, instrument_of, at)
+    visit(Series.of(register, prices))
   }
 }
 
 pub fn Series.factor(self, price: Assigned) -> read Fraction {
+  claim adjustments.undoes(result, later_than(@adjustments.splits, price.quote.day))
+
   @adjustments.factor_on(price.quote.day)
 }
 
 pub fn Series.adjusted_close(self, price: Assigned) -> Fraction {
+  // It's exactly the close that was written, times old shares over new for each later split.
+  spec close = price.quote.close.trim()
+  spec splits = later_than(@adjustments.splits, price.quote.day)
+  claim result.equals(top_of(close) * old_shares(splits), bottom_of(close) * new_shares(splits))
+
   price.close().times(@factor(price))
 }
