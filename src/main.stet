@@ -12,6 +12,15 @@ import ./prices { Row }
 import ./register { Register }
 import ./reports
 
+// Nothing is written, renamed or removed except by the one call that saves the whole folder.
+claim never uses files except [
+  files.read,
+  file_trees.save_tree_with,
+  file_trees.TreeWriter.add_file,
+]
+
+claim before file_trees.save_tree_with(_, _, _) { not file_trees.save_tree_with called }
+
 // Rekeys price history from ticker symbols to permanent instruments.
 data Options {
   notices: Files,          // a CSV file of notices
@@ -49,6 +58,8 @@ fn read_prices(files: [cli.File]) -> List<Row> {
 
 type Results { known: Register, placed: Placement, gaps: List<Gap>, jumps: List<Jump> }
   claim placement.is_in_order(@placed.assigned)
+  // The prices were placed by the lookup table that's saved with them.
+  claim every price in @placed.assigned { placement.is_with_holder(price, @known.symbols) }
 
 fn work_out(options: Options) -> Results {
   known = read_register(options.notices)

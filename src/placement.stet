@@ -28,7 +28,7 @@ spec fn times_placed(row: Row, assigned: [Assigned], set_aside: [SetAside]) -> I
     + set_aside.count(each => each.row == row)
 }
 
-spec fn is_with_holder(price: Assigned, symbols: SymbolTable) -> Bool {
+pub spec fn is_with_holder(price: Assigned, symbols: SymbolTable) -> Bool {
   symbols.holder(price.quote.ticker.value, price.quote.day) == price.instrument
 }
 
