@@ -87,9 +87,6 @@ spec fn is_shortened(text: [u8], whole: [u8], decimals: [u8]) -> Bool {
 proof fn drop_zero(text: [u8], whole: [u8], decimals: [u8]) {
   require is_shortened(text, whole, decimals), decimals.last() == '0'
   claim is_shortened(text, whole, decimals[..decimals.size - 1])
-
-  prove (whole + decimals)[..whole.size + decimals.size - 1]
-    == whole + decimals[..decimals.size - 1]
 }
 
 spec fn is_power_of_ten(number: Int) -> Bool {
@@ -116,8 +113,6 @@ pub proof fn read_alike(one: Fraction, one_text: [u8], other: Fraction, other_te
 
   one.numerator.equals_by_value(other.numerator)
   one.denominator.equals_by_value(other.denominator)
-  prove is_same_number(one_text, other_text)
-    == one.equals(other.numerator.value(), other.denominator.value())
   one_shortest(
     one.numerator.value(),
     one.denominator.value(),
@@ -230,10 +225,8 @@ fn with_point(units: Nat, places: Size) -> Text {
 
   var digits = units.decimal().pad_start(places + 1, '0')
   spec padded = digits
-  proof decimal_back(units.value())
   proof leading_zeros(padded, decimal(units.value()))
   if places > 0 { digits.insert(digits.size - places, ".") }
-  prove digits_of(digits) == padded
   digits
 }
 

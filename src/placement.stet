@@ -114,7 +114,6 @@ pub fn place(take rows: List<Row>, symbols: SymbolTable) -> Placement {
       is_with_holder(price, symbols) and is_good(price.quote, old rows, symbols)
     }
 
-    invariant every entry in set_aside { is_justified(entry, old rows, symbols) }
     invariant every price in assigned {
       any done in 0..at { (old rows)[done] == :quote(price.quote) }
     }

@@ -111,6 +111,7 @@ fn Register.apply_day(edit self, one_day: [Notice]) -> List<Problem> {
 
   var problems = List<Problem>(), rejected = Set<Text>()
   for phases_done, phase in Phase.all {
+    // Nothing is skipped until there's a problem, and then the register won't be used.
     invariant if problems.is_empty() {
       rejected.is_empty() and got_through(old self, self, one_day, phases_done, 0)
     }

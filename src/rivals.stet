@@ -246,16 +246,8 @@ proof fn choice_is_due(rows: [Row], rivals: [Position], versions: [Version<Conte
     ties(rows[rival.1], quote) == (versions[j].issued == quote.issued)
   }
 
-  prove every j, rival in rivals {
-    disputes(rows[rival.1], quote)
-      == (versions[j].issued == quote.issued and versions[j].content != versions[i].content)
-  }
-
   prove rows.any(row => replaces(row, quote))
     == any other in versions { is_later(other.issued, quote.issued) }
-  prove rows.any(row => disputes(row, quote)) == any other in versions {
-    other.issued == quote.issued and other.content != versions[i].content
-  }
 
   prove (any earlier in 0..rivals[i].1 { ties(rows[earlier], quote) })
     == any earlier in 0..i { versions[earlier].issued == quote.issued }

@@ -60,9 +60,6 @@ proof fn giving_up_keeps_apart(before: Register, after: Register, so_far: Replay
   prove after.symbols.has_one_ticker_each()
   prove after.is_up_to_date(so_far.day)
   prove after.is_between_tickers(notice)
-  prove every at in so_far.taken_up..so_far.given_up {
-    after.is_between_tickers(so_far.notices[at])
-  }
 }
 
 proof fn taking_up_keeps_apart(before: Register, after: Register, so_far: Replay, notice: Notice) {
@@ -74,7 +71,6 @@ proof fn taking_up_keeps_apart(before: Register, after: Register, so_far: Replay
   now = taken_up_by(notice) else return
   id = after.symbols.holder(now, notice.day) else return
   prove every ticker: Ticker { before.symbols.holder(ticker, notice.day) != id }
-  prove after.is_up_to_date(so_far.day)
   prove after.symbols.has_one_ticker_each()
 }
 

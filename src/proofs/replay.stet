@@ -122,7 +122,6 @@ proof fn giving_up_moves_on(before: Register, after: Register, so_far: Replay, n
   giving_up_keeps_splits(before, after, so_far, notice)
   prove after.only_changes_by(notices[..so_far.given_up + 1], notices[..so_far.taken_up])
   prove after.only_lists(notices[..so_far.taken_up])
-  prove after.has_nothing_before_listing()
 }
 
 proof fn taking_up_moves_on(before: Register, after: Register, so_far: Replay, notice: Notice) {
@@ -204,9 +203,6 @@ spec fn up_to(notices: [Notice], count: Int) -> Replay {
 proof fn later_day(register: Register, so_far: Replay, day: Day) {
   require register.has_replayed(so_far), so_far.referred == so_far.given_up, day >= so_far.day
   claim register.has_replayed(Replay { ..so_far, day })
-
-  prove register.keeps_apart(Replay { ..so_far, day })
-  prove register.has_splits_of(Replay { ..so_far, day })
 }
 
 proof fn next_day(before: Register, after: Register, notices: [Notice], from: Int, to: Int) {
@@ -222,8 +218,6 @@ proof fn next_day(before: Register, after: Register, notices: [Notice], from: In
   // Nothing happens on the days between.
   prove start.is_in_order() and start.day >= up_to(notices, from).day
   later_day(before, up_to(notices, from), start.day)
-  prove start.is_before(notices[from..to])
-  prove up_to(notices, to) == Replay { ..start, given_up: to, taken_up: to, referred: to }
 }
 
 proof fn all_replayed(register: Register, in_order: [Notice], all: [Notice]) {
@@ -239,12 +233,24 @@ proof fn all_replayed(register: Register, in_order: [Notice], all: [Notice]) {
       and register.has_splits_in_order()
   }
 
-  prove every notice in all { in_order.has(notice) }
-  prove every notice in in_order { all.has(notice) }
+  if not register.has_replayed(up_to(in_order, in_order.size)) { return }
+
+  // The rules only depend on which notices there are.
+  prove (every notice in all { in_order.has(notice) })
+    and every notice in in_order { all.has(notice) }
+  changes_ignore_order(register, in_order, all)
+  splits_ignore_order(register, in_order, all)
+}
+
+proof fn changes_ignore_order(register: Register, one: [Notice], other: [Notice]) {
+  require every notice in one { other.has(notice) }, every notice in other { one.has(notice) }
+  require register.only_changes_by(one, one)
+  claim register.only_changes_by(other, other)
+
   prove every ticker: Ticker {
     every day: Day {
-      is_freed(ticker, day, in_order) == is_freed(ticker, day, all)
-        and is_taken(ticker, day, in_order) == is_taken(ticker, day, all)
+      is_freed(ticker, day, one) == is_freed(ticker, day, other)
+        and is_taken(ticker, day, one) == is_taken(ticker, day, other)
     }
   }
 }

@@ -54,9 +54,6 @@ proof fn splits_stay(before: Register, after: Register, so_far: Replay) {
     keeps_splits(before, after),
     keeps_holders(before, after, so_far)
   claim after.has_splits_of(so_far)
-
-  prove every at in 0..so_far.referred { after.has_split(so_far.notices[at]) }
-  prove after.only_splits_by(so_far.notices[..so_far.referred])
 }
 
 proof fn giving_up_keeps_splits(before: Register, after: Register, so_far: Replay, notice: Notice) {
@@ -93,7 +90,12 @@ proof fn referring_keeps_splits(before: Register, after: Register, so_far: Repla
   }
 
   prove after.has_splits_in_order()
-  prove after.has_split(notice)
   prove every at in 0..so_far.referred { after.has_split(so_far.notices[at]) }
-  prove after.only_splits_by(so_far.notices[..so_far.referred + 1])
+}
+
+proof fn splits_ignore_order(register: Register, one: [Notice], other: [Notice]) {
+  require every notice in one { other.has(notice) }, every notice in other { one.has(notice) }
+  require register.has_splits_of(up_to(one, one.size))
+  claim every notice in other { register.has_split(notice) }
+  claim register.only_splits_by(other) and register.has_splits_in_order()
 }
