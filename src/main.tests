@@ -120,6 +120,7 @@ test "every result has the close just as it was written" with scenarios {
     "2024-01-02,X,A,\" 30. \"",
     "2024-01-02,X,A,  30.00 ",
     "2024-01-02,X,B,\" N/A \"\"x\"\"\"",
+    " Friday,X,A, 5, ",
   ]
   with_input(swap_and_reuse, odd_closes, () => {
     expect run_command(command).exit_code == 0
@@ -130,6 +131,7 @@ test "every result has the close just as it was written" with scenarios {
     expect output("set_aside.csv")[1..] == [
       "p,4,duplicate,2024-01-02,X,A,  30.00 ,",
       "p,5,bad_price,2024-01-02,X,B,\" N/A \"\"x\"\"\",",
+      "p,6,bad_date,,,,,\" Friday,X,A, 5, \"",
     ]
     expect output("jumps.csv")[1..] == ["a,2024-01-01,A, 010.50\t,2024-01-02,A, 30. ,2.857143"]
   })

@@ -1,4 +1,4 @@
-import ./samples { day, notices_of, refusal }
+import ./samples { day, notice_header, notices_of, refusal }
 
 fn mistakes(rows: [Str]) -> Text {
   refusal(() => { _ = notices_of(rows) })
@@ -13,6 +13,44 @@ test "columns are found by name, and others are ignored" {
   [notice] = check_all(read_drafts("n", text)) else panic("there's one notice")
   expect notice.id == "N1" and notice.day == day("2024-01-02") and notice.source.line == 2
   expect notice.event == :list(Ticker { market: "X", symbol: "AAA" })
+}
+
+test "spaces around any cell are ignored, and letters keep their case" {
+  rows: List<Str> = [
+    "n1,2024-01-02,xN,merge,aB,cD,,2:1,2024-02-01",
+    "n2,2024-01-02,xN,relist,,eF,gH,,",
+  ]
+  spaced = rows.map(row => " {row.replace(",", " , ")} ")
+  expect notices_of(spaced.map(row => row[..])) == notices_of(rows)
+  expect notices_of(rows).map(notice => notice.event) == [
+    :merge(
+      Ticker { market: "xN", symbol: "aB" },
+      Ticker { market: "xN", symbol: "cD" },
+      Fraction.of(2),
+    ),
+    :relist(Ticker { market: "xN", symbol: "eF" }, "gH"),
+  ]
+}
+
+test "a notice is refused for each cell that its kind doesn't use" {
+  (kind, cells, unused) = each(
+    ("list", ",A,,", "old_symbol instrument ratio"),
+    ("delist", "A,,,", "new_symbol instrument ratio"),
+    ("rename", "A,B,,", "instrument ratio"),
+    ("relist", ",A,a,", "old_symbol ratio"),
+    ("merge", "A,B,,", "instrument"),
+    ("split", "A,,,2:1", "instrument"),
+    ("holiday", ",,,", "old_symbol new_symbol instrument ratio"),
+  )
+
+  expect mistakes(["1,2024-01-02,X,{kind},{cells}"]) == "not refused"
+  for at, column in notice_header.split(',').list()[4..8] {
+    if not unused.contains(column) { continue }
+    var filled = cells.split(',').list()
+    filled[at] = "2:1"
+    expect mistakes(["1,2024-01-02,X,{kind},{filled.join(",")}"])
+      == "n:2: a {kind} notice takes no {column}"
+  }
 }
 
 test "a file that isn't a table of notices is refused" {

@@ -17,6 +17,17 @@ test "the close is kept as it was written" {
   expect described(text) == ["p:3 X:A 2024-01-02 [ 010.50]", "p:4 X:B 2024-01-03 [1,5]"]
 }
 
+test "spaces around the other cells are ignored, and letters keep their case" {
+  expect described("date,,market,symbol,close,issued,\n 2024-01-02 ,, xN , aB ,1, 2024-02-01 ,\n")
+    == ["p:2 xN:aB 2024-01-02 [1]"]
+  expect described("{header_line}2024-01-02, ,A,1") == ["p:2 no_symbol [2024-01-02, ,A,1]"]
+}
+
+test "a very long line is a row like any other" {
+  close = "1.{"0".repeat(100_000)}"
+  expect described("{header_line}2024-01-02,X,A,{close}") == ["p:2 X:A 2024-01-02 [{close}]"]
+}
+
 test "a damaged line costs only itself" {
   lines: List<Str> = ["2024-01-02,X,\"A,1", "2024-01-02,X,A", "2024-13-02,X,A,1", "2024-01-02,X,,1"]
   expect described("{header_line}{lines.join("\n")}\n2024-01-02,X,A,1\n") == [

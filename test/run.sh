@@ -19,5 +19,9 @@ expect_exit 0 --notices notices.csv --prices prices.csv --out results
 grep -qx 'X,A,2024-01-01,,a' results/symbols.csv
 grep -q '^a,2024-01-02,X,A,1.50,' results/history.csv
 
+mkdir empty
+expect_exit 0 --notices notices.csv --prices prices.csv --out empty
+diff -r results empty
+
 expect_exit 3 --notices notices.csv --prices prices.csv --out results
 expect_exit 2 --notices missing.csv --prices prices.csv --out other
