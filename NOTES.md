@@ -23,6 +23,7 @@ SPEC.md is a brief, so these are decisions that the owner may want to change.
 5. An adjustment fraction is exactly the product of the splits after the price's day.
 6. The latest correction wins, whatever order the files and rows come in.
 7. The results appear whole or not at all, and never replace anyone's files.
+8. An instrument has at most one symbol and one price on any day.
 
 ## Other rules
 - Symbols, markets and ids are compared exactly, apart from spaces around them. Column names may be
@@ -43,5 +44,7 @@ SPEC.md is a brief, so these are decisions that the owner may want to change.
 - Gaps are only sought between a market's first and last assigned prices. A weekend counts only if
   the market has a price then. A gap that spans a rename has a row for each symbol.
 - A price on a holiday is assigned like any other.
+- Instruments come in order of their first day and then their id, and a history in order of day.
+  Rows that are set aside keep the order in which they were read.
 - Rounding takes a half up.
 - The results are for loading into a database, so cells aren't escaped for spreadsheets.

@@ -71,19 +71,50 @@ corrections arrive, run again with all of the files.
 | `bad_csv`, `bad_date`, `bad_issued`, `no_symbol` | it couldn't be read. The whole line is in `text` |
 
 ## What's proved and what's tested
-Proved, for all inputs:
-- A symbol identifies at most one instrument per market on any day.
-- Each price row that was read is assigned once or set aside, unchanged. It's assigned only to the
-  instrument that the lookup table gives for its symbol and day, and it's set aside as `unlisted`
-  only if there's none.
-- Listing adds a new instrument and gives it the symbol, whoever had that before.
-- Of the versions of one notice or price, only the latest can be chosen. If several tie, exactly
-  one is chosen when they agree, and none when they don't. Finding which rows are versions of each
-  other, and acting on the choice, are only tested.
-- A day's factor is exactly the product of old shares over new for the instrument's later splits.
-  That putting it in lowest terms divides evenly is checked on every call.
+The proofs begin once the files have been split into rows and cells, and end before the results are
+laid out as CSV. They cover every input that the program accepts.
 
-Only tested: reading and writing the files, turning notices into the lookup table and each
-instrument's splits, rounding, finding gaps and jumps, and that the results appear whole or not at
-all after a crash or beside another run. One test compares the command's results with those of
-made-up exchanges that know their true history.
+**Proved of the notices**
+- Those that take effect are exactly the latest versions that aren't cancellations, whatever their
+  order. Each has the kind, the symbols and exactly the ratio that were written.
+- A symbol identifies at most one instrument per market on any day, and an instrument has at most
+  one symbol. No two instruments share a name.
+- The lookup table follows the notices. A listing starts a new instrument, whoever had the symbol
+  before. A rename or a swap keeps each instrument, and a relisting continues only the one that it
+  names. A delisting, a merger or a rename frees the old symbol, unless another notice takes it that
+  day. No symbol changes hands without a notice.
+- Each split reaches the instrument that had its symbol, once. An instrument has no other splits.
+
+**Proved of the prices**
+- Each row is assigned once or set aside, unchanged. It's assigned only to the instrument that the
+  lookup table gives for its symbol and day.
+- A price is assigned only if it's a positive number, no row for its symbol and day was issued
+  later, and those that were issued with it are the same number. Every such price of a listed symbol
+  is assigned, or a duplicate of it is.
+- The reason for setting a readable row aside is true.
+- An instrument has at most one price on a day. The histories, gaps and jumps get the prices in
+  order of instrument and day, and a history never mixes instruments.
+- A price's factor is exactly the product of old shares over new for its instrument's later splits.
+  Its adjusted close is exactly the number that was written times that, and is then rounded to the
+  nearest decimal, with a half going up.
+- Whether the ratio of two prices passes `--jump-percent` is decided exactly.
+
+**Proved of the files:** nothing is written except through one call of the library that saves a
+whole folder.
+
+**Checked on every call:** that putting a fraction in lowest terms divides evenly. That the terms
+are then the lowest is only tested.
+
+**Only tested**
+- Reading every file that was named, splitting it into rows and cells, and reading dates.
+- That sound notices are accepted, and the refusals that the rules above don't call for, such as
+  relisting an instrument that ended in a merger.
+- An instrument's status, last day, latest symbol and successor in instruments.csv, and holidays.
+- Finding the gaps, and choosing the pairs of prices that might be jumps.
+- Writing every row to its file, with the raw close and the right file and line.
+- That the results appear whole or not at all after a crash or beside another run, and never
+  replace anyone's files.
+
+One test compares every cell of all six results with those of made-up exchanges that know their true
+history. They spread their rows over several files, correct them late, and spell their closes and
+ratios in different ways.
