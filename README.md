@@ -95,8 +95,8 @@ laid out as CSV. They cover every input that the program accepts.
 - An instrument has at most one price on a day. The histories, gaps and jumps get the prices in
   order of instrument and day, and a history never mixes instruments.
 - A price's factor is exactly the product of old shares over new for its instrument's later splits.
-  Its adjusted close is exactly the number that was written times that, and is then rounded to the
-  nearest decimal, with a half going up.
+  Its adjusted close is exactly the number that was written times that. Rounding gives the nearest
+  decimal, with a half going up.
 - Whether the ratio of two prices passes `--jump-percent` is decided exactly.
 
 **Proved of the files:** nothing is written except through one call of the library that saves a
@@ -111,7 +111,8 @@ are then the lowest is only tested.
   relisting an instrument that ended in a merger.
 - An instrument's status, last day, latest symbol and successor in instruments.csv, and holidays.
 - Finding the gaps, and choosing the pairs of prices that might be jumps.
-- Writing every row to its file, with the raw close and the right file and line.
+- Writing every row to its file, with its raw close, its own factor and rounded adjusted close, and
+  the right file and line.
 - That the results appear whole or not at all after a crash or beside another run, and never
   replace anyone's files.
 
