@@ -99,3 +99,11 @@ test "a notice can be canceled, and then issued again" {
   expect mistakes([cancel]) == "n:2: there's no notice 1 to cancel"
   expect mistakes([original, "1,,,cancel,,,,,June"]) == "n:3: issued must be a real YYYY-MM-DD"
 }
+
+test "stray quotes can't hide the notices between them" {
+  text = "id,date,market,kind,old_symbol,new_symbol,note\n"
+    + "a,2024-01-01,X,list,,A,\"Acme\n"
+    + "1,2024-01-03,X,delist,A,,\n"
+    + "b,2024-01-03,X,list,,A,Bolts 5\"\n"
+  expect file_mistakes(text) == "n:2: a quote on this row runs on over another notice"
+}
