@@ -107,3 +107,50 @@ test "stray quotes can't hide the notices between them" {
     + "b,2024-01-03,X,list,,A,Bolts 5\"\n"
   expect file_mistakes(text) == "n:2: a quote on this row runs on over another notice"
 }
+
+// A header and notices that are sound, with a column of remarks at that position.
+fn table_with_remarks(position: Int) -> List<List<Text>> {
+  lines: List<Str> = [
+    "kind,id,date,market,old_symbol,new_symbol,issued",
+    "list,a,2024-01-01,X,,A,",
+    "delist,1,2024-01-03,X,A,,",
+    "cancel,1,,,,,2024-02-01",
+  ]
+
+  lines.map(line => {
+    var cells: List<Text> = line.split(',').map(cell => copy cell)
+    cells.insert(position, "remark")
+    cells
+  })
+}
+
+fn text_of(rows: [List<Text>], line_ending: Str = "\n") -> Text {
+  rows.map(row => row.join(",")).join(line_ending)
+}
+
+test "wherever two quotes fall, the file is refused or each line is still a notice" {
+  sound = table_with_remarks(each(0, 3, 7))
+  line_ending = each("\n", "\r\n")
+  width = sound[0].size
+  for opening in 0..sound.size * width {
+    for closing in opening..sound.size * width {
+      var rows = copy sound
+      rows[opening / width][opening % width].insert(0, "\"")
+      rows[closing / width][closing % width].add("\"")
+      drafts = read_drafts("n", text_of(rows, line_ending)) catch _ { continue }
+      expect drafts.map(draft => draft.source.line) == [2, 3, 4]
+    }
+  }
+}
+
+test "a remark may have several lines" {
+  var rows = table_with_remarks(each(0, 3, 7))
+  at = rows[1].find("remark") else panic("each row has one")
+  remark = each(
+    "Kind:\nsplit",
+    "Bolts, nuts, nails, pins, clips,\nhooks, rods, bars, wire, and a list of others",
+    "list,b,2024-01-01,X,,B,,as announced,again",
+  )
+  rows[1][at] = "\"{remark}\""
+  expect read_drafts("n", text_of(rows)).map(draft => draft.id) == ["a", "1", "1"]
+}
