@@ -31,6 +31,8 @@ SPEC.md is a brief, so these are decisions that the owner may want to change.
 - A notice's id is unique across all markets and files.
 - A notice is refused if it fills in a symbol, an instrument or a ratio that its kind doesn't use,
   if it cancels an id that doesn't exist, or if its latest versions differ.
+- A quoted cell in a notices file may have several lines. The file is refused if such a cell holds a
+  row's worth of cells and one of those is a kind, since stray quotes have then swallowed a notice.
 - Two splits of one instrument on one day are refused, since they're likely the same one.
 - A merger's successor has to be trading on the same market that day. Record any other takeover as
   a delisting.

@@ -48,12 +48,30 @@ pub fn read_drafts(name: Str, contents: [u8]) -> List<Draft> {
 
 fn read_rows(file: Frozen<Text>, text: Str) -> List<Draft> {
   var reader = csv.named_reader(text, ','), drafts = List<Draft>()
+  refuse_hidden_notice(reader.names, Source { file, line: 1 })
   header = Header.read(reader.names, required_columns, Source { file, line: 1 })
   while reader.next() {
-    drafts.push(Draft.of(header, reader.row, Source { file, line: reader.line }))
+    source = Source { file, line: reader.line }
+    refuse_hidden_notice(reader.row, source)
+    drafts.push(Draft.of(header, reader.row, source))
   }
 
   drafts
+}
+
+const separators = ascii_set(",\n")
+
+// Two stray quotes are valid CSV, and make one cell of the rows between them. Unlike a remark of
+// several lines, that cell has a whole row's worth of cells in it, and one of those is a kind.
+fn refuse_hidden_notice(row: [Text], source: Source) {
+  for cell in row {
+    if not cell.has('\n') { continue }
+    pieces = cell.split_in(separators).map(piece => piece.trim())
+    has_kind = pieces.any(piece => Kind.from_name(piece) is not none or piece == corrections.cancel)
+    if has_kind and pieces.size > row.size {
+      fail refused(source, "a quote on this row runs on over another notice")
+    }
+  }
 }
 
 fn Draft.of(header: Header, row: [Text], source: Source) -> Draft {
