@@ -227,3 +227,12 @@ test "two runs at once don't mix their results" with scenarios {
     check_concurrent(command, "{command} --notices more", busy: ["in progress"])
   })
 }
+
+test "columns that aren't used may share a name" with scenarios {
+  with_input([], [], () => {
+    write_file("n", "id,date,market,kind,new_symbol,note,note\na,2024-01-01,X,list,A,one,two\n")
+    write_file("p", "date,market,symbol,close,flag,volume,Flag\n2024-01-02,X,A,5,C,100,E\n")
+    expect run_command(command).stderr == ""
+    expect output("history.csv")[1..] == ["a,2024-01-02,X,A,5,1,1,5.000000,p,2"]
+  })
+}
