@@ -27,7 +27,7 @@ SPEC.md is a brief, so these are decisions that the owner may want to change.
 
 ## Other rules
 - Symbols, markets and ids are compared exactly, apart from spaces around them. Column names may be
-  in any case, and unknown columns are ignored.
+  in any case, and unknown columns are ignored. A header is refused if it repeats a known column.
 - A notice's id is unique across all markets and files.
 - A notice is refused if it fills in a symbol, an instrument or a ratio that its kind doesn't use,
   if it cancels an id that doesn't exist, or if its latest versions differ.

@@ -17,22 +17,21 @@ pub fn refused(source: Source, message: Str) -> Refused {
   Refused { problems: [Problem { source, message }] }
 }
 
-// The position of each column, by its name in lower case.
-pub type Header { columns: Map<Text, Size>, pub readonly width: Size }
+// The position of each column that's used, by its name in lower case, or none if the file lacks it.
+pub type Header { columns: Map<Text, Size?>, pub readonly width: Size }
 
-pub fn Header.read(cells: [Text], required: [Text], source: Source) -> Header {
-  var columns = Map<Text, Size>()
-  for at, cell in cells {
-    name = cell.trim().lower_ascii()
-    if name.is_empty() { continue }
-    if columns.has(name) {
+pub fn Header.read(cells: [Text], required: [Text], optional: [Text], source: Source) -> Header {
+  names = cells.map(cell => cell.trim().lower_ascii())
+  var columns = Map<Text, Size?>()
+  for name in required + optional {
+    if names.count(other => other == name) > 1 {
       fail refused(source, "the header has two columns named {name}")
     }
 
-    columns[name] = at
+    columns[name] = names.find(name)
   }
 
-  missing = required.filter(name => not columns.has(name))
+  missing = required.filter(name => not names.has(name))
   if not missing.is_empty() {
     fail refused(source, "the header lacks {missing.join(", ")}")
   }
@@ -44,5 +43,6 @@ pub fn Header.read(cells: [Text], required: [Text], source: Source) -> Header {
 pub fn Header.cell(self, row: [Text], name: Str) -> Str {
   require row.size == @width
 
-  if @columns.get(name) is some(at) { row[at] } else { "" }
+  position = @columns.get(name) else panic("the header was read with every column that's used")
+  if position is some(at) { row[at] } else { "" }
 }

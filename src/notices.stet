@@ -37,6 +37,7 @@ type Terms {
 }
 
 const required_columns: List<Text> = ["id", "date", "market", "kind"]
+const optional_columns: List<Text> = ["old_symbol", "new_symbol", "instrument", "ratio", "issued"]
 
 pub fn read_drafts(name: Str, contents: [u8]) -> List<Draft> {
   file = Frozen.of(copy name)
@@ -47,11 +48,18 @@ pub fn read_drafts(name: Str, contents: [u8]) -> List<Draft> {
 }
 
 fn read_rows(file: Frozen<Text>, text: Str) -> List<Draft> {
-  var reader = csv.named_reader(text, ','), drafts = List<Draft>()
-  refuse_hidden_notice(reader.names, Source { file, line: 1 })
-  header = Header.read(reader.names, required_columns, Source { file, line: 1 })
+  // A named_reader would refuse a repeated name even if that column isn't used.
+  var reader = csv.reader(text, ','), drafts = List<Draft>()
+  names: List<Text> = if reader.next() { reader.row } else { [] }
+  top = Source { file, line: 1 }
+  refuse_hidden_notice(names, top)
+  header = Header.read(names, required_columns, optional_columns, top)
   while reader.next() {
     source = Source { file, line: reader.line }
+    if reader.row.size != header.width {
+      fail csv.ParseError { line: reader.line, kind: :wrong_cell_count }
+    }
+
     refuse_hidden_notice(reader.row, source)
     drafts.push(Draft.of(header, reader.row, source))
   }

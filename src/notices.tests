@@ -58,6 +58,8 @@ test "a file that isn't a table of notices is refused" {
   expect file_mistakes("id,date,kind\n") == "n:1: the header lacks market"
   expect file_mistakes("id,ID\n") == "n:1: the header has two columns named id"
   expect file_mistakes("id,date,market,kind\n\"a") == "n:2: a quote isn't closed"
+  expect file_mistakes("id,date,market,kind\n{each("1,2,3", "1,2,3,4,5")}")
+    == "n:2: a row has a different number of cells than the header"
   expect file_mistakes([0xff]) == "n:1: the file isn't UTF-8"
 }
 

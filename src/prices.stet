@@ -23,6 +23,7 @@ pub fn Row.source(self) -> read Source {
 }
 
 const required_columns: List<Text> = ["date", "market", "symbol", "close"]
+const optional_columns: List<Text> = ["issued"]
 
 // Adds a file's rows to `rows`. It only fails if the header is wrong.
 pub fn read_rows(name: Str, contents: [u8], edit rows: List<Row>) {
@@ -47,7 +48,7 @@ pub fn read_rows(name: Str, contents: [u8], edit rows: List<Row>) {
           unreadable(source, flaw, line)
         })
       }
-      :row => header = Header.read(reader.row, required_columns, source)
+      :row => header = Header.read(reader.row, required_columns, optional_columns, source)
       :invalid(kind) if header is none => fail refused(source, "{kind.message()}")
       :invalid(_) => rows.push(unreadable(source, :bad_csv, line))
     }
