@@ -156,3 +156,10 @@ test "a remark may have several lines" {
   rows[1][at] = "\"{remark}\""
   expect read_drafts("n", text_of(rows)).map(draft => draft.id) == ["a", "1", "1"]
 }
+
+test "a byte that isn't UTF-8 is reported on its own line, and so is a late header" {
+  sound = "id,date,market,kind,new_symbol,note\na,2024-01-01,X,list,A,\n"
+  expect file_mistakes(concat([sound, "b,2024-01-01,X,list,B,Nestl", [0xe9], "\n"]))
+    == "n:3: the file isn't UTF-8"
+  expect file_mistakes("\n\nid,date,kind\n") == "n:3: the header lacks market"
+}
