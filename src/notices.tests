@@ -163,3 +163,19 @@ test "a byte that isn't UTF-8 is reported on its own line, and so is a late head
     == "n:3: the file isn't UTF-8"
   expect file_mistakes("\n\nid,date,kind\n") == "n:3: the header lacks market"
 }
+
+test "a refusal names the line that was damaged" {
+  damaged = each(0..4)
+  damage: List<u8> = each([0xe9], [0xe2, 0x82], [',', 'i', 'd'], ['"'], [',', '"'], ['\r', 'x'])
+  ending = each("\n", "\r\n")
+  empty_lines = each(0, 2)
+
+  var contents = List<u8>()
+  for at, row in table_with_remarks(7) {
+    contents.extend(ending.repeat(empty_lines) + row.join(",") + "é")
+    if at == damaged { contents.extend(damage) }
+    contents.extend(ending)
+  }
+
+  expect file_mistakes(contents).starts_with("n:{(damaged + 1) * (empty_lines + 1)}: ")
+}
