@@ -41,7 +41,12 @@ const optional_columns: List<Text> = ["old_symbol", "new_symbol", "instrument", 
 
 pub fn read_drafts(name: Str, contents: [u8]) -> List<Draft> {
   file = Frozen.of(copy name)
-  text = contents.utf8() else fail refused(Source { file, line: 1 }, "the file isn't UTF-8")
+  text = contents.utf8() else {
+    damaged = contents.split('\n').list().find_where(line => line.utf8() is none)
+      else panic("a line break is never part of another character")
+    fail refused(Source { file, line: damaged + 1 }, "the file isn't UTF-8")
+  }
+
   read_rows(file, text) catch csv.ParseError(e) {
     fail refused(Source { file, line: e.line }, "{e.kind.message()}")
   }
@@ -51,7 +56,7 @@ fn read_rows(file: Frozen<Text>, text: Str) -> List<Draft> {
   // A named_reader would refuse a repeated name even if that column isn't used.
   var reader = csv.reader(text, ','), drafts = List<Draft>()
   names: List<Text> = if reader.next() { reader.row } else { [] }
-  top = Source { file, line: 1 }
+  top = Source { file, line: reader.line }
   refuse_hidden_notice(names, top)
   header = Header.read(names, required_columns, optional_columns, top)
   while reader.next() {
