@@ -25,3 +25,8 @@ diff -r results empty
 
 expect_exit 3 --notices notices.csv --prices prices.csv --out results
 expect_exit 2 --notices missing.csv --prices prices.csv --out other
+
+# The results are saved by then, so a summary that can't be printed mustn't look like a failed run.
+"$PROGRAM" --notices notices.csv --prices prices.csv --out unprinted > /dev/full 2> stderr
+diff -r results unprinted
+grep -q "^rekey: the results were saved, but the summary couldn't be printed" stderr
