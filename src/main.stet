@@ -21,6 +21,9 @@ claim never uses files except [
 
 claim before file_trees.save_tree_with(_, _, _) { not file_trees.save_tree_with called }
 
+// If buffered output is lost, the runtime replaces main's exit code. Only --help may risk that.
+claim never uses Stdout except [cli.read, cli.report, io.write_stdout]
+
 // Rekeys price history from ticker symbols to permanent instruments.
 data Options {
   notices: Files,          // a CSV file of notices
@@ -114,6 +117,9 @@ fn report(exit_code: u8, message: Str) -> u8 {
 }
 
 fn main() -> u8 {
+  // Once the options are accepted, the exit code is 0 if, and only if, the results were saved.
+  claim if run called { (result == 0) == (file_trees.save_tree_with returned _) }
+
   options = cli.read<Options>("rekey") catch e { return cli.report(e) }
   run(options) catch failure {
     return match failure {
