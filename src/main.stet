@@ -104,12 +104,18 @@ fn run(options: Options) {
   refuse_used_folder(options.out.path())
   results = work_out(options)
   save(options.out.path(), results, options.places)
+  print_summary(results)
+}
 
-  Console.print("instruments: {results.known.instruments.size}")
-  Console.print("rows assigned: {results.placed.assigned.size}")
-  Console.print("rows set aside: {results.placed.set_aside.size}")
-  Console.print("gaps: {results.gaps.size}")
-  Console.print("jumps: {results.jumps.size}")
+fn print_summary(results: Results) {
+  summary = "instruments: {results.known.instruments.size}\n"
+    + "rows assigned: {results.placed.assigned.size}\n"
+    + "rows set aside: {results.placed.set_aside.size}\n"
+    + "gaps: {results.gaps.size}\n"
+    + "jumps: {results.jumps.size}\n"
+  io.write_stdout(summary) catch e {
+    Log.line("rekey: the results were saved, but the summary couldn't be printed: {e}")
+  }
 }
 
 fn report(exit_code: u8, message: Str) -> u8 {
