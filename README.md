@@ -71,8 +71,8 @@ corrections arrive, run again with all of the files.
 | `bad_csv`, `bad_date`, `bad_issued`, `no_symbol` | it couldn't be read. The whole line is in `text` |
 
 ## What's proved and what's tested
-The proofs begin once the files have been split into rows and cells, and end before the results are
-laid out as CSV. They cover every input that the program accepts.
+The proofs begin once each row has been read and its cells picked out by their column names, and end
+before the results are laid out as CSV. They cover every input that the program accepts.
 
 **Proved of the notices**
 - Those that take effect are exactly the latest versions that aren't cancellations, whatever their
@@ -100,19 +100,22 @@ laid out as CSV. They cover every input that the program accepts.
 - Whether the ratio of two prices passes `--jump-percent` is decided exactly.
 
 **Proved of the files:** nothing is written except through one call of the library that saves a
-whole folder.
+whole folder. A run that gets past its options and doesn't crash exits with 0 if, and only if, that
+call succeeded.
 
 **Checked on every call:** that putting a fraction in lowest terms divides evenly. That the terms
 are then the lowest is only tested.
 
 **Only tested**
-- Reading every file that was named, splitting it into rows and cells, and reading dates.
+- Reading every file that was named, splitting it into rows and cells, taking each cell from the
+  right column, and reading dates. That includes noticing stray quotes that hide a notice, and
+  deciding that a price row can't be read.
 - That sound notices are accepted, and the refusals that the rules above don't call for, such as
   relisting an instrument that ended in a merger.
 - An instrument's status, last day, latest symbol and successor in instruments.csv, and holidays.
-- Finding the gaps, and choosing the pairs of prices that might be jumps.
-- Writing every row to its file, with its raw close, its own factor and rounded adjusted close, and
-  the right file and line.
+- Finding the gaps, and choosing the pairs of prices that might be jumps and dividing them.
+- Writing every row to its file, with its raw close, its own factor and rounded adjusted close, the
+  right word for its reason, and the right file and line.
 - That the results appear whole or not at all after a crash or beside another run, and never
   replace anyone's files.
 

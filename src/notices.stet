@@ -117,7 +117,8 @@ spec fn Draft.is_read_as(self, notice: Notice) -> Bool {
   notice.id == @id and days.parse(@terms.date) == notice.day and @terms.describe(notice.event)
 }
 
-// Applies the corrections, and returns the notices that stand, or fails with every mistake in them.
+// Applies the corrections, and returns the notices that stand, or fails with one mistake for each
+// id that has any.
 pub fn check_all(drafts: [Draft]) -> List<Notice> {
   claim if succeeds { have_distinct_ids(result) }
 
