@@ -3,6 +3,23 @@
 ## Open questions
 SPEC.md is a brief, so these are decisions that the owner may want to change.
 
+- **Do your markets number their notices separately?** Today an id has to be unique across markets,
+  so that a correction can mend a notice's market. If X and Y each have a notice 7 and Y corrects
+  its own, X's is dropped without a word. The alternative is to know a notice by market and id.
+- **Should a correction that can't be read withdraw the old price?** Today it doesn't. One that's
+  issued at `2024-02-01T10:00` is set aside, and the price that it corrects stays in the history.
+  And a `cancel` that matches no price is set aside as a `cancellation` like any other. Either could
+  stop the run instead.
+- **Should a split after the last price be applied?** Today it is, so a split that's only announced,
+  or dated 2204 by mistake, rescales a whole history and shows no jump. The alternative is a day as
+  of which to adjust.
+- **Is it a gap when a market's prices stop early, or never start?** Today it isn't, so leaving out
+  a market's whole file reports nothing. The alternative is a range of days that all must cover.
+- **Does a reused symbol need a `list` notice?** Today it does, and until then its prices are set
+  aside as `unlisted`. The alternative is to make up an instrument for them.
+- **Do price files have quoted cells of several lines?** Today each line is a row, so such a price
+  is set aside, and a line inside the cell that looks like a price is taken as one. Allowing them
+  would let a stray quote swallow prices.
 - **Should a merger join two histories?** Today it doesn't. The absorbed instrument's history ends,
   and instruments.csv names its successor and the terms.
 - **Should contradictory notices stop the run?** Today they do, and nothing is written. Leaving one
@@ -49,4 +66,8 @@ SPEC.md is a brief, so these are decisions that the owner may want to change.
 - Instruments come in order of their first day and then their id, and a history in order of day.
   Rows that are set aside keep the order in which they were read.
 - Rounding takes a half up.
+- An empty `--out` folder is replaced by a new one, which doesn't keep its group or ACL. So `--out`
+  can't be `.` or a link. A run that's killed while saving leaves `.partial-tree-of-NAME` beside it,
+  which the next run removes.
+- A summary that can't be printed is reported on standard error, and the exit code is still 0.
 - The results are for loading into a database, so cells aren't escaped for spreadsheets.
