@@ -8,28 +8,8 @@ SPEC.md is a brief, so these are decisions that the owner may want to change.
   its own, X's is dropped without a word. The alternative is to know a notice by market and id.
 - **Should a correction that can't be read withdraw the old price?** Today it doesn't. One that's
   issued at `2024-02-01T10:00` is set aside, and the price that it corrects stays in the history.
-  And a `cancel` that matches no price is set aside as a `cancellation` like any other. Either could
-  stop the run instead.
-- **Should a split after the last price be applied?** Today it is, so a split that's only announced,
-  or dated 2204 by mistake, rescales a whole history and shows no jump. The alternative is a day as
-  of which to adjust.
 - **Is it a gap when a market's prices stop early, or never start?** Today it isn't, so leaving out
   a market's whole file reports nothing. The alternative is a range of days that all must cover.
-- **Does a reused symbol need a `list` notice?** Today it does, and until then its prices are set
-  aside as `unlisted`. The alternative is to make up an instrument for them.
-- **Do price files have quoted cells of several lines?** Today each line is a row, so such a price
-  is set aside, and a line inside the cell that looks like a price is taken as one. Allowing them
-  would let a stray quote swallow prices.
-- **Should a merger join two histories?** Today it doesn't. The absorbed instrument's history ends,
-  and instruments.csv names its successor and the terms.
-- **Should contradictory notices stop the run?** Today they do, and nothing is written. Leaving one
-  out could file one company's prices under another. Bad price rows are only set aside.
-- **Can one instrument trade on two markets at once?** Today it can't. A second listing is a second
-  instrument, though an instrument can move between markets.
-- **Which notices explain a jump?** Today only a split does. A jump across a relisting or on the day
-  of a merger is reported, since it may be the only sign of a wrong link.
-- **Is the close the only price?** Today it is. Other columns, such as open and volume, aren't
-  copied, but each row of the history names the file and line that it came from.
 
 ## Rules that must always hold
 1. A symbol identifies at most one instrument per market on any day, even when two companies swap
@@ -50,16 +30,26 @@ SPEC.md is a brief, so these are decisions that the owner may want to change.
   if it cancels an id that doesn't exist, or if its latest versions differ.
 - A quoted cell in a notices file may have several lines. The file is refused if such a cell holds a
   row's worth of cells and one of those is a kind, since stray quotes have then swallowed a notice.
+- Contradictory notices stop the run, since leaving one out could file one company's prices under
+  another. Bad price rows are only set aside.
+- A reused symbol needs a `list` notice. Until then its prices are set aside as `unlisted`.
+- An instrument is on one market at a time. It can move, but a second listing is a second
+  instrument.
+- A merger joins no histories. The absorbed instrument's history ends, and instruments.csv names its
+  successor and the terms.
 - Two splits of one instrument on one day are refused, since they're likely the same one.
 - A merger's successor has to be trading on the same market that day. Record any other takeover as
   a delisting.
 - Every split in the notices is applied, even one that's dated after the last price. The clock is
   never read.
+- Only a split explains a jump. One across a relisting or on the day of a merger is reported.
+- Only the close is carried. Other columns, such as open and volume, aren't copied.
 - A price row is one line, so a quoted cell in a price file can't hold a line break. An empty line
   isn't a row. A line that isn't UTF-8 is `bad_csv`, and its bad bytes are shown as U+FFFD.
 - Closes that are equal as numbers, such as 7.5 and 7.50, are duplicates, and the first is kept.
 - A correction whose close is bad still supersedes the old price. A row that couldn't be read at
   all replaces nothing.
+- A price `cancel` that matches nothing is just set aside, as a `cancellation`.
 - Gaps are only sought between a market's first and last assigned prices. A weekend counts only if
   the market has a price then. A gap that spans a rename has a row for each symbol.
 - A price on a holiday is assigned like any other.

@@ -31,7 +31,9 @@ took 77 s and 6 GB.
 ## Input
 Files are UTF-8 CSV with a header, and rows may come in any order. Dates are YYYY-MM-DD.
 
-**Prices** have `date`, `market`, `symbol` and `close`.
+**Prices** have `date`, `market`, `symbol` and `close`. A price row is one line, so take any line
+breaks out of quoted cells first. **A line inside a quoted cell is read as a row,** and if it looks
+like a price, it's taken as one.
 
 **Notices** have `id`, `date`, `market` and `kind`, and the columns that their kind uses. `date` is
 the first day on which the change is in effect. `old_symbol` always means the symbol as of the day
