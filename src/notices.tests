@@ -110,6 +110,14 @@ test "stray quotes can't hide the notices between them" {
   expect file_mistakes(text) == "n:2: a quote on this row runs on over another notice"
 }
 
+test "stray quotes can't hide a notice that has spaces around its kind" {
+  text = "id,date,market,kind,old_symbol,new_symbol,note\n"
+    + "ACME,2024-01-02,X, list ,,AAA,\"Acme\n"
+    + "1,2024-01-04,X, delist ,AAA,,\n"
+    + "BOLT,2024-01-04,X, list ,,AAA,Bolts 5\"\n"
+  expect file_mistakes(text) == "n:2: a quote on this row runs on over another notice"
+}
+
 // A header and notices that are sound, with a column of remarks at that position.
 fn table_with_remarks(position: Int) -> List<List<Text>> {
   lines: List<Str> = [
@@ -131,7 +139,8 @@ fn text_of(rows: [List<Text>], line_ending: Str = "\n") -> Text {
 }
 
 test "wherever two quotes fall, the file is refused or each line is still a notice" {
-  sound = table_with_remarks(each(0, 3, 7))
+  (before, after) = each(("", ""), (" ", ""), ("", " "), ("\t", "\t"))
+  sound = table_with_remarks(each(0, 3, 7)).map(row => row.map(cell => "{before}{cell}{after}"))
   line_ending = each("\n", "\r\n")
   width = sound[0].size
   for opening in 0..sound.size * width {
