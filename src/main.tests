@@ -236,3 +236,42 @@ test "columns that aren't used may share a name" with scenarios {
     expect output("history.csv")[1..] == ["a,2024-01-02,X,A,5,1,1,5.000000,p,2"]
   })
 }
+
+const delisting_on_x: List<Str> = ["ACME,2024-01-02,X,list,,AAA", "7,2024-01-04,X,delist,AAA"]
+const prices_past_delisting: List<Str> = ["2024-01-03,X,AAA,10", "2024-01-04,X,AAA,11"]
+
+test "one market can't correct another market's notice" with scenarios {
+  on_y: List<Str> = [
+    "BOLT,2024-01-02,Y,list,,BBB", "7,2024-01-04,Y,holiday",
+    "7,2024-01-05,Y,holiday,,,,,2024-01-03",
+  ]
+  with_input(delisting_on_x + on_y, prices_past_delisting, () => {
+    stderr = "rekey: n:5: notice 7 names more than one market: Y here, and X at n:3\n"
+      + "rekey: nothing was written\n"
+    expect run_command(command) == CommandResult { exit_code: 1, stderr }
+    expect read_file("out/history.csv") is none
+  })
+}
+
+test "one market can't cancel another market's notice" with scenarios {
+  with_input(delisting_on_x, prices_past_delisting, () => {
+    write_file("n2", csv_file(notice_header, ["7,,Y,cancel,,,,,2024-01-05"]))
+    stderr = "rekey: n2:2: notice 7 names more than one market: Y here, and X at n:3\n"
+      + "rekey: nothing was written\n"
+    expect run_command("{command} --notices n2") == CommandResult { exit_code: 1, stderr }
+    expect read_file("out/history.csv") is none
+  })
+}
+
+test "a notice's empty market agrees with any" with scenarios {
+  later: List<Str> = [
+    "7,,,cancel,,,,,2024-01-05",
+    "8,2024-01-05,,delist,AAA",
+    "8,2024-01-05,X,delist,AAA,,,,2024-01-06",
+  ]
+  with_input(delisting_on_x + later, prices_past_delisting + ["2024-01-05,X,AAA,11"], () => {
+    stdout = "instruments: 1\nrows assigned: 2\nrows set aside: 1\ngaps: 0\njumps: 0\n"
+    expect run_command(command) == CommandResult { stdout }
+    expect output("set_aside.csv")[1..] == ["p,4,unlisted,2024-01-05,X,AAA,11,"]
+  })
+}
