@@ -113,6 +113,20 @@ spec fn Draft.is_latest(self, drafts: [Draft]) -> Bool {
   }
 }
 
+// A row that names no market could be any market's.
+spec fn Draft.could_share_market(self, other: Draft) -> Bool {
+  @terms.market == "" or other.terms.market == "" or @terms.market == other.terms.market
+}
+
+// Any later row with the same id is another market's.
+spec fn Draft.is_latest_on_its_market(self, drafts: [Draft]) -> Bool {
+  every other in drafts {
+    other.id != @id
+      or not @could_share_market(other)
+      or not corrections.is_later(other.day_of_issue(), @day_of_issue())
+  }
+}
+
 spec fn Draft.is_read_as(self, notice: Notice) -> Bool {
   notice.id == @id and days.parse(@terms.date) == notice.day and @terms.describe(notice.event)
 }
@@ -133,6 +147,15 @@ pub fn check_all(drafts: [Draft]) -> List<Notice> {
   claim if succeeds {
     every draft in drafts {
       if draft.is_latest(drafts) and draft.terms.kind != "cancel" {
+        any notice in result { draft.is_read_as(notice) }
+      }
+    }
+  }
+
+  // A notice is never replaced or withdrawn by another market's notice.
+  claim if succeeds {
+    every draft in drafts {
+      if draft.is_latest_on_its_market(drafts) and draft.terms.kind != "cancel" {
         any notice in result { draft.is_read_as(notice) }
       }
     }

@@ -102,6 +102,29 @@ test "a notice can be canceled, and then issued again" {
   expect mistakes([original, "1,,,cancel,,,,,June"]) == "n:3: issued must be a real YYYY-MM-DD"
 }
 
+type Market = x | y | z | unnamed
+type Issue = original | early | late | unreadable
+type Id = a | b
+type Filed { id: Id, market: Market, is_cancel: Bool, issue: Issue }
+
+fn Filed.row(self) -> Text {
+  market = if @market is :unnamed { "" } else { @market.name }
+  kind = if @is_cancel { "cancel" } else { "holiday" }
+  issued = ["", "2024-02-01", "2024-03-01", "soon"][Int(@issue)]
+  "{@id.name},2024-01-02,{market},{kind},,,,,{issued}"
+}
+
+test "an id is refused for its markets if, and only if, its rows name two" (filed: List<Filed>) {
+  rows = filed.map(one => one.row())
+  messages = mistakes(rows.map(row => row[..]))
+  for id in Id.all {
+    named = Set.of(
+      filed.filter(one => one.id == id and one.market is not :unnamed).map(one => one.market)
+    )
+    expect messages.contains("notice {id.name} names more than one market") == (named.size > 1)
+  }
+}
+
 test "stray quotes can't hide the notices between them" {
   text = "id,date,market,kind,old_symbol,new_symbol,note\n"
     + "a,2024-01-01,X,list,,A,\"Acme\n"
