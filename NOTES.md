@@ -3,9 +3,6 @@
 ## Open questions
 SPEC.md is a brief, so these are decisions that the owner may want to change.
 
-- **Do your markets number their notices separately?** Today an id has to be unique across markets,
-  so that a correction can mend a notice's market. If X and Y each have a notice 7 and Y corrects
-  its own, X's is dropped without a word. The alternative is to know a notice by market and id.
 - **Should a correction that can't be read withdraw the old price?** Today it doesn't. One that's
   issued at `2024-02-01T10:00` is set aside, and the price that it corrects stays in the history.
 - **Is it a gap when a market's prices stop early, or never start?** Today it isn't, so leaving out
@@ -21,11 +18,11 @@ SPEC.md is a brief, so these are decisions that the owner may want to change.
 6. The latest correction wins, whatever order the files and rows come in.
 7. The results appear whole or not at all, and never replace anyone's files.
 8. An instrument has at most one symbol and one price on any day.
+9. A notice is never replaced or withdrawn by another market's notice.
 
 ## Other rules
 - Symbols, markets and ids are compared exactly, apart from spaces around them. Column names may be
   in any case, and unknown columns are ignored. A header is refused if it repeats a known column.
-- A notice's id is unique across all markets and files.
 - A notice is refused if it fills in a symbol, an instrument or a ratio that its kind doesn't use,
   if it cancels an id that doesn't exist, or if its latest versions differ.
 - A quoted cell in a notices file may have several lines. The file is refused if such a cell holds a

@@ -54,6 +54,15 @@ whole of the notice with the same `id`, or the price with the same date, market 
 that was issued last wins. To withdraw a row, give `cancel` as the `kind` or the `close`. When
 corrections arrive, run again with all of the files.
 
+**An id belongs to one market,** across all of the files. Every row with that id has to name the same
+market or leave it empty, even a row that was superseded or is a cancellation. Otherwise the run stops
+with "more than one market".
+- If your markets number their notices separately, put the market in front of each id, as in `X-7`
+  and `Y-7`. Do the same in their corrections and cancellations, and in a relisting's `instrument`.
+- If a notice's market was mistyped, a correction can't mend it. Edit that row in its file. Or cancel
+  the notice, leaving the market empty, and issue it again under a new id, which for a listing
+  becomes the instrument's identity.
+
 ## Results
 | File | Has |
 |-|-|
@@ -79,6 +88,8 @@ before the results are laid out as CSV. They cover every input that the program 
 **Proved of the notices**
 - Those that take effect are exactly the latest versions that aren't cancellations, whatever their
   order. Each has the kind, the symbols and exactly the ratio that were written.
+- A notice is never replaced or withdrawn by a row that names another market. The notices are refused
+  if rows with one id name two markets.
 - A symbol identifies at most one instrument per market on any day, and an instrument has at most
   one symbol. No two instruments share a name.
 - The lookup table follows the notices. A listing starts a new instrument, whoever had the symbol

@@ -118,16 +118,23 @@ fn Exchange.spell(edit self, thousandths: Int) -> Text {
 
 fn Exchange.one_in(edit self, n: Int) -> Bool { @rng.below(n) == 0 }
 
+fn Exchange.market_or_blank(edit self, slot: Int) -> Text {
+  if @one_in(2) { market(slot) } else { "" }
+}
+
 // Returns the notice's id.
 fn Exchange.announce(edit self, day: Int, slot: Int, terms: Str) -> Text {
   id = "N{@rng.below(100)}-{@notice_rows.size}"
   is_corrected = @one_in(4)
-  if is_corrected { @notice_rows.push("{id},{date(1)},X,list,,A,,,") }
+  if is_corrected {
+    @notice_rows.push("{id},{date(1)},{@market_or_blank(slot)},list,,A,,,")
+  }
+
   issued = if is_corrected { "2024-03-01" } else { "" }
   @notice_rows.push("{id},{date(day)},{market(slot)},{terms},{issued}")
   if @one_in(6) {
     @notice_rows.push("{id}x,{date(day)},{market(slot)},delist,{symbol(slot)},,,,")
-    @notice_rows.push("{id}x,,,cancel,,,,,2024-03-01")
+    @notice_rows.push("{id}x,,{@market_or_blank(slot)},cancel,,,,,2024-03-01")
   }
 
   id

@@ -118,6 +118,12 @@ spec fn Draft.could_share_market(self, other: Draft) -> Bool {
   @terms.market == "" or other.terms.market == "" or @terms.market == other.terms.market
 }
 
+spec fn have_one_market_per_id(drafts: [Draft]) -> Bool {
+  every draft in drafts {
+    every other in drafts { other.id != draft.id or draft.could_share_market(other) }
+  }
+}
+
 // Any later row with the same id is another market's.
 spec fn Draft.is_latest_on_its_market(self, drafts: [Draft]) -> Bool {
   every other in drafts {
@@ -135,6 +141,7 @@ spec fn Draft.is_read_as(self, notice: Notice) -> Bool {
 // id that has any.
 pub fn check_all(drafts: [Draft]) -> List<Notice> {
   claim if succeeds { have_distinct_ids(result) }
+  claim if succeeds { have_one_market_per_id(drafts) }
 
   // Each notice is a latest version, so one that was replaced or canceled has no effect.
   claim if succeeds {
@@ -178,6 +185,12 @@ pub fn check_all(drafts: [Draft]) -> List<Notice> {
       }
     }
 
+    invariant every draft in drafts {
+      if problems.is_empty() and not _rest.has(draft.id) {
+        every other in drafts { other.id != draft.id or draft.could_share_market(other) }
+      }
+    }
+
     prove every draft in same_id { draft.id == id and drafts.has(draft) }
     prove every draft in drafts { draft.id != id or same_id.has(draft) }
     prove every draft in same_id { draft.is_latest(same_id) == draft.is_latest(drafts) }
@@ -193,10 +206,11 @@ pub fn check_all(drafts: [Draft]) -> List<Notice> {
   notices
 }
 
-// Returns the latest version of one notice, or none if that cancels it. Only that version's terms
-// are checked, so a correction can mend a notice that couldn't be read.
+// Returns the latest version of one notice, or none if that cancels it. Apart from the market, only
+// that version's terms are checked, so a correction can mend a notice that couldn't be read.
 fn settle(same_id: [Draft]) -> Notice? {
   proved require every draft in same_id { draft.id == same_id[0].id }
+  claim if succeeds { have_one_market_per_id(same_id) }
   claim if succeeds {
     any draft in same_id { draft.is_latest(same_id) }
   }
@@ -209,6 +223,8 @@ fn settle(same_id: [Draft]) -> Notice? {
     }
   }
 
+  if same_id[0].id.is_empty() { fail same_id[0].problem("id is empty") }
+  refuse_second_market(same_id)
   standings = corrections.standings(same_id.map(draft => draft.version()))
   current = standings.find(:current) else {
     first = same_id[standings.find(:conflict) else panic("with none current, some conflict")]
@@ -226,6 +242,18 @@ fn settle(same_id: [Draft]) -> Notice? {
   none
 }
 
+// Two markets' notices that share an id look just like a correction of a mistyped market, so both
+// are refused.
+fn refuse_second_market(same_id: [Draft]) {
+  first = same_id.first_where(draft => not draft.terms.market.is_empty()) else return
+  for draft in same_id {
+    market = draft.terms.market
+    if market.is_empty() or market == first.terms.market { continue }
+    both = "{market} here, and {first.terms.market} at {first.source}"
+    fail draft.problem("notice {draft.id} names more than one market: {both}")
+  }
+}
+
 fn Draft.problem(self, message: Str) -> Problem { Problem { source: @source, message } }
 
 fn Draft.version(self) -> Version<Terms> {
@@ -233,7 +261,6 @@ fn Draft.version(self) -> Version<Terms> {
     result.issued == @day_of_issue() and result.content == @terms
   }
 
-  if @id.is_empty() { fail @problem("id is empty") }
   if @issued.is_empty() { return Version { issued: none, content: @terms } }
   issued = days.parse(@issued) else fail @problem("issued must be a real YYYY-MM-DD")
   Version { issued, content: @terms }

@@ -125,6 +125,10 @@ test "an id is refused for its markets if, and only if, its rows name two" (file
   }
 }
 
+test "rows with no id aren't taken for one notice on two markets" {
+  expect mistakes([",2024-01-02,X,holiday", ",2024-01-02,Y,holiday"]) == "n:2: id is empty"
+}
+
 test "stray quotes can't hide the notices between them" {
   text = "id,date,market,kind,old_symbol,new_symbol,note\n"
     + "a,2024-01-01,X,list,,A,\"Acme\n"
