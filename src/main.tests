@@ -275,3 +275,46 @@ test "a notice's empty market agrees with any" with scenarios {
     expect output("set_aside.csv")[1..] == ["p,4,unlisted,2024-01-05,X,AAA,11,"]
   })
 }
+
+test "a correction with an unreadable issue date keeps the old price out" with scenarios {
+  price_rows: List<Str> = [
+    "2024-01-02,X,AAA,10",
+    "2024-01-03,X,AAA,12",
+    "2024-01-03,X,AAA,10.20,2024-02-01T10:00",
+    "2024-01-04,X,AAA,10",
+  ]
+  with_input(["ACME,2024-01-02,X,list,,AAA"], price_rows, () => {
+    stdout = "instruments: 1\nrows assigned: 2\nrows set aside: 2\ngaps: 1\njumps: 0\n"
+    expect run_command(command) == CommandResult { stdout }
+    expect output("set_aside.csv")[1..] == [
+      "p,3,in_doubt,2024-01-03,X,AAA,12,",
+      "p,4,bad_issued,,,,,\"2024-01-03,X,AAA,10.20,2024-02-01T10:00\"",
+    ]
+    expect output("gaps.csv")[1..] == ["X,,,2024-01-03,2024-01-03,1"]
+  })
+}
+
+test "doubt reaches other files, and a row that's bad CSV casts none" with scenarios {
+  with_input(["ACME,2024-01-02,X,list,,AAA", "CORK,2024-01-02,X,list,,CCC"], [], () => {
+    (doubtful, too_wide) =
+      ("2024-01-03, X , AAA ,cancel,soon", "2024-01-02,X,CCC,6,2024-02-01,extra")
+    write_file("p", "{price_header}\n{doubtful}\n{too_wide}\n")
+    write_file("p2", csv_file(price_header, [
+      "2024-01-02,X,AAA,10",
+      "2024-01-03,X,AAA,12",
+      "2024-01-03,X,AAA,11,2024-03-01",
+      "2024-01-02,X,CCC,5",
+      "2024-01-03,X,CCC,5",
+    ]))
+
+    stdout = "instruments: 2\nrows assigned: 3\nrows set aside: 4\ngaps: 1\njumps: 0\n"
+    expect run_command("{command} --prices p2") == CommandResult { stdout }
+    expect output("set_aside.csv")[1..] == [
+      "p,2,bad_issued,,,,,\"{doubtful}\"",
+      "p,3,bad_csv,,,,,\"{too_wide}\"",
+      "p2,3,in_doubt,2024-01-03,X,AAA,12,",
+      "p2,4,in_doubt,2024-01-03,X,AAA,11,",
+    ]
+    expect output("gaps.csv")[1..] == ["X,AAA,ACME,2024-01-03,2024-01-03,1"]
+  })
+}

@@ -61,6 +61,6 @@ test "a correction with a bad price doesn't bring the old one back" {
     == ["superseded", "bad_price"]
 }
 
-test "a correction with no readable day of issue replaces nothing" {
-  expect fates(["2024-01-02,X,A,7", "2024-01-02,X,A,8,later"]) == ["a", "bad_issued"]
+test "a correction with no readable day of issue leaves the price in doubt" {
+  expect fates(["2024-01-02,X,A,7", "2024-01-02,X,A,8,later"]) == ["in_doubt", "bad_issued"]
 }
