@@ -40,7 +40,17 @@ type Company {
 type Merger { buyer: Int, ratio: Text }
 
 // A row of a price file. `fault` is the reason for setting it aside, unless it has the true price.
-type Filing { day: Int, slot: Int, close: Text, issued: Text, fault: Text, origin: Text = "" }
+type Filing {
+  day: Int,
+  slot: Int,
+  close: Text,
+  issued: Text,
+  fault: Text,
+  origin: Text = "",
+  line: Text = "",
+}
+
+const flaws: List<Str> = ["bad_issued", "bad_csv", "bad_date", "no_symbol"]
 
 pub type Exchange {
   rng: random.Rng,
@@ -96,8 +106,18 @@ fn Exchange.write_prices(edit self) {
     for at in cuts[file - 1]..cuts[file] {
       if @one_in(10) { lines.push("") }
       edit row = @filings[at]
-      cells: List<Text> = [date(row.day), market(row.slot), symbol(row.slot), row.close, row.issued]
-      lines.push(order.map(column => cells[column]).join(","))
+      var cells: List<Text> = [
+        date(row.day),
+        market(row.slot),
+        symbol(row.slot),
+        row.close,
+        row.issued,
+      ]
+      if row.fault == "bad_date" { cells[0].add("T16:00") }
+      if row.fault == "no_symbol" { cells[1 + @rng.below(2)] = "" }
+      row.line = order.map(column => cells[column]).join(",")
+      if row.fault == "bad_csv" { row.line.add(",extra") }
+      lines.push(row.line)
       row.origin = "p{file},{lines.size}"
     }
 
@@ -240,10 +260,23 @@ fn Exchange.trade(edit self, day: Int, slot: Int) {
     else => [(right, "", "")]
   }
 
-  for (written, issued, fault) in rows {
+  // Any of those may come with corrections that can't be read.
+  var is_in_doubt = false
+  while @one_in(5) {
+    fault = flaws[@rng.below(flaws.size)]
+    is_dated = fault != "bad_issued" and @one_in(2)
+    issued = if is_dated { late } else { ["2024-02-01T10:00", "2024-02-30"][@rng.below(2)] }
+    written = [right[..], wrong[..], "cancel", ""][@rng.below(4)]
     @filings.push(Filing { day, slot, close: written, issued, fault })
+    if fault == "bad_issued" { is_in_doubt = true }
   }
 
+  for (written, issued, fault) in rows {
+    reason = if is_in_doubt { "in_doubt" } else { fault }
+    @filings.push(Filing { day, slot, close: written, issued, fault: reason })
+  }
+
+  if is_in_doubt { return }
   if @holders[day][slot] is some(company) and rows.any(((_, _, fault)) => fault == "") {
     @companies[company].prices.push(Price { day, slot, close })
   }
@@ -304,6 +337,11 @@ pub fn Exchange.history(self, places: Size) -> List<Text> {
 pub fn Exchange.set_aside(self) -> List<Text> {
   var lines = List<Text>()
   for row in @filings {
+    if flaws.has(row.fault) {
+      lines.push("{row.origin},{row.fault},,,,,\"{row.line}\"")
+      continue
+    }
+
     reason: Str = if row.fault != "" {
       row.fault
     } else if @first_filing(row.day, row.slot).origin != row.origin {
