@@ -3,8 +3,6 @@
 ## Open questions
 SPEC.md is a brief, so these are decisions that the owner may want to change.
 
-- **Should a correction that can't be read withdraw the old price?** Today it doesn't. One that's
-  issued at `2024-02-01T10:00` is set aside, and the price that it corrects stays in the history.
 - **Is it a gap when a market's prices stop early, or never start?** Today it isn't, so leaving out
   a market's whole file reports nothing. The alternative is a range of days that all must cover.
 
@@ -19,6 +17,7 @@ SPEC.md is a brief, so these are decisions that the owner may want to change.
 7. The results appear whole or not at all, and never replace anyone's files.
 8. An instrument has at most one symbol and one price on any day.
 9. A notice is never replaced or withdrawn by another market's notice.
+10. No price enters a history while an unreadable issue date leaves that symbol and day in doubt.
 
 ## Other rules
 - Symbols, markets and ids are compared exactly, apart from spaces around them. Column names may be
@@ -44,8 +43,8 @@ SPEC.md is a brief, so these are decisions that the owner may want to change.
 - A price row is one line, so a quoted cell in a price file can't hold a line break. An empty line
   isn't a row. A line that isn't UTF-8 is `bad_csv`, and its bad bytes are shown as U+FFFD.
 - Closes that are equal as numbers, such as 7.5 and 7.50, are duplicates, and the first is kept.
-- A correction whose close is bad still supersedes the old price. A row that couldn't be read at
-  all replaces nothing.
+- A correction whose close is bad still supersedes the old price. A row that's `bad_csv`,
+  `bad_date` or `no_symbol` affects no other row, even if its issue date is unreadable too.
 - A price `cancel` that matches nothing is just set aside, as a `cancellation`.
 - Gaps are only sought between a market's first and last assigned prices. A weekend counts only if
   the market has a price then. A gap that spans a rename has a row for each symbol.

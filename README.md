@@ -76,6 +76,7 @@ with "more than one market".
 | Reason | The row was set aside because |
 |-|-|
 | `unlisted` | no instrument had its symbol that day |
+| `in_doubt` | a row for that symbol and day is `bad_issued`, so nobody knows which version is last. This comes before any other reason for a readable row. A later correction doesn't lift it, so mend that row's `issued` |
 | `superseded`, `cancellation` | a later correction replaced it, or it withdraws a price |
 | `duplicate`, `conflict` | another row for that symbol and day has the same price, or a different one. In a conflict, neither is used |
 | `bad_price` | its close isn't a plain positive decimal |
@@ -101,9 +102,9 @@ before the results are laid out as CSV. They cover every input that the program 
 **Proved of the prices**
 - Each row is assigned once or set aside, unchanged. It's assigned only to the instrument that the
   lookup table gives for its symbol and day.
-- A price is assigned only if it's a positive number, no row for its symbol and day was issued
-  later, and those that were issued with it are the same number. Every such price of a listed symbol
-  is assigned, or a duplicate of it is.
+- A price is assigned only if it's a positive number, no row for its symbol and day is `bad_issued`
+  or was issued later, and those that were issued with it are the same number. Every such price of a
+  listed symbol is assigned, or a duplicate of it is.
 - The reason for setting a readable row aside is true.
 - An instrument has at most one price on a day. The histories, gaps and jumps get the prices in
   order of instrument and day, and a history never mixes instruments.
@@ -122,7 +123,7 @@ are then the lowest is only tested.
 **Only tested**
 - Reading every file that was named, splitting it into rows and cells, taking each cell from the
   right column, and reading dates. That includes noticing stray quotes that hide a notice, and
-  deciding that a price row can't be read.
+  deciding that a price row can't be read, why, and which symbol and day a `bad_issued` one is for.
 - That sound notices are accepted, and the refusals that the rules above don't call for, such as
   relisting an instrument that ended in a merger.
 - An instrument's status, last day, latest symbol and successor in instruments.csv, and holidays.

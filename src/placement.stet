@@ -1,15 +1,23 @@
 // Decides where each price row goes: into an instrument's history, or aside with a reason.
 import ./corrections { Standing }
+import ./doubts { Doubts, is_in_doubt }
 import ./fractions { Fraction }
 import ./prices { Flaw, Quote, Row }
 import ./rivals { is_disputed, is_replaced, stands, ties }
 import ./symbols { InstrumentId, SymbolTable, Ticker }
 
-pub type Reason = unreadable(Flaw) | not_current(Standing) | cancellation | bad_price | unlisted
+pub type Reason =
+  | unreadable(Flaw)
+  | in_doubt
+  | not_current(Standing)
+  | cancellation
+  | bad_price
+  | unlisted
 
 pub fn Reason.word(self) -> Text {
   match self {
-    :unreadable(flaw) => flaw.name
+    :unreadable(flaw) => flaw.word()
+    :in_doubt => "in_doubt"
     :not_current(standing) => standing.name
     :cancellation => "cancellation"
     :bad_price => "bad_price"
@@ -33,7 +41,8 @@ pub spec fn is_with_holder(price: Assigned, symbols: SymbolTable) -> Bool {
 }
 
 spec fn is_good(quote: Quote, rows: [Row], symbols: SymbolTable) -> Bool {
-  stands(quote, rows)
+  not is_in_doubt(quote, rows)
+    and stands(quote, rows)
     and fractions.is_number(quote.close.trim())
     and symbols.holder(quote.ticker.value, quote.day) is not none
 }
@@ -48,9 +57,10 @@ spec fn is_justified(entry: SetAside, rows: [Row], symbols: SymbolTable) -> Bool
   :quote(quote) =
     entry.row else return entry.row is :unreadable(line) and entry.reason == :unreadable(line.flaw)
 
+  if is_in_doubt(quote, rows) { return entry.reason is :in_doubt }
   close = quote.close.trim()
   match entry.reason {
-    :unreadable(_) | :not_current(:current) => false
+    :unreadable(_) | :in_doubt | :not_current(:current) => false
     :not_current(:superseded) => is_replaced(quote, rows)
     :not_current(:conflict) => not is_replaced(quote, rows) and is_disputed(quote, rows)
     :not_current(:duplicate) => stands(quote, rows) and is_repeated(quote, rows)
@@ -84,7 +94,7 @@ pub fn place(take rows: List<Row>, symbols: SymbolTable) -> Placement {
   // A price only goes to the instrument that had its symbol on its day.
   claim every price in result.assigned { is_with_holder(price, symbols) }
 
-  // A price that was superseded, canceled or disputed is never assigned, and nor is a bad one.
+  // A price that's in doubt, superseded, canceled or disputed is never assigned, nor is a bad one.
   claim every price in result.assigned { is_good(price.quote, old rows, symbols) }
 
   // Every good price is assigned, or another row that says the same is.
@@ -104,6 +114,7 @@ pub fn place(take rows: List<Row>, symbols: SymbolTable) -> Placement {
   claim every entry in result.set_aside { is_justified(entry, old rows, symbols) }
 
   standings = rivals.standings_of(rows)
+  doubted = Doubts.of(rows)
   var assigned = List<Assigned>(), set_aside = List<SetAside>()
   for at, row in take rows {
     invariant every one: Row {
@@ -127,7 +138,7 @@ pub fn place(take rows: List<Row>, symbols: SymbolTable) -> Placement {
 
     proof rivals.duplicate_has_original(old rows, at)
     match take row {
-      :quote(quote) => match fate(quote, standings[at], symbols) {
+      :quote(quote) => match fate(quote, standings[at], doubted, symbols) {
         :assign(instrument) => assigned.push(Assigned { quote, instrument })
         :set_aside(reason) => set_aside.push(SetAside { row: :quote(quote), reason })
       }
@@ -144,7 +155,8 @@ pub fn place(take rows: List<Row>, symbols: SymbolTable) -> Placement {
 
 type Fate = assign(InstrumentId) | set_aside(Reason)
 
-fn fate(quote: Quote, standing: Standing, symbols: SymbolTable) -> Fate {
+fn fate(quote: Quote, standing: Standing, doubted: Doubts, symbols: SymbolTable) -> Fate {
+  if doubted.covers(quote) { return :set_aside(:in_doubt) }
   if standing is not :current { return :set_aside(:not_current(standing)) }
   close = quote.close.trim()
   if close == corrections.cancel { return :set_aside(:cancellation) }

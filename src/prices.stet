@@ -11,7 +11,18 @@ pub data Quote { source: Source, ticker: Frozen<Ticker>, day: Day, close: Text, 
 
 // A line that doesn't say which ticker and day it's for, or when it was issued.
 pub data Unreadable { source: Source, flaw: Flaw, text: Text }
-pub type Flaw = bad_csv | no_symbol | bad_date | bad_issued
+
+// With `bad_issued` it's still known which price the line is a version of.
+pub type Flaw = bad_csv | no_symbol | bad_date | bad_issued(Frozen<Ticker>, Day)
+
+pub fn Flaw.word(self) -> Text {
+  match self {
+    :bad_csv => "bad_csv"
+    :no_symbol => "no_symbol"
+    :bad_date => "bad_date"
+    :bad_issued(_, _) => "bad_issued"
+  }
+}
 
 pub type Row = quote(Quote) | unreadable(Unreadable)
 
@@ -75,11 +86,12 @@ fn read_row(
   symbol = header.cell(cells, "symbol").trim()
   if market.is_empty() or symbol.is_empty() { fail Flaw.no_symbol }
 
-  issued_cell = header.cell(cells, "issued").trim()
-  issued = days.parse(issued_cell)
-  if issued is none and not issued_cell.is_empty() { fail Flaw.bad_issued }
-
   key = Ticker { market, symbol }
   ticker = tickers.get_or_insert_by(key, () => Frozen.of(key))
+
+  issued_cell = header.cell(cells, "issued").trim()
+  issued = days.parse(issued_cell)
+  if issued is none and not issued_cell.is_empty() { fail Flaw.bad_issued(ticker, day) }
+
   :quote(Quote { source, ticker, day, close: header.cell(cells, "close"), issued })
 }

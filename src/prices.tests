@@ -7,7 +7,7 @@ fn described(contents: [u8]) -> List<Text> {
   read_rows("p", contents, edit rows)
   rows.map(row => match row {
     :quote(quote) => "{quote.source} {quote.ticker.value} {days.show(quote.day)} [{quote.close}]"
-    :unreadable(bad) => "{bad.source} {bad.flaw.name} [{bad.text}]"
+    :unreadable(bad) => "{bad.source} {bad.flaw.word()} [{bad.text}]"
   })
 }
 
