@@ -318,3 +318,41 @@ test "doubt reaches other files, and a row that's bad CSV casts none" with scena
     expect output("gaps.csv")[1..] == ["X,AAA,ACME,2024-01-03,2024-01-03,1"]
   })
 }
+
+const two_markets: List<Str> = ["ACME,2024-01-02,X,list,,AAA", "BOLT,2024-01-02,Y,list,,BBB"]
+
+const week_on_x: List<Str> = [
+  "2024-01-02,X,AAA,10",
+  "2024-01-03,X,AAA,10",
+  "2024-01-04,X,AAA,10",
+  "2024-01-05,X,AAA,10",
+  "2024-01-08,X,AAA,10",
+]
+
+test "a market whose prices were left out has a gap" with scenarios {
+  with_input(two_markets + ["h,2024-01-04,Y,holiday"], week_on_x, () => {
+    stdout = "instruments: 2\nrows assigned: 5\nrows set aside: 0\ngaps: 1\njumps: 0\n"
+    expect run_command(command) == CommandResult { stdout }
+    expect output("gaps.csv")[1..] == ["Y,,,2024-01-02,2024-01-08,4"]
+  })
+}
+
+test "a market whose prices start late and stop early has two gaps" with scenarios {
+  with_input(
+    two_markets + ["9,2024-01-08,Y,delist,BBB"],
+    week_on_x + ["2024-01-03,Y,BBB,20"],
+    () => {
+      stdout = "instruments: 2\nrows assigned: 6\nrows set aside: 0\ngaps: 2\njumps: 0\n"
+      expect run_command(command) == CommandResult { stdout }
+      expect output("gaps.csv")[1..]
+        == ["Y,,,2024-01-02,2024-01-02,1", "Y,,,2024-01-04,2024-01-05,2"]
+    },
+  )
+}
+
+test "a run with no assigned price has no gaps" with scenarios {
+  with_input(two_markets, ["2024-01-02,X,AAA,n/a", "2024-01-08,Y,ZZZ,10"], () => {
+    stdout = "instruments: 2\nrows assigned: 0\nrows set aside: 2\ngaps: 0\njumps: 0\n"
+    expect run_command(command) == CommandResult { stdout }
+  })
+}
