@@ -67,15 +67,26 @@ pub data File { option: Text, name: Text, contents: Text }
 
 pub fn Exchange.new(seed: u32) -> Exchange {
   var exchange = Exchange { rng: random.new(seed) }
+  filed_days = markets.map(_ => exchange.days_filed())
   for day in 1..=last_day {
     exchange.change_symbols(day)
     for company in 0..exchange.companies.size { exchange.maybe_split(day, company) }
-    for slot in 0..slots { exchange.trade(day, slot) }
+    for slot in 0..slots {
+      if filed_days[slot / letters.size].has(day) { exchange.trade(day, slot) }
+    }
   }
 
   exchange.write_notices()
   exchange.write_prices()
   exchange
+}
+
+// A market's prices may be left out, start late or stop early.
+fn Exchange.days_filed(edit self) -> List<Int> {
+  if @one_in(6) { return [] }
+  first = if @one_in(3) { 1 + @rng.below(last_day) } else { 1 }
+  last = if @one_in(3) { first + @rng.below(last_day + 1 - first) } else { last_day }
+  all_days.filter(day => first <= day <= last)
 }
 
 // Returns where each of one to three files begins, and where the last ends. Some may have no rows.
@@ -212,9 +223,10 @@ fn Exchange.change_symbols(edit self, day: Int) {
   }
 
   @holders.push(today)
-  if @one_in(5) {
-    @holidays.add((market(0), day))
-    _ = @announce(day, 0, "holiday,,,,")
+  for slot in 0..slots by letters.size {
+    if not @one_in(5) { continue }
+    @holidays.add((market(slot), day))
+    _ = @announce(day, slot, "holiday,,,,")
   }
 }
 
@@ -384,18 +396,18 @@ fn Exchange.has_price(self, day: Int, slot: Int) -> Bool {
 
 pub fn Exchange.gaps(self) -> List<Text> {
   var lines = List<Text>()
+  priced_anywhere = all_days.filter(day => all_slots.any(slot => @has_price(day, slot)))
   for name in markets {
     its_slots = all_slots.filter(slot => market(slot) == name)
     open = all_days.filter(day => its_slots.any(slot => @has_price(day, slot)))
-    if open.is_empty() { continue }
-
     is_listed =
       List.filled_by(last_day + 1, day => its_slots.any(slot => @holders[day][slot] is not none))
     for stretch in all_days.chunks_by(day => is_listed[day] and not open.has(day)) {
       missed = stretch.filter(day => {
         is_listed[day]
           and not open.has(day)
-          and open[0] < day < open[open.size - 1]
+          and priced_anywhere.any(other => other <= day)
+          and priced_anywhere.any(other => other >= day)
           and day % 7 is 1..=5
           and not @holidays.has((name, day))
       })
