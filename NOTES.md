@@ -1,10 +1,7 @@
 # Notes
 
 ## Open questions
-SPEC.md is a brief, so these are decisions that the owner may want to change.
-
-- **Is it a gap when a market's prices stop early, or never start?** Today it isn't, so leaving out
-  a market's whole file reports nothing. The alternative is a range of days that all must cover.
+None.
 
 ## Rules that must always hold
 1. A symbol identifies at most one instrument per market on any day, even when two companies swap
@@ -46,8 +43,9 @@ SPEC.md is a brief, so these are decisions that the owner may want to change.
 - A correction whose close is bad still supersedes the old price. A row that's `bad_csv`,
   `bad_date` or `no_symbol` affects no other row, even if its issue date is unreadable too.
 - A price `cancel` that matches nothing is just set aside, as a `cancellation`.
-- Gaps are only sought between a market's first and last assigned prices. A weekend counts only if
-  the market has a price then. A gap that spans a rename has a row for each symbol.
+- A whole market's gap counts only the weekdays on which it has a listed instrument. For one
+  instrument, a weekend counts if the market has a price then, and a gap that spans a rename has a
+  row for each symbol. A run with no assigned price has no gaps.
 - A price on a holiday is assigned like any other.
 - Instruments come in order of their first day and then their id, and a history in order of day.
   Rows that are set aside keep the order in which they were read.

@@ -70,7 +70,7 @@ with "more than one market".
 | symbols.csv | The lookup table: who had each symbol, from `first_day` through `last_day`. |
 | instruments.csv | Each instrument's latest symbol, its status, and its successor after a merger. |
 | set_aside.csv | Every other price row, with a reason. |
-| gaps.csv | Days on which a listed instrument has no price though its market has. A row with no symbol is for weekdays on which the whole market has none. Holidays don't count. |
+| gaps.csv | Days on which a listed instrument has no price though its market has. A row with no symbol is for weekdays on which the whole market has none, from the earliest through the latest assigned price on any market. So a market whose prices were left out, start late or stop early shows here. Holidays don't count. |
 | jumps.csv | Consecutive adjusted prices of which one is more than `--jump-percent` (40) above the other. |
 
 | Reason | The row was set aside because |

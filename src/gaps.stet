@@ -24,11 +24,13 @@ pub fn find(register: Register, assigned: [Assigned]) -> List<Gap> {
 
   var gaps = List<Gap>()
   priced_days = days_by_market(assigned)
-  for market, tickers in register.symbols.tickers().group_by(ticker => ticker.market) {
-    priced = (priced_days.get(market) else continue).keys().sorted()
 
-    weekdays = weekdays_between(priced[0], priced[priced.size - 1])
-      .filter(day => not register.is_holiday(market, day))
+  // A market's own prices can't show that they start late or stop early, but the others' can.
+  all_weekdays = weekdays_spanning(priced_days.values().flat_map(each => each.keys()))
+  for market, tickers in register.symbols.tickers().group_by(ticker => ticker.market) {
+    priced: List<Day> = if priced_days.get(market) is some(its) { its.keys().sorted() } else { [] }
+
+    weekdays = all_weekdays.filter(day => not register.is_holiday(market, day))
     for period in listed_periods(register, tickers) {
       for run in missing_runs(weekdays, priced, period) { gaps.push(:of_market(market, run)) }
     }
@@ -55,7 +57,9 @@ fn days_by_market(assigned: [Assigned]) -> Map<Text, Set<Day>> {
   by_market
 }
 
-fn weekdays_between(first: Day, last: Day) -> List<Day> {
+// Returns the weekdays from the earliest of those days through the latest.
+fn weekdays_spanning(priced: [Day]) -> List<Day> {
+  (some(first), some(last)) = (priced.min(), priced.max()) else return []
   var weekdays = List<Day>()
   for day in first..=last {
     if time.Date.from_day_number(day).weekday() <= 5 { weekdays.push(day) }
