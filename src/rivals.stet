@@ -246,6 +246,7 @@ proof fn choice_is_due(rows: [Row], rivals: [Position], versions: [Version<Conte
     ties(rows[rival.1], quote) == (versions[j].issued == quote.issued)
   }
 
+  // Every rival is among the versions, so searching those finds what searching the rows would.
   prove rows.any(row => replaces(row, quote))
     == any other in versions { is_later(other.issued, quote.issued) }
 

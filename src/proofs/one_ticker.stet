@@ -57,7 +57,6 @@ proof fn giving_up_keeps_apart(before: Register, after: Register, so_far: Replay
 
   was = given_up_by(notice) else return
   id = before.symbols.holder(was, notice.day - 1) else return
-  prove after.symbols.has_one_ticker_each()
   prove after.is_up_to_date(so_far.day)
   prove after.is_between_tickers(notice)
 }

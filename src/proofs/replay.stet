@@ -247,6 +247,7 @@ proof fn changes_ignore_order(register: Register, one: [Notice], other: [Notice]
   require register.only_changes_by(one, one)
   claim register.only_changes_by(other, other)
 
+  // The rule only asks whether some notice frees or takes a ticker, and not which comes first.
   prove every ticker: Ticker {
     every day: Day {
       is_freed(ticker, day, one) == is_freed(ticker, day, other)

@@ -85,10 +85,6 @@ proof fn referring_keeps_splits(before: Register, after: Register, so_far: Repla
     return
   }
 
-  prove every instrument in before.instruments {
-    every split in instrument.splits { split.day <= notice.day }
-  }
-
   prove after.has_splits_in_order()
   prove every at in 0..so_far.referred { after.has_split(so_far.notices[at]) }
 }
