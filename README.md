@@ -124,8 +124,8 @@ are then the lowest is only tested.
 - Reading every file that was named, splitting it into rows and cells, taking each cell from the
   right column, and reading dates. That includes noticing stray quotes that hide a notice, and
   deciding that a price row can't be read, why, and which symbol and day a `bad_issued` one is for.
-- That sound notices are accepted, and the refusals that the rules above don't call for, such as
-  relisting an instrument that ended in a merger.
+- That sound notices are accepted, what a refusal says, and the refusals that the rules above don't
+  call for, such as relisting an instrument that ended in a merger.
 - An instrument's status, last day, latest symbol and successor in instruments.csv, and holidays.
 - Finding the gaps, and choosing the pairs of prices that might be jumps and dividing them.
 - Writing every row to its file, with its raw close, its own factor and rounded adjusted close, the
@@ -134,5 +134,5 @@ are then the lowest is only tested.
   replace anyone's files.
 
 One test compares every cell of all six results with those of made-up exchanges that know their true
-history. They spread their rows over several files, correct them late, and spell their closes and
-ratios in different ways.
+history. They spread their rows over several files, correct them late, garble some corrections, lose
+some or all of a market's prices, and spell their closes and ratios in different ways.
