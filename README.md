@@ -59,9 +59,9 @@ market or leave it empty, even a row that was superseded or is a cancellation. O
 with "more than one market".
 - If your markets number their notices separately, put the market in front of each id, as in `X-7`
   and `Y-7`. Do the same in their corrections and cancellations, and in a relisting's `instrument`.
-- If a notice's market was mistyped, a correction can't mend it. Edit that row in its file. Or cancel
-  the notice, leaving the market empty, and issue it again under a new id, which for a listing
-  becomes the instrument's identity.
+- If a notice's market was mistyped, a correction can't mend it. Edit that row in its file. Or, if
+  no row with that id names another market, cancel it with an empty market and issue it again under a
+  new id. For a listing, that id becomes the instrument's identity.
 
 ## Results
 | File | Has |
