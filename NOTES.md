@@ -15,6 +15,12 @@ None.
 8. An instrument has at most one symbol and one price on any day.
 9. A notice is never replaced or withdrawn by another market's notice.
 10. No price enters a history while an unreadable issue date leaves that symbol and day in doubt.
+11. `--bars` only adds. Unless it refuses a header, every row and cell that a run without it writes
+    is the same with it.
+12. No bar in a history has a high below, or a low above, another of its prices, or a value that was
+    replaced, withdrawn, disputed, or filed for another symbol or day.
+13. Adjusting keeps the money traded: before rounding, each adjusted price times the adjusted volume
+    is exactly the raw price times the raw volume.
 
 ## Other rules
 - Symbols, markets and ids are compared exactly, apart from spaces around them. Column names may be
@@ -36,7 +42,14 @@ None.
 - Every split in the notices is applied, even one that's dated after the last price. The clock is
   never read.
 - Only a split explains a jump. One across a relisting or on the day of a merger is reported.
-- Only the close is carried. Other columns, such as open and volume, aren't copied.
+- Without `--bars` only the close is carried. With it, open, high, low and volume are known columns,
+  so a header that repeats one is refused. No other column is copied.
+- A bar's cell that has only spaces is blank. A zero needs a digit, so `.` is a `bad_value`.
+- A row with no issue date isn't issued after any `cancel`, even one that has no issue date either.
+- A row that was superseded, or whose close was bad or in conflict, still decides a bar's column
+  until a later row's file has that column, or a `cancel` withdraws it.
+- Only the chosen cell is `out_of_range`, and not the duplicates that agree with it.
+- Rows for a price that isn't assigned have no bar problems. Gaps and jumps only look at the close.
 - A price row is one line, so a quoted cell in a price file can't hold a line break. An empty line
   isn't a row. A line that isn't UTF-8 is `bad_csv`, and its bad bytes are shown as U+FFFD.
 - Closes that are equal as numbers, such as 7.5 and 7.50, are duplicates, and the first is kept.
