@@ -39,10 +39,13 @@ pub fn Header.read(cells: [Text], required: [Text], optional: [Text], source: So
   Header { columns, width: cells.size }
 }
 
-// Returns a cell as it was written, or "" if the file has no such column.
-pub fn Header.cell(self, row: [Text], name: Str) -> Str {
+// Returns a cell as it was written, or none if the file has no such column.
+pub fn Header.optional_cell(self, row: [Text], name: Str) -> Str? {
   require row.size == @width
 
   position = @columns.get(name) else panic("the header was read with every column that's used")
-  if position is some(at) { row[at] } else { "" }
+  row[try position]
 }
+
+// Returns a cell as it was written, or "" if the file has no such column.
+pub fn Header.cell(self, row: [Text], name: Str) -> Str { @optional_cell(row, name) else "" }

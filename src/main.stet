@@ -31,6 +31,7 @@ data Options {
   out: cli.File,           // the folder to create for the results
   places: u8 = 6,          // round adjusted closes to N decimal places
   jump_percent: u32 = 40,  // report a close that's over N% above the one before or after it
+  bars: Bool,              // carry open, high, low and volume too
 }
 
 type Files = List<cli.File> where it.size > 0, "is required"
@@ -50,10 +51,10 @@ fn read_register(files: [cli.File]) -> Register {
   register.build(notices.check_all(drafts))
 }
 
-fn read_prices(files: [cli.File]) -> List<Row> {
+fn read_prices(files: [cli.File], with_bars: Bool) -> List<Row> {
   var rows = List<Row>()
   for file in files {
-    prices.read_rows(file.text(), io.read(file.path()), edit rows)
+    prices.read_rows(file.text(), io.read(file.path()), edit rows, with_bars)
   }
 
   rows
@@ -66,14 +67,14 @@ type Results { known: Register, placed: Placement, gaps: List<Gap>, jumps: List<
 
 fn work_out(options: Options) -> Results {
   known = read_register(options.notices)
-  placed = placement.place(read_prices(options.prices), known.symbols)
+  placed = placement.place(read_prices(options.prices, options.bars), known.symbols)
   found_gaps = gaps.find(known, placed.assigned)
   found_jumps = jumps.find(known, placed.assigned, options.jump_percent)
   Results { known, placed, gaps: found_gaps, jumps: found_jumps }
 }
 
 // The folder appears whole or not at all, so files from two runs are never mixed.
-fn save(out: Path, results: Results, places: Size) {
+fn save(out: Path, results: Results, places: Size, with_bars: Bool) {
   known = results.known
   placed = results.placed
   tree_options = system.TreeOptions {
@@ -86,7 +87,7 @@ fn save(out: Path, results: Results, places: Size) {
     tree.add_file("symbols.csv", add => reports.write_symbols(known, add))
     tree.add_file("instruments.csv", add => reports.write_instruments(known, add))
     tree.add_file("history.csv", add => reports.write_history(known, placed.assigned, places, add))
-    tree.add_file("set_aside.csv", add => reports.write_set_aside(placed.set_aside, add))
+    tree.add_file("set_aside.csv", add => reports.write_set_aside(placed.set_aside, with_bars, add))
     tree.add_file("gaps.csv", add => reports.write_gaps(known, results.gaps, add))
     tree.add_file("jumps.csv", add => reports.write_jumps(known, results.jumps, add))
   }) catch e {
@@ -103,7 +104,7 @@ fn refuse_used_folder(out: Path) {
 fn run(options: Options) {
   refuse_used_folder(options.out.path())
   results = work_out(options)
-  save(options.out.path(), results, options.places)
+  save(options.out.path(), results, options.places, options.bars)
   print_summary(results)
 }
 

@@ -356,3 +356,33 @@ test "a run with no assigned price has no gaps" with scenarios {
     expect run_command(command) == CommandResult { stdout }
   })
 }
+
+const acme: List<Str> = ["ACME,2024-01-02,X,list,,AAA"]
+const bar_header = "date,market,symbol,open,high,low,close,volume,issued"
+
+test "a bar's column may only be repeated without --bars" with scenarios {
+  with_input(acme, [], () => {
+    (name, again) = each(("open", "OPEN"), ("high", "high"), ("low", " low"), ("volume", "Volume"))
+    write_file("p", "date,market,symbol,close,{name},{again}\n2024-01-02,X,AAA,10,100,junk\n")
+    stderr = "rekey: p:1: the header has two columns named {name}\nrekey: nothing was written\n"
+    expect run_command("{command} --bars") == CommandResult { exit_code: 1, stderr }
+
+    stdout = "instruments: 1\nrows assigned: 1\nrows set aside: 0\ngaps: 0\njumps: 0\n"
+    expect run_command(command) == CommandResult { stdout }
+  })
+}
+
+test "a row that's set aside keeps its own bar, unless it couldn't be read" with scenarios {
+  with_input(acme, ["2024-01-02,X,ZZZ,7"], () => {
+    (bad_price, bad_date) =
+      ("2024-01-02,X,AAA, 1 ,junk,0,n/a,\"1,000\",", "Friday,X,AAA,1,2,3,4,5,")
+    write_file("p2", "{bar_header}\n{bad_price}\n{bad_date}\n")
+    expect run_command("{command} --prices p2 --bars").exit_code == 0
+    expect output("set_aside.csv") == [
+      "file,line,reason,date,market,symbol,close,text,open,high,low,volume",
+      "p,2,unlisted,2024-01-02,X,ZZZ,7,,,,,",
+      "p2,2,bad_price,2024-01-02,X,AAA,n/a,, 1 ,junk,0,\"1,000\"",
+      "p2,3,bad_date,,,,,\"Friday,X,AAA,1,2,3,4,5,\",,,,",
+    ]
+  })
+}

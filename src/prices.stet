@@ -5,9 +5,28 @@ import ./days { Day }
 import ./input { Header, Source, refused }
 import ./symbols { Ticker }
 
+// The columns that make a whole bar with the close.
+pub type Column = open | high | low | volume
+
+// A cell for each Column, in that order, just as it was written.
+pub type Cells = [Text?; 4]
+
 // `close` is the cell just as it was written, and may not be a number at all. The quotes of one
 // ticker share its text, since there are millions of them. Only a correction has `issued`.
-pub data Quote { source: Source, ticker: Frozen<Ticker>, day: Day, close: Text, issued: Day? }
+pub data Quote {
+  source: Source,
+  ticker: Frozen<Ticker>,
+  day: Day,
+  close: Text,
+  issued: Day?,
+  bar: Frozen<Cells>?,  // This is behind a pointer, so that it costs little if bars aren't read.
+}
+
+// Returns none if the quote's file has no such column, or if bars weren't read.
+pub fn Quote.cell(self, column: Column) -> Str? {
+  cells = try @bar
+  try cells.value[Int(column)]
+}
 
 // A line that doesn't say which ticker and day it's for, or when it was issued.
 pub data Unreadable { source: Source, flaw: Flaw, text: Text }
@@ -35,10 +54,12 @@ pub fn Row.source(self) -> read Source {
 
 const required_columns: List<Text> = ["date", "market", "symbol", "close"]
 const optional_columns: List<Text> = ["issued"]
+const bar_columns: List<Text> = Column.all.map(column => copy column.name)
 
 // Adds a file's rows to `rows`. It only fails if the header is wrong.
-pub fn read_rows(name: Str, contents: [u8], edit rows: List<Row>) {
+pub fn read_rows(name: Str, contents: [u8], edit rows: List<Row>, with_bars: Bool = false) {
   file = Frozen.of(copy name)
+  optional = if with_bars { optional_columns + bar_columns } else { optional_columns }
   var reader = csv.line_reader(','), header: Header? = none, line_number = 0
   var tickers = Map<Ticker, Frozen<Ticker>>()
   reader.max_row_bytes = system.no_limit
@@ -55,11 +76,11 @@ pub fn read_rows(name: Str, contents: [u8], edit rows: List<Row>) {
     match outcome {
       :need_input => {}
       :row if header is some(columns) => {
-        rows.push(read_row(columns, reader.row, source, edit tickers) catch Flaw(flaw) {
+        rows.push(read_row(columns, reader.row, source, with_bars, edit tickers) catch Flaw(flaw) {
           unreadable(source, flaw, line)
         })
       }
-      :row => header = Header.read(reader.row, required_columns, optional_columns, source)
+      :row => header = Header.read(reader.row, required_columns, optional, source)
       :invalid(kind) if header is none => fail refused(source, "{kind.message()}")
       :invalid(_) => rows.push(unreadable(source, :bad_csv, line))
     }
@@ -78,6 +99,7 @@ fn read_row(
   header: Header,
   cells: [Text],
   source: Source,
+  with_bars: Bool,
   edit tickers: Map<Ticker, Frozen<Ticker>>,
 ) -> Row {
   if cells.size != header.width { fail Flaw.bad_csv }
@@ -93,5 +115,12 @@ fn read_row(
   issued = days.parse(issued_cell)
   if issued is none and not issued_cell.is_empty() { fail Flaw.bad_issued(ticker, day) }
 
-  :quote(Quote { source, ticker, day, close: header.cell(cells, "close"), issued })
+  bar: Frozen<Cells>? = if with_bars { Frozen.of(read_bar(header, cells)) } else { none }
+  :quote(Quote { source, ticker, day, close: header.cell(cells, "close"), issued, bar })
+}
+
+fn read_bar(header: Header, cells: [Text]) -> Cells {
+  var bar: Cells = [none, none, none, none]
+  for column in Column.all { bar[Int(column)] = header.optional_cell(cells, column.name) }
+  bar
 }

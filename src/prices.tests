@@ -54,3 +54,16 @@ test "every line that isn't empty is one row" (choices: List<u8>) {
   lines = body.split('\n').list().count(line => line != "" and line != "\r")
   expect described(header_line + body).size == lines
 }
+
+fn bar_cells(contents: Str, with_bars: Bool) -> List<Text?> {
+  var rows = List<Row>()
+  read_rows("p", contents, edit rows, with_bars)
+  [:quote(quote)] = rows else panic("the test has one readable row")
+  Column.all.map(column => quote.cell(column))
+}
+
+test "a bar's cells are kept as written, and a blank one isn't a missing column" {
+  text = "Volume,date,market,symbol,close, LOW ,open\n\"1,000\",2024-01-02,X,A,5,, 04.0 "
+  expect bar_cells(text, with_bars: true) == [" 04.0 ", none, "", "1,000"]
+  expect bar_cells(text, with_bars: false) == [none, none, none, none]
+}

@@ -4,6 +4,7 @@ import ./days
 import ./gaps { Gap, Run }
 import ./jumps { Jump }
 import ./placement { Assigned, SetAside }
+import ./prices { Column, Row }
 import ./register { Register }
 import ./series
 
@@ -78,8 +79,9 @@ pub fn write_history<E>(
 }
 
 // A line that couldn't be split into a ticker and a day is given whole, as `text`.
-pub fn write_set_aside<E>(set_aside: [SetAside], add: fn([u8]) fails E) {
-  add("file,line,reason,date,market,symbol,close,text\n")
+pub fn write_set_aside<E>(set_aside: [SetAside], with_bars: Bool, add: fn([u8]) fails E) {
+  add("file,line,reason,date,market,symbol,close,text")
+  add(if with_bars { ",open,high,low,volume\n" } else { "\n" })
   for entry in set_aside {
     source = entry.row.source()
     contents: List<Text> = match entry.row {
@@ -94,8 +96,14 @@ pub fn write_set_aside<E>(set_aside: [SetAside], add: fn([u8]) fails E) {
     }
 
     origin: List<Text> = [source.file.value, "{source.line}", entry.reason.word()]
-    add(line(origin + contents))
+    var cells = origin + contents
+    if with_bars { cells.append(own_bar_cells(entry.row)) }
+    add(line(cells))
   }
+}
+
+fn own_bar_cells(row: Row) -> List<Text> {
+  Column.all.map(column => if row is :quote(quote) { quote.cell(column) else "" } else { "" })
 }
 
 // A gap in a whole market has no symbol or instrument.
