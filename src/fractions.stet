@@ -1,8 +1,8 @@
-// Exact positive fractions of any size, for prices, ratios and adjustments.
+// Exact fractions of any size, for prices, volumes, ratios and adjustments.
 import big { Nat }
 import system
 
-// It isn't kept in lowest terms, so compare two by `compare` and not by `==`.
+// It's positive. It isn't kept in lowest terms, so compare two by `compare` and not by `==`.
 pub type Fraction { pub readonly numerator: Nat, pub readonly denominator: Nat }
   claim @numerator.value() > 0 and @denominator.value() > 0
 
@@ -241,3 +241,32 @@ proof fn leading_zeros(padded: [u8], number: [u8]) {
 }
 
 pub fn Fraction.to_ratio(self) -> Text { "{@numerator}:{@denominator}" }
+
+// A number that may be zero, such as a volume.
+pub type Amount = zero | positive(Fraction)
+
+// Reads a plain decimal. Two that are the same number are read as equal amounts.
+pub fn parse_amount(text: Str) -> Amount? {
+  if is_zero_decimal(text) { :zero } else { :positive(try parse_decimal(text)) }
+}
+
+fn is_zero_decimal(text: Str) -> Bool {
+  text.bytes.all(byte => byte == '0' or byte == '.')
+    and text.bytes.count(byte => byte == '.') <= 1
+    and text.bytes.has('0')
+}
+
+pub fn Amount.over(self, divisor: Fraction) -> Amount {
+  match self {
+    :zero => :zero
+    :positive(number) => :positive(number.over(divisor))
+  }
+}
+
+// Rounds as a Fraction does.
+pub fn Amount.to_decimal(self, places: Size) -> Text {
+  match self {
+    :zero => with_point(Nat.zero(), places)
+    :positive(number) => number.to_decimal(places)
+  }
+}

@@ -34,3 +34,19 @@ test "agrees with machine arithmetic" (top: u16, bottom: u16) {
   thousandths = (2000 * numerator + denominator) / (2 * denominator)
   expect fraction.to_decimal(3) == "{thousandths / 1000}.{(thousandths % 1000).zero_pad(3)}"
 }
+
+fn third_of(text: Str, places: Size) -> Text? {
+  parse_amount(text).map(amount => amount.over(Fraction.of(3)).to_decimal(places))
+}
+
+test "an amount is a plain decimal, and may be zero" {
+  expect third_of("2.5", 3) == "0.833" and third_of("0.001", 2) == "0.00"
+  zero = each("0", "0.00", ".0", "0.", "000")
+  expect third_of(zero, 2) == "0.00" and third_of(zero, 0) == "0"
+  expect parse_amount(each("", ".", "0..0", "-0", "+0", "0e0", "0,0", "-5")) is none
+}
+
+test "amounts are equal if they're the same number" {
+  expect parse_amount("100") == parse_amount("0100.0") and parse_amount("0") == parse_amount(".00")
+  expect parse_amount("100") != parse_amount(each("1", "1000", "0"))
+}
