@@ -1,0 +1,21 @@
+import ./register
+import ./samples { notices_of, rows_of }
+
+test "a price's versions are the readable rows for its own market, symbol and day" {
+  known = register.build(notices_of(["a,2024-01-02,X,list,,A"]))
+  rows = rows_of([
+    "2024-01-02,X,A,6",
+    "2024-01-02,X,A,7,2024-02-01",
+    "2024-01-02,Y,A,7",
+    "2024-01-02,X,B,7",
+    "2024-01-03,X,A,7",
+    "2024-01-04,X,A,n/a",
+    "2024-01-02,X,A,7.0,2024-02-01",
+    "2024-01-02,X,A,cancel,2024-01-15",
+    "2024-01-02T16:00,X,A,7",
+  ])
+  placed = placement.place(rows, known.symbols)
+  index = Versions.of(placed.set_aside)
+  lines = placed.assigned.map(price => index.for_price(price).map(quote => quote.source.line))
+  expect lines == [[3, 2, 8, 9], [6]]
+}
