@@ -14,7 +14,7 @@ pub type Standing =
 pub const cancel = "cancel"
 
 // An original comes before any correction.
-fn rank(issued: Day?) -> Int { issued else Int.min_value() }
+pub fn rank(issued: Day?) -> Int { issued else Int.min_value() }
 
 pub spec fn is_later(one: Day?, other: Day?) -> Bool {
   one is some(day) and if other is some(other_day) { day > other_day } else { true }
