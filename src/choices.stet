@@ -18,12 +18,12 @@ pub data Cell { source: Source, text: Str, reading: Reading }
 
 // `deciding` is in the order read. `chosen` is a position in it, and is none if no cell has a value
 // or their values differ.
-pub data Choice { deciding: List<Cell>, chosen: Size? }
+pub data Choice { column: Column, deciding: List<Cell>, chosen: Size? }
 
 pub fn choose(versions: [Quote], column: Column) -> Choice {
   deciding = deciding_cells(versions, column)
   chosen = first_agreed(deciding)
-  Choice { deciding, chosen }
+  Choice { column, deciding, chosen }
 }
 
 fn deciding_cells(versions: [Quote], column: Column) -> List<Cell> {

@@ -3,7 +3,7 @@ import server/scenarios {
   CommandResult, check_all_or_nothing, check_concurrent, read_file, run_command, write_file,
 }
 import ./exchange { Exchange }
-import ./samples { csv_file, notice_header, price_header }
+import ./samples { bar_header, csv_file, notice_header, price_header }
 
 const command = "--notices n --prices p --out out"
 
@@ -358,7 +358,6 @@ test "a run with no assigned price has no gaps" with scenarios {
 }
 
 const acme: List<Str> = ["ACME,2024-01-02,X,list,,AAA"]
-const bar_header = "date,market,symbol,open,high,low,close,volume,issued"
 
 test "a bar's column may only be repeated without --bars" with scenarios {
   with_input(acme, [], () => {

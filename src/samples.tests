@@ -6,6 +6,7 @@ import ./prices { Row }
 
 pub const notice_header = "id,date,market,kind,old_symbol,new_symbol,instrument,ratio,issued"
 pub const price_header = "date,market,symbol,close,issued"
+pub const bar_header = "date,market,symbol,open,high,low,close,volume,issued"
 
 pub fn day(date: Str) -> Day { days.parse(date) else panic("the test has a bad date") }
 
