@@ -3,6 +3,7 @@ import cli
 import file_trees
 import io
 import system
+import ./bars { Bars }
 import ./gaps { Gap }
 import ./input { Refused }
 import ./jumps { Jump }
@@ -29,7 +30,7 @@ data Options {
   notices: Files,          // a CSV file of notices
   prices: Files,           // a CSV file of daily prices
   out: cli.File,           // the folder to create for the results
-  places: u8 = 6,          // round adjusted closes to N decimal places
+  places: u8 = 6,          // round adjusted values to N decimal places
   jump_percent: u32 = 40,  // report a close that's over N% above the one before or after it
   bars: Bool,              // carry open, high, low and volume too
 }
@@ -60,7 +61,7 @@ fn read_prices(files: [cli.File], with_bars: Bool) -> List<Row> {
   rows
 }
 
-type Results { known: Register, placed: Placement, gaps: List<Gap>, jumps: List<Jump> }
+type Results { known: Register, placed: Placement, gaps: List<Gap>, jumps: List<Jump>, bars: Bars? }
   claim placement.is_in_order(@placed.assigned)
   // The prices were placed by the lookup table that's saved with them.
   claim every price in @placed.assigned { placement.is_with_holder(price, @known.symbols) }
@@ -70,13 +71,15 @@ fn work_out(options: Options) -> Results {
   placed = placement.place(read_prices(options.prices, options.bars), known.symbols)
   found_gaps = gaps.find(known, placed.assigned)
   found_jumps = jumps.find(known, placed.assigned, options.jump_percent)
-  Results { known, placed, gaps: found_gaps, jumps: found_jumps }
+  settled: Bars? = if options.bars { bars.settle_all(placed) } else { none }
+  Results { known, placed, gaps: found_gaps, jumps: found_jumps, bars: settled }
 }
 
 // The folder appears whole or not at all, so files from two runs are never mixed.
-fn save(out: Path, results: Results, places: Size, with_bars: Bool) {
+fn save(out: Path, results: Results, places: Size) {
   known = results.known
   placed = results.placed
+  with_bars = results.bars is not none
   tree_options = system.TreeOptions {
     max_total_bytes: Size.largest(),
     mode: 0o666,
@@ -86,10 +89,19 @@ fn save(out: Path, results: Results, places: Size, with_bars: Bool) {
   file_trees.save_tree_with(out, tree_options, (edit tree) => {
     tree.add_file("symbols.csv", add => reports.write_symbols(known, add))
     tree.add_file("instruments.csv", add => reports.write_instruments(known, add))
-    tree.add_file("history.csv", add => reports.write_history(known, placed.assigned, places, add))
+    tree.add_file("history.csv", add => {
+      reports.write_history(known, placed.assigned, results.bars, places, add)
+    })
+
     tree.add_file("set_aside.csv", add => reports.write_set_aside(placed.set_aside, with_bars, add))
     tree.add_file("gaps.csv", add => reports.write_gaps(known, results.gaps, add))
     tree.add_file("jumps.csv", add => reports.write_jumps(known, results.jumps, add))
+    if results.bars is some(settled) {
+      tree.add_file(
+        "bar_problems.csv",
+        add => reports.write_bar_problems(known, settled.problems, add),
+      )
+    }
   }) catch e {
     fail NotSaved { reason: e.operator_message() }
   }
@@ -104,16 +116,21 @@ fn refuse_used_folder(out: Path) {
 fn run(options: Options) {
   refuse_used_folder(options.out.path())
   results = work_out(options)
-  save(options.out.path(), results, options.places, options.bars)
+  save(options.out.path(), results, options.places)
   print_summary(results)
 }
 
 fn print_summary(results: Results) {
-  summary = "instruments: {results.known.instruments.size}\n"
+  var summary = "instruments: {results.known.instruments.size}\n"
     + "rows assigned: {results.placed.assigned.size}\n"
     + "rows set aside: {results.placed.set_aside.size}\n"
     + "gaps: {results.gaps.size}\n"
     + "jumps: {results.jumps.size}\n"
+  if results.bars is some(settled) {
+    summary.add("whole bars: {settled.by_price.count(bar => bar.is_whole())}\n")
+    summary.add("bar problems: {settled.problems.size}\n")
+  }
+
   io.write_stdout(summary) catch e {
     Log.line("rekey: the results were saved, but the summary couldn't be printed: {e}")
   }

@@ -1,12 +1,13 @@
 // Lays out the result files. Each function passes the bytes of one file to `add`, a row at a time.
 import csv
+import ./bars { Bar, Bars, Problem }
 import ./days
 import ./gaps { Gap, Run }
 import ./jumps { Jump }
 import ./placement { Assigned, SetAside }
 import ./prices { Column, Row }
 import ./register { Register }
-import ./series
+import ./series { Series }
 
 fn line(cells: [Text]) -> Text {
   var text = ""
@@ -48,21 +49,28 @@ pub fn write_instruments<E>(register: Register, add: fn([u8]) fails E) {
   }
 }
 
-// The factor is exact, and the adjusted close is rounded to `places`.
+// The factor is exact, and the adjusted values are rounded to `places`.
 pub fn write_history<E>(
   register: Register,
   assigned: [Assigned],
+  settled: Bars?,
   places: Size,
   add: fn([u8]) fails E,
 ) {
   proved require placement.is_in_order(assigned)
 
-  add("instrument,date,market,symbol,close,factor_num,factor_den,adjusted_close,file,line\n")
+  add("instrument,date,market,symbol,close,factor_num,factor_den,adjusted_close,file,line")
+  if settled is not none {
+    add(",open,high,low,volume,adjusted_open,adjusted_high,adjusted_low,adjusted_volume")
+  }
+
+  add("\n")
+  var written = 0
   series.for_each(register, assigned, history => {
     for price in history.prices {
       quote = price.quote
       factor = history.factor(price)
-      add(line([
+      var cells: List<Text> = [
         register.instrument(price.instrument).name,
         days.show(quote.day),
         quote.ticker.market,
@@ -73,9 +81,41 @@ pub fn write_history<E>(
         history.adjusted_close(price).to_decimal(places),
         quote.source.file.value,
         "{quote.source.line}",
-      ]))
+      ]
+      if settled is some(found) {
+        cells.append(bar_cells(history, price, found.by_price[written], places))
+      }
+
+      add(line(cells))
+      written += 1
     }
   })
+}
+
+fn bar_cells(history: Series, price: Assigned, bar: Bar, places: Size) -> List<Text> {
+  raw: List<Text> = Column.all.map(column => bar.cell(column) else "")
+  raw + Column.all.map(column => {
+    cell = bar.cell(column) else return ""
+    match column {
+      :open | :high | :low => history.adjusted_price(price, cell).to_decimal(places)
+      :volume => history.adjusted_volume(price, cell).to_decimal(places)
+    }
+  })
+}
+
+pub fn write_bar_problems<E>(register: Register, problems: [Problem], add: fn([u8]) fails E) {
+  add("instrument,date,column,problem,cell,file,line\n")
+  for problem in problems {
+    add(line([
+      register.instrument(problem.instrument).name,
+      days.show(problem.day),
+      problem.column.name,
+      problem.fault.name,
+      problem.cell,
+      problem.source.file.value,
+      "{problem.source.line}",
+    ]))
+  }
 }
 
 // A line that couldn't be split into a ticker and a day is given whole, as `text`.

@@ -1,6 +1,6 @@
 // One instrument's prices, with the adjustments that make them continuous.
 import ./adjustments { Adjustments, later_than, new_shares, old_shares }
-import ./fractions { Fraction, bottom_of, top_of }
+import ./fractions { Amount, Fraction, bottom_of, top_of }
 import ./placement { Assigned }
 import ./register { Register }
 import ./runs
@@ -49,4 +49,15 @@ pub fn Series.adjusted_close(self, price: Assigned) -> Fraction {
   claim result.equals(top_of(close) * old_shares(splits), bottom_of(close) * new_shares(splits))
 
   price.close().times(@factor(price))
+}
+
+// Adjusts the open, high or low of a price's bar.
+pub fn Series.adjusted_price(self, price: Assigned, cell: Str) -> Fraction {
+  raw = fractions.parse_decimal(cell.trim()) else panic("a bar only has values")
+  raw.times(@factor(price))
+}
+
+pub fn Series.adjusted_volume(self, price: Assigned, cell: Str) -> Amount {
+  raw = fractions.parse_amount(cell.trim()) else panic("a bar only has values")
+  raw.over(@factor(price))
 }
