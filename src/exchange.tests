@@ -40,15 +40,23 @@ type Company {
 type Merger { buyer: Int, ratio: Text }
 
 // A row of a price file. `fault` is the reason for setting it aside, unless it has the true price.
+// `bar` has a cell for each of the bar's columns that its file has.
 type Filing {
   day: Int,
   slot: Int,
+  true_close: Int,
   close: Text,
   issued: Text,
   fault: Text,
   origin: Text = "",
   line: Text = "",
+  bar: Map<Text, BarCell> = Map(),
 }
+
+// `number` is in thousandths, and is none unless the text is a plain decimal.
+type BarCell { text: Text, number: Int? = none }
+
+const bar_columns: List<Text> = ["open", "high", "low", "volume"]
 
 const flaws: List<Str> = ["bad_issued", "bad_csv", "bad_date", "no_symbol"]
 
@@ -105,17 +113,19 @@ fn Exchange.write_notices(edit self) {
   }
 }
 
-// Each file has its own order of columns and its own line ending, and some lines are empty.
+// Each file has its own columns, in its own order, and its own line ending. Some lines are empty.
 fn Exchange.write_prices(edit self) {
   @rng.shuffle(edit @filings)
   cuts = @cuts(@filings.size)
   for file in 1..cuts.size {
-    var order: List<Int> = [0, 1, 2, 3, 4]
+    extra = bar_columns.filter(_ => not @one_in(4))
+    names = price_header.split(',').map(name => copy name) + extra
+    var order = List.filled_by(names.size, column => column)
     @rng.shuffle(edit order)
-    names = price_header.split(',').list()
     var lines: List<Text> = [order.map(column => names[column]).join(",")]
     for at in cuts[file - 1]..cuts[file] {
       if @one_in(10) { lines.push("") }
+      bar = extra.map(column => @bar_cell(column, @filings[at].true_close))
       edit row = @filings[at]
       var cells: List<Text> = [
         date(row.day),
@@ -124,6 +134,11 @@ fn Exchange.write_prices(edit self) {
         row.close,
         row.issued,
       ]
+      for column, cell in bar {
+        cells.push(cell.text)
+        row.bar[extra[column]] = cell
+      }
+
       if row.fault == "bad_date" { cells[0].add("T16:00") }
       if row.fault == "no_symbol" { cells[1 + @rng.below(2)] = "" }
       row.line = order.map(column => cells[column]).join(",")
@@ -135,6 +150,28 @@ fn Exchange.write_prices(edit self) {
     contents = lines.join(if @one_in(2) { "\n" } else { "\r\n" })
     @files.push(File { option: "--prices", name: "p{file}", contents })
   }
+}
+
+// Most cells have the day's true value. Others are blank, bad, zero, or at the edge of the range.
+fn Exchange.bar_cell(edit self, column: Str, close: Int) -> BarCell {
+  if @one_in(6) {
+    return BarCell { text: ["", " ", "N/A", "-1", ".", "1e3"][@rng.below(6)] }
+  }
+
+  truth = match column {
+    "open" => close + 250
+    "high" => close + 500
+    "low" => close - 500
+    else => 100 * close
+  }
+
+  number = if @one_in(4) {
+    [0, close - 1, close, close + 1, truth + 1][@rng.below(5)]
+  } else {
+    truth
+  }
+
+  BarCell { text: if @one_in(6) { " {@spell(number)} " } else { @spell(number) }, number }
 }
 
 // Writes a number of thousandths in any of the ways that mean the same.
@@ -260,7 +297,7 @@ fn Exchange.trade(edit self, day: Int, slot: Int) {
   (early, late) = ("2024-02-01", "2024-03-01")
 
   // Each row's close, day of issue and fault.
-  rows: List<(Str, Str, Str)> = match @rng.below(16) {
+  rows: List<(Str, Str, Str)> = match @rng.below(20) {
     0 => [(right, "", ""), (again, "", "")]
     1 => [("99", "", "superseded"), (wrong, early, "superseded"), (right, late, "")]
     2 => [(right, "", "conflict"), (wrong, "", "conflict")]
@@ -269,6 +306,12 @@ fn Exchange.trade(edit self, day: Int, slot: Int) {
     5 => [(right, "", "superseded"), (right, late, "conflict"), ("cancel", late, "conflict")]
     6 => [("cancel", early, "superseded"), (right, late, "")]
     7 => [(right, "", "superseded"), ("0.00", early, "bad_price")]
+    8 => [(right, "", "superseded"), ("cancel", early, "superseded"), (right, late, "")]
+    9 => [(right, "", "superseded"), ("cancel", "", "superseded"), (right, late, "")]
+    10 => [("cancel", "", "superseded"), ("n/a", early, "superseded"), (right, late, "")]
+    11 => [(right, early, "superseded"), (" cancel", early, "superseded"), (right, late, "")]
+    12 => [(right, "", "superseded"), (wrong, "", "superseded"), (right, early, "")]
+    13 => [(right, "", ""), (again, "", ""), (right, "", "")]
     else => [(right, "", "")]
   }
 
@@ -279,13 +322,13 @@ fn Exchange.trade(edit self, day: Int, slot: Int) {
     is_dated = fault != "bad_issued" and @one_in(2)
     issued = if is_dated { late } else { ["2024-02-01T10:00", "2024-02-30"][@rng.below(2)] }
     written = [right[..], wrong[..], "cancel", ""][@rng.below(4)]
-    @filings.push(Filing { day, slot, close: written, issued, fault })
+    @filings.push(Filing { day, slot, true_close: close, close: written, issued, fault })
     if fault == "bad_issued" { is_in_doubt = true }
   }
 
   for (written, issued, fault) in rows {
     reason = if is_in_doubt { "in_doubt" } else { fault }
-    @filings.push(Filing { day, slot, close: written, issued, fault: reason })
+    @filings.push(Filing { day, slot, true_close: close, close: written, issued, fault: reason })
   }
 
   if is_in_doubt { return }
@@ -336,21 +379,115 @@ pub fn Exchange.instruments(self) -> List<Text> {
   })
 }
 
-pub fn Exchange.history(self, places: Size) -> List<Text> {
+pub fn Exchange.history(self, places: Size, with_bars: Bool) -> List<Text> {
   @companies_in_order().flat_map(company => company.prices.map(price => {
     row = @first_filing(price.day, price.slot)
     common = price.top.gcd(price.bottom)
     adjusted = rounded(price.close * price.top, 1000 * price.bottom, places)
     "{company.name},{date(price.day)},{market(price.slot)},{symbol(price.slot)},{row.close},"
       + "{price.top / common},{price.bottom / common},{adjusted},{row.origin}"
+      + if with_bars { @history_bar(price, places) } else { "" }
   }))
 }
 
-pub fn Exchange.set_aside(self) -> List<Text> {
+// `used` has the columns that have a value, and `problems` the end of each row of bar_problems.csv.
+type Bar { used: Map<Text, (Text, Int)>, problems: List<Text> }
+
+// These are the ticket's first three steps. Dates sort as text does, and no date comes first.
+fn Exchange.deciding(self, price: Price, column: Str) -> List<Filing> {
+  readable = @filings.filter(row => {
+    row.day == price.day and row.slot == price.slot and not flaws.has(row.fault)
+  })
+
+  cancels = readable.filter(row => row.close.trim() == "cancel")
+  kept = readable.filter(row => {
+    row.bar.has(column) and cancels.all(cancel => row.issued > cancel.issued)
+  })
+
+  kept.filter(row => kept.all(other => other.issued <= row.issued))
+}
+
+fn Filing.cell(self, column: Str) -> BarCell { @bar.get(column) else BarCell { text: "" } }
+
+fn Filing.value(self, column: Str) -> Int? {
+  number = try @cell(column).number
+  if number == 0 and column != "volume" { none } else { number }
+}
+
+fn Exchange.bar(self, price: Price) -> Bar {
+  var chosen = Map<Text, Filing>()
+  for column in bar_columns {
+    valued = @deciding(price, column).filter(row => row.value(column) is not none)
+    if valued.first() is some(first)
+        and valued.all(row => row.value(column) == first.value(column)) {
+      chosen[column] = first
+    }
+  }
+
+  prices = ["open", "high", "low"].filter_map(column => chosen.get(column)?.value(column))
+    + [Int(price.close)]
+  is_out_of_range = (chosen.get("high") is some(top) and top.value("high") != prices.max())
+    or (chosen.get("low") is some(bottom) and bottom.value("low") != prices.min())
+
+  var bar = Bar { used: Map(), problems: [] }
+  for column in bar_columns {
+    for row in @deciding(price, column) {
+      cell = row.cell(column)
+      if cell.number is none and not cell.text.is_blank() {
+        bar.problems.push("{column},bad_value,{cell.text},{row.origin}")
+      }
+
+      number = row.value(column) else continue
+      if not chosen.has(column) {
+        bar.problems.push("{column},disputed,{cell.text},{row.origin}")
+      } else if chosen.get(column)?.origin != row.origin {
+        continue
+      } else if is_out_of_range and column != "volume" {
+        bar.problems.push("{column},out_of_range,{cell.text},{row.origin}")
+      } else {
+        bar.used[column] = (cell.text, number)
+      }
+    }
+  }
+
+  bar
+}
+
+fn Exchange.history_bar(self, price: Price, places: Size) -> Text {
+  used = @bar(price).used
+  var raw = "", adjusted = ""
+  for column in bar_columns {
+    raw.add(",")
+    adjusted.add(",")
+    (text, number) = used.get(column) else continue
+    (top, bottom) = if column == "volume" {
+      (price.bottom, price.top)
+    } else {
+      (price.top, price.bottom)
+    }
+
+    raw.add(text)
+    adjusted.add(rounded(number * top, 1000 * bottom, places))
+  }
+
+  raw + adjusted
+}
+
+pub fn Exchange.bar_problems(self) -> List<Text> {
+  @companies_in_order().flat_map(company => company.prices.flat_map(price => {
+    @bar(price).problems.map(problem => "{company.name},{date(price.day)},{problem}")
+  }))
+}
+
+pub fn Exchange.whole_bars(self) -> Int {
+  @companies.sum(company => company.prices.count(price => @bar(price).used.size == 4))
+}
+
+pub fn Exchange.set_aside(self, with_bars: Bool) -> List<Text> {
   var lines = List<Text>()
   for row in @filings {
     if flaws.has(row.fault) {
-      lines.push("{row.origin},{row.fault},,,,,\"{row.line}\"")
+      lines.push("{row.origin},{row.fault},,,,,\"{row.line}\"{if with_bars { ",,,," } else { "" }}")
       continue
     }
 
@@ -364,8 +501,10 @@ pub fn Exchange.set_aside(self) -> List<Text> {
       continue
     }
 
+    own_bar = bar_columns.map(column => ",{row.cell(column).text}").join("")
     lines.push(
       "{row.origin},{reason},{date(row.day)},{market(row.slot)},{symbol(row.slot)},{row.close},"
+        + if with_bars { own_bar } else { "" }
     )
   }
 

@@ -34,8 +34,8 @@ fn with_input(notice_rows: [Str], price_rows: [Str], scene: fn()) {
   })
 }
 
-fn output(name: Str) -> List<Text> {
-  text = read_file("out/{name}") else panic("the file wasn't written")
+fn output(name: Str, folder: Str = "out") -> List<Text> {
+  text = read_file("{folder}/{name}") else panic("the file wasn't written")
   text.lines().map(line => copy line)
 }
 
@@ -182,10 +182,37 @@ test "recovers the true history of a made-up exchange" (seed: u32) with scenario
     expect result.stderr == "" and result.exit_code == 0
     expect output("symbols.csv")[1..] == truth.symbols()
     expect output("instruments.csv")[1..] == truth.instruments()
-    expect output("history.csv")[1..] == truth.history(places)
-    expect output("set_aside.csv")[1..] == truth.set_aside()
+    expect output("history.csv")[1..] == truth.history(places, with_bars: false)
+    expect output("set_aside.csv")[1..] == truth.set_aside(with_bars: false)
     expect output("gaps.csv")[1..].sorted() == truth.gaps().sorted()
     expect output("jumps.csv")[1..] == truth.jumps()
+    expect read_file("out/bar_problems.csv") is none
+  })
+}
+
+test "--bars adds a made-up exchange's bars, and changes nothing else" (seed: u32) with scenarios {
+  truth = Exchange.new(seed)
+  places = Size(seed % 7)
+  scenarios.run(main, autostart: false, () => {
+    for file in truth.files { write_file(file.name, file.contents) }
+    inputs = truth.files.map(file => "{file.option} {file.name}").join(" ")
+    without = run_command("{inputs} --places {places} --out plain")
+    problems = truth.bar_problems()
+    stdout = "{without.stdout}whole bars: {truth.whole_bars()}\nbar problems: {problems.size}\n"
+    expect run_command("{inputs} --places {places} --out out --bars") == CommandResult { stdout }
+    expect output("history.csv")[1..] == truth.history(places, with_bars: true)
+    expect output("set_aside.csv")[1..] == truth.set_aside(with_bars: true)
+    expect output("bar_problems.csv")[1..] == problems
+
+    for name in ["symbols.csv", "instruments.csv", "gaps.csv", "jumps.csv"] {
+      expect output(name) == output(name, "plain")
+    }
+
+    for name in ["history.csv", "set_aside.csv"] {
+      (longer, shorter) = (output(name), output(name, "plain"))
+      expect longer.size == shorter.size
+      for at, line in shorter { expect longer[at].starts_with("{line},") }
+    }
   })
 }
 
