@@ -1,7 +1,8 @@
 #!/usr/bin/env python3
 """Runs the built program, $PROGRAM, on a large exchange: large.py [INSTRUMENTS] [DAYS].
 
-Every instrument passes its symbol to its neighbor on one day, and splits 3:2 on another.
+Every instrument passes its symbol to its neighbor on one day, and splits 3:2 on another. It's run
+without --bars and then with it.
 """
 import csv
 import datetime
@@ -24,6 +25,13 @@ def close(instrument, day):
     return f"{(instrument + 1) * (3 if day < split else 2)}.00"
 
 
+def bar(instrument, day):
+    """The open, high, low and volume. The split accounts for all of the change in each."""
+    size = instrument + 1
+    unit, volume = (3 * size, 200) if day < split else (2 * size, 300)
+    return f"{2 * unit},{3 * unit},{unit},{volume}"
+
+
 with open("notices.csv", "w") as notices:
     notices.write("id,date,market,kind,old_symbol,new_symbol,ratio\n")
     for i in range(instruments):
@@ -32,12 +40,13 @@ with open("notices.csv", "w") as notices:
         notices.write(f"s{i},{split},X,split,{symbol(i, split)},,3:2\n")
 
 with open("prices.csv", "w") as prices:
-    prices.write("date,market,symbol,close\n")
+    prices.write("date,market,symbol,close,open,high,low,volume\n")
     for day in days:
-        prices.writelines(f"{day},X,{symbol(i, day)},{close(i, day)}\n" for i in range(instruments))
+        for i in range(instruments):
+            prices.write(f"{day},X,{symbol(i, day)},{close(i, day)},{bar(i, day)}\n")
 
-command = [os.environ["PROGRAM"], *"--notices notices.csv --prices prices.csv --out results".split()]
-summary = subprocess.run(command, check=True, stdout=subprocess.PIPE, text=True).stdout
+command = [os.environ["PROGRAM"], *"--notices notices.csv --prices prices.csv".split()]
+summary = subprocess.check_output([*command, "--out", "results"], text=True)
 rows = instruments * day_count
 assert summary == (
     f"instruments: {instruments}\nrows assigned: {rows}\nrows set aside: 0\ngaps: 0\njumps: 0\n"
@@ -54,3 +63,14 @@ with open("results/history.csv") as history:
         lines_seen.add(int(row["line"]))
 
 assert lines_seen == set(range(2, rows + 2))
+
+bar_summary = subprocess.check_output([*command, "--out", "bars", "--bars"], text=True)
+assert bar_summary == f"{summary}whole bars: {rows}\nbar problems: 0\n", bar_summary
+
+with open("results/history.csv") as history, open("bars/history.csv") as with_bars:
+    next(history), next(with_bars)
+    for line, longer in zip(history, with_bars, strict=True):
+        instrument, day, _ = line.split(",", 2)
+        i = int(instrument)
+        adjusted = bar(i, days[-1]).replace(",", ".000000,") + ".000000"
+        assert longer == f"{line.rstrip()},{bar(i, day)},{adjusted}\n", longer
