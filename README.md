@@ -28,6 +28,28 @@ are wrong or contradict each other, 2 for a bad option or a file that can't be r
 results can't be saved. All rows are held in memory: 5 million took 6 s and 0.8 GB, and 37 million
 took 77 s and 6 GB.
 
+With `--bars`, the open, high, low and volume are carried too. Here they come from a second file:
+
+    ../tmp/rekey --notices notices.csv --notices late_notices.csv --prices prices.csv --prices bars.csv \
+      --out ../tmp/bars --bars
+
+The summary then ends with `whole bars: 2` and `bar problems: 4`, and history.csv begins:
+
+    instrument,date,market,symbol,close,factor_num,factor_den,adjusted_close,file,line,open,high,low,volume,adjusted_open,adjusted_high,adjusted_low,adjusted_volume
+    ACME,2024-01-02,XNYS,AAA,90.00,1,3,30.000000,prices.csv,2,89,92,88,100,29.666667,30.666667,29.333333,300.000000
+    ACME,2024-01-03,XNYS,AAA,91.00,1,3,30.333333,prices.csv,11,90,93,89,120,30.000000,31.000000,29.666667,360.000000
+    ACME,2024-01-04,XNYS,BBB,92.00,1,3,30.666667,prices.csv,6,,,,150,,,,450.000000
+    ACME,2024-01-05,XNYS,BBB,31.00,1,1,31.000000,prices.csv,8,30.75,31.25,30.50,,30.750000,31.250000,30.500000,
+
+On January 4 the high is below the close, and on January 5 the volume isn't a number. So
+bar_problems.csv is:
+
+    instrument,date,column,problem,cell,file,line
+    ACME,2024-01-04,open,out_of_range,91,bars.csv,4
+    ACME,2024-01-04,high,out_of_range,91.50,bars.csv,4
+    ACME,2024-01-04,low,out_of_range,90,bars.csv,4
+    ACME,2024-01-05,volume,bad_value,N/A,bars.csv,5
+
 ## Input
 Files are UTF-8 CSV with a header, and rows may come in any order. Dates are YYYY-MM-DD.
 
@@ -52,7 +74,7 @@ before, and `new_symbol` as of that day. A day's notices take effect together.
 **A correction** is a row of either kind of file with a date in the column `issued`. It replaces the
 whole of the notice with the same `id`, or the price with the same date, market and symbol. The one
 that was issued last wins. To withdraw a row, give `cancel` as the `kind` or the `close`. When
-corrections arrive, run again with all of the files.
+corrections arrive, run again with all of the files. [Bars](#bars) are corrected a column at a time.
 
 **An id belongs to one market,** across all of the files. Every row with that id has to name the same
 market or leave it empty, even a row that was superseded or is a cancellation. Otherwise the run stops
@@ -81,6 +103,30 @@ with "more than one market".
 | `duplicate`, `conflict` | another row for that symbol and day has the same price, or a different one. In a conflict, neither is used |
 | `bad_price` | its close isn't a plain positive decimal |
 | `bad_csv`, `bad_date`, `bad_issued`, `no_symbol` | it couldn't be read. The whole line is in `text` |
+
+## Bars
+With `--bars`, a price file may also have any of `open`, `high`, `low` and `volume`. Each is a plain
+decimal, like a close. A volume may be zero, but an open, high or low of zero counts as blank.
+
+Rows are still assigned or set aside by their close. Then each column of an assigned price is settled
+separately, from the readable rows for its date, market and symbol whose files have that column.
+Those that weren't issued after its last `cancel` are left out, and of the rest the latest decide. So
+a correction from a file with no volume column keeps the earlier volume, while one with a blank volume
+clears it. Duplicates fill in each other's blanks, and of equal values the first that was read is used.
+
+| File | With `--bars` |
+|-|-|
+| history.csv | Ends with the four values as written, and then adjusted. Prices are multiplied by the row's factor and **the volume is divided by it,** and then they're rounded to `--places`. `file` and `line` are still the close's. |
+| set_aside.csv | Ends with the row's own four cells, if it could be read. |
+| bar_problems.csv | Is new, and has each cell that's left out for one of the reasons below. The exit code is still 0. |
+
+| Problem | The cell was left out because |
+|-|-|
+| `bad_value` | it's neither blank nor a value. It then counts as blank |
+| `disputed` | the deciding rows have different values, so none is used |
+| `out_of_range` | the high is below, or the low is above, another of the day's prices. The open, high and low are then all left out, but the close and the volume stay |
+
+The summary gains `whole bars`, the history rows that have all four values, and `bar problems`.
 
 ## What's proved and what's tested
 The proofs begin once each row has been read and its cells picked out by their column names, and end
