@@ -245,18 +245,48 @@ pub fn Fraction.to_ratio(self) -> Text { "{@numerator}:{@denominator}" }
 // A number that may be zero, such as a volume.
 pub type Amount = zero | positive(Fraction)
 
+pub spec fn Amount.top(self) -> Int {
+  if self is :positive(number) { number.numerator.value() } else { 0 }
+}
+
+pub spec fn Amount.bottom(self) -> Int {
+  if self is :positive(number) { number.denominator.value() } else { 1 }
+}
+
+// Says that the amount is exactly top / bottom.
+pub spec fn Amount.equals(self, top: Int, bottom: Int) -> Bool {
+  @top() * bottom == top * @bottom()
+}
+
+pub spec fn is_amount(text: [u8]) -> Bool { is_plain(text) and digits_of(text).size > 0 }
+
+pub spec fn Amount.is_read_from(self, text: [u8]) -> Bool {
+  match self {
+    :zero => is_amount(text) and top_of(text) == 0
+    :positive(number) => is_number(text) and number.is_decimal(text) and is_shortest(number)
+  }
+}
+
 // Reads a plain decimal. Two that are the same number are read as equal amounts.
 pub fn parse_amount(text: Str) -> Amount? {
+  claim (result is not none) == is_amount(text)
+  claim if result is some(amount) { amount.is_read_from(text) }
+
   if is_zero_decimal(text) { :zero } else { :positive(try parse_decimal(text)) }
 }
 
 fn is_zero_decimal(text: Str) -> Bool {
+  claim result == (is_amount(text) and top_of(text) == 0)
+
+  proof positive_digits(digits_of(text))
   text.bytes.all(byte => byte == '0' or byte == '.')
     and text.bytes.count(byte => byte == '.') <= 1
     and text.bytes.has('0')
 }
 
 pub fn Amount.over(self, divisor: Fraction) -> Amount {
+  claim result.equals(@top() * divisor.denominator.value(), @bottom() * divisor.numerator.value())
+
   match self {
     :zero => :zero
     :positive(number) => :positive(number.over(divisor))
@@ -265,6 +295,12 @@ pub fn Amount.over(self, divisor: Fraction) -> Amount {
 
 // Rounds as a Fraction does.
 pub fn Amount.to_decimal(self, places: Size) -> Text {
+  claim is_plain(result) and bottom_of(result) == big.power(10, places)
+  claim match self {
+    :zero => top_of(result) == 0
+    :positive(number) => number.rounds_to(top_of(result), bottom_of(result))
+  }
+
   match self {
     :zero => with_point(Nat.zero(), places)
     :positive(number) => number.to_decimal(places)

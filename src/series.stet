@@ -1,5 +1,5 @@
 // One instrument's prices, with the adjustments that make them continuous.
-import ./adjustments { Adjustments, later_than, new_shares, old_shares }
+import ./adjustments { Adjustments, Split, later_than, new_shares, old_shares }
 import ./fractions { Amount, Fraction, bottom_of, top_of }
 import ./placement { Assigned }
 import ./register { Register }
@@ -53,11 +53,74 @@ pub fn Series.adjusted_close(self, price: Assigned) -> Fraction {
 
 // Adjusts the open, high or low of a price's bar.
 pub fn Series.adjusted_price(self, price: Assigned, cell: Str) -> Fraction {
+  spec written = cell.trim()
+  spec splits = later_than(@adjustments.splits, price.quote.day)
+  claim result.equals(top_of(written) * old_shares(splits), bottom_of(written) * new_shares(splits))
+
   raw = fractions.parse_decimal(cell.trim()) else panic("a bar only has values")
   raw.times(@factor(price))
 }
 
 pub fn Series.adjusted_volume(self, price: Assigned, cell: Str) -> Amount {
+  // It's exactly the volume that was written, times new shares over old for each later split.
+  spec written = cell.trim()
+  spec splits = later_than(@adjustments.splits, price.quote.day)
+  claim result.equals(top_of(written) * new_shares(splits), bottom_of(written) * old_shares(splits))
+
   raw = fractions.parse_amount(cell.trim()) else panic("a bar only has values")
   raw.over(@factor(price))
+}
+
+// Says that the adjusted price times the adjusted volume is the raw price times the raw volume.
+spec fn keeps_money(price: Fraction, volume: Amount, raw_price: [u8], raw_volume: [u8]) -> Bool {
+  price.numerator.value() * volume.top() * bottom_of(raw_price) * bottom_of(raw_volume)
+    == top_of(raw_price) * top_of(raw_volume) * price.denominator.value() * volume.bottom()
+}
+
+pub proof fn adjusting_keeps_money(history: Series, price: Assigned, cell: Str, volume: Str) {
+  claim if history.adjusted_volume(price, volume) returns shares {
+    if history.adjusted_price(price, cell) returns adjusted {
+      keeps_money(adjusted, shares, cell.trim(), volume.trim())
+    }
+  }
+
+  claim if history.adjusted_volume(price, volume) returns shares {
+    if history.adjusted_close(price) returns adjusted {
+      keeps_money(adjusted, shares, price.quote.close.trim(), volume.trim())
+    }
+  }
+
+  splits = later_than(history.adjustments.splits, price.quote.day)
+  traded = history.adjusted_volume(price, volume)
+  close = price.quote.close.trim()
+  splits_cancel_out(history.adjusted_price(price, cell), traded, cell.trim(), volume.trim(), splits)
+  splits_cancel_out(history.adjusted_close(price), traded, close, volume.trim(), splits)
+}
+
+proof fn splits_cancel_out(
+  price: Fraction,
+  volume: Amount,
+  raw_price: [u8],
+  raw_volume: [u8],
+  splits: [Split],
+) {
+  spec (was, now) = (old_shares(splits), new_shares(splits))
+  claim if price.equals(top_of(raw_price) * was, bottom_of(raw_price) * now)
+      and volume.equals(top_of(raw_volume) * now, bottom_of(raw_volume) * was) {
+    keeps_money(price, volume, raw_price, raw_volume)
+  }
+
+  cross_multiply(
+    price.numerator.value() * bottom_of(raw_price),
+    top_of(raw_price) * price.denominator.value(),
+    volume.top() * bottom_of(raw_volume),
+    top_of(raw_volume) * volume.bottom(),
+    was,
+    now,
+  )
+}
+
+proof fn cross_multiply(a: Int, b: Int, c: Int, d: Int, was: Int, now: Int) {
+  require was > 0, now > 0
+  claim if a * now == b * was and c * was == d * now { a * c == b * d }
 }
