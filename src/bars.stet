@@ -1,5 +1,5 @@
 // Settles the open, high, low and volume of each assigned price, and lists the cells at fault.
-import ./choices { Choice }
+import ./choices { Choice, is_agreed }
 import ./days { Day }
 import ./fractions { Fraction }
 import ./input { Source }
@@ -29,22 +29,75 @@ pub fn Bar.is_whole(self) -> Bool { Column.all.all(column => @cell(column) is no
 // `by_price` has a bar for each assigned price, and both lists are in the order of those.
 pub data Bars { by_price: List<Bar>, problems: List<Problem> }
 
+// Says that one price is at most the other, if both are there.
+spec fn is_not_above(one: Str?, other: Str?) -> Bool {
+  if one is some(lower) and other is some(upper) {
+    fractions.is_at_most(lower.trim(), upper.trim())
+  }
+}
+
+spec fn has_true_range(open: Str?, high: Str?, low: Str?, close: Str) -> Bool {
+  is_not_above(open, high)
+    and is_not_above(low, high)
+    and is_not_above(close, high)
+    and is_not_above(low, open)
+    and is_not_above(low, close)
+}
+
+// Says that the bar's prices are in range, and none of its values was replaced, withdrawn or
+// disputed.
+spec fn is_sound(bar: Bar, price: Assigned, quotes: [Quote]) -> Bool {
+  has_true_range(bar.cell(:open), bar.cell(:high), bar.cell(:low), price.quote.close)
+    and every column: Column {
+      if bar.cell(column) is some(text) { is_agreed(text, column, quotes) }
+    }
+}
+
 pub fn settle_all(placed: Placement) -> Bars {
+  claim result.by_price.size == placed.assigned.size
+  claim every at, price in placed.assigned {
+    is_sound(result.by_price[at], price, versions.all_of(price, placed.set_aside))
+  }
+
   index = Versions.of(placed.set_aside)
   var by_price = List<Bar>(), problems = List<Problem>()
-  for price in placed.assigned {
+  for at, price in placed.assigned {
+    invariant by_price.size == at
+    invariant every done, bar in by_price {
+      is_sound(bar, placed.assigned[done], versions.all_of(placed.assigned[done], placed.set_aside))
+    }
+
     by_price.push(settle(price, index.for_price(price), edit problems))
   }
 
   Bars { by_price, problems }
 }
 
+spec fn chosen(quotes: [Quote], column: Column) -> Text? {
+  choices.choose(quotes, column).cell()?.text
+}
+
 fn settle(price: Assigned, quotes: [Quote], edit problems: List<Problem>) -> Bar {
+  claim is_sound(result, price, quotes)
+
+  // The chosen volume is always used, and the chosen prices are unless they're out of range.
+  claim every column: Column {
+    if column is :volume
+        or has_true_range(
+          chosen(quotes, :open),
+          chosen(quotes, :high),
+          chosen(quotes, :low),
+          price.quote.close,
+        ) {
+      result.cell(column) == chosen(quotes, column)
+    }
+  }
+
   open = choices.choose(quotes, :open)
   high = choices.choose(quotes, :high)
   low = choices.choose(quotes, :low)
   volume = choices.choose(quotes, :volume)
-  in_range = is_in_range(price_in(open), price_in(high), price_in(low), price.close())
+  in_range = is_in_range(open, high, low, price)
 
   cells: Cells = [
     use(price, open, in_range, edit problems),
@@ -53,24 +106,37 @@ fn settle(price: Assigned, quotes: [Quote], edit problems: List<Problem>) -> Bar
     use(price, volume, true, edit problems),
   ]
 
-  // Most bars are just their own row's cells, and sharing those saves a copy of nearly every row.
-  Bar {
-    cells: if price.quote.bar is some(own) and own.value == cells { own } else { Frozen.of(cells) },
-  }
+  Bar.of(cells, price.quote)
 }
 
-fn price_in(choice: Choice) -> read Fraction? {
+// Most bars are just their own row's cells, and sharing those saves a copy of nearly every row.
+fn Bar.of(take cells: Cells, quote: Quote) -> Bar {
+  claim result.cells.value == old cells
+
+  Bar { cells: if quote.bar is some(own) and own.value == cells { own } else { Frozen.of(cells) } }
+}
+
+// A price, and the cell that it was read from.
+type Price { text: Str, number: read Fraction }
+  claim @number.is_decimal(@text.trim())
+
+fn price_in(choice: Choice) -> Price? {
+  proved require choice.column is not :volume
+  claim result?.text == choice.cell()?.text
+
   cell = try choice.cell()
   :value(:positive(number)) = cell.reading else panic("a price of zero is never chosen")
-  number
+  Price { text: cell.text, number }
 }
 
-fn is_in_range(
-  open: read Fraction?,
-  high: read Fraction?,
-  low: read Fraction?,
-  close: Fraction,
-) -> Bool {
+fn is_in_range(opens: Choice, highs: Choice, lows: Choice, price: Assigned) -> Bool {
+  proved require opens.column is :open and highs.column is :high and lows.column is :low
+  claim result
+    == has_true_range(opens.cell()?.text, highs.cell()?.text, lows.cell()?.text, price.quote.close)
+
+  (open, high, low) = (price_in(opens), price_in(highs), price_in(lows))
+  number = price.close()
+  close = Price { text: price.quote.close, number }
   is_at_most(low, open)
     and is_at_most(low, close)
     and is_at_most(low, high)
@@ -79,12 +145,18 @@ fn is_in_range(
 }
 
 // A price that's missing breaks no rule.
-fn is_at_most(one: read Fraction?, other: read Fraction?) -> Bool {
-  if one is some(lower) and other is some(upper) { lower.compare(upper) <= 0 } else { true }
+fn is_at_most(one: Price?, other: Price?) -> Bool {
+  claim result == is_not_above(one?.text, other?.text)
+
+  (some(lower), some(upper)) = (one, other) else return true
+  proof fractions.ordered_alike(lower.number, lower.text.trim(), upper.number, upper.text.trim())
+  lower.number.compare(upper.number) <= 0
 }
 
 // Returns the column's value, if it has one to use, and adds its problems.
 fn use(price: Assigned, choice: Choice, in_range: Bool, edit problems: List<Problem>) -> Text? {
+  claim result == if in_range { choice.cell()?.text } else { none }
+
   for at, cell in choice.deciding {
     fault: Fault = match cell.reading {
       :bad => :bad_value

@@ -132,6 +132,18 @@ proof fn one_shortest(a: Int, b: Int, c: Int, d: Int) {
   if b >= 10 and d >= 10 { one_shortest(a, b / 10, c, d / 10) }
 }
 
+pub spec fn is_at_most(one: [u8], other: [u8]) -> Bool {
+  top_of(one) * bottom_of(other) <= top_of(other) * bottom_of(one)
+}
+
+// Two decimals are read as fractions that are in the same order.
+pub proof fn ordered_alike(one: Fraction, one_text: [u8], other: Fraction, other_text: [u8]) {
+  require one.is_decimal(one_text), other.is_decimal(other_text)
+  claim is_at_most(one_text, other_text)
+    == (one.numerator.value() * other.denominator.value()
+      <= other.numerator.value() * one.denominator.value())
+}
+
 fn power_of_ten(exponent: Size) -> Nat { Nat.from_u64(10).pow(exponent) }
 
 // Two numbers with a colon between them.
@@ -273,6 +285,20 @@ pub fn parse_amount(text: Str) -> Amount? {
   claim if result is some(amount) { amount.is_read_from(text) }
 
   if is_zero_decimal(text) { :zero } else { :positive(try parse_decimal(text)) }
+}
+
+// Two decimals that are the same number as a third are read as equal amounts.
+pub proof fn amounts_agree(
+  one: Amount,
+  one_text: [u8],
+  other: Amount,
+  other_text: [u8],
+  third: [u8],
+) {
+  require one.is_read_from(one_text), other.is_read_from(other_text)
+  claim if is_same_number(one_text, third) and is_same_number(other_text, third) { one == other }
+
+  if one is :positive(a) and other is :positive(b) { read_alike(a, one_text, b, other_text) }
 }
 
 fn is_zero_decimal(text: Str) -> Bool {

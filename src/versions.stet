@@ -1,15 +1,64 @@
 // Finds all the readable rows for an assigned price's ticker and day.
 import ./days { Day }
 import ./placement { Assigned, SetAside }
-import ./prices { Quote }
-import ./symbols { Ticker }
+import ./prices { Quote, Row }
+import ./symbols { SymbolTable, Ticker }
+
+spec fn quotes_for(ticker: Ticker, day: Day, set_aside: [SetAside]) -> [Quote] {
+  set_aside.filter_map(entry => {
+    if entry.row is :quote(quote) and quote.ticker.value == ticker and quote.day == day {
+      quote
+    } else {
+      none
+    }
+  })
+}
+
+pub spec fn all_of(price: Assigned, set_aside: [SetAside]) -> [Quote] {
+  [price.quote] + quotes_for(price.quote.ticker.value, price.quote.day, set_aside)
+}
+
+// A price's versions are exactly the readable rows of the input for its own ticker and day.
+pub proof fn none_is_missed(rows: List<Row>, symbols: SymbolTable, price: Assigned, quote: Quote) {
+  require symbols.has_one_ticker_each()
+  claim if placement.place(rows, symbols) returns placed {
+    if placed.assigned.has(price) {
+      all_of(price, placed.set_aside).has(quote)
+        == (rows.has(:quote(quote))
+          and quote.ticker.value == price.quote.ticker.value
+          and quote.day == price.quote.day)
+    }
+  }
+}
 
 // Every version but the assigned one was set aside, so only those rows are indexed.
-pub type Versions { set_aside: [SetAside], positions: Map<Ticker, Map<Day, List<Size>>> }
+pub type Versions { pub readonly set_aside: [SetAside], positions: Positions }
+  claim indexes(@positions, @set_aside, @set_aside.size)
+
+type Positions = Map<Ticker, Map<Day, List<Size>>>
+
+spec fn listed(positions: Positions, ticker: Ticker, day: Day) -> [Size] {
+  if positions.get(ticker) is some(by_day) and by_day.get(day) is some(found) { found } else { [] }
+}
+
+spec fn indexes(positions: Positions, set_aside: [SetAside], end: Int) -> Bool {
+  0 <= end <= set_aside.size and every ticker: Ticker {
+    every day: Day {
+      found = listed(positions, ticker, day)
+      quotes = quotes_for(ticker, day, set_aside[..end])
+      found.size == quotes.size
+        and every i, at in found { at < end and set_aside[at].row == :quote(quotes[i]) }
+    }
+  }
+}
 
 pub fn Versions.of(set_aside: [SetAside]) -> Versions {
-  var positions = Map<Ticker, Map<Day, List<Size>>>()
+  claim result.set_aside == set_aside
+
+  var positions: Positions = Map()
   for at, entry in set_aside {
+    invariant indexes(positions, set_aside, at)
+
     if entry.row is :quote(quote) {
       positions.get_or_insert(quote.ticker.value, Map()).get_or_insert(quote.day, []).push(at)
     }
@@ -21,10 +70,14 @@ pub fn Versions.of(set_aside: [SetAside]) -> Versions {
 // Versions that were issued together come in the order read, since the first of the latest ones is
 // the one that's assigned.
 pub fn Versions.for_price(self, price: Assigned) -> List<Quote> {
+  claim result == all_of(price, @set_aside)
+
   var found: List<Quote> = [price.quote]
   by_day = @positions.get(price.quote.ticker.value) else return found
   positions = by_day.get(price.quote.day) else return found
-  for at in positions {
+  for done, at in positions {
+    invariant found == all_of(price, @set_aside)[..done + 1]
+
     :quote(quote) = @set_aside[at].row else panic("only quotes are indexed")
     found.push(quote)
   }
