@@ -53,19 +53,47 @@ spec fn is_sound(bar: Bar, price: Assigned, quotes: [Quote]) -> Bool {
     }
 }
 
-pub fn settle_all(placed: Placement) -> Bars {
-  claim result.by_price.size == placed.assigned.size
-  claim every at, price in placed.assigned {
-    is_sound(result.by_price[at], price, versions.all_of(price, placed.set_aside))
+// Says that some of the prices that the rows agree on are out of range.
+spec fn is_out_of_range(price: Assigned, quotes: [Quote]) -> Bool {
+  any open: Text? {
+    any high: Text? {
+      any low: Text? {
+        (if open is some(text) { is_agreed(text, :open, quotes) })
+          and (if high is some(text) { is_agreed(text, :high, quotes) })
+          and (if low is some(text) { is_agreed(text, :low, quotes) })
+          and not has_true_range(open, high, low, price.quote.close)
+      }
+    }
   }
+}
+
+// Says that a value that the rows agree on is only left out if it's a price and they're out of
+// range.
+spec fn is_complete(bar: Bar, price: Assigned, quotes: [Quote]) -> Bool {
+  every column: Column {
+    every text: Text {
+      if is_agreed(text, column, quotes) and bar.cell(column) is none {
+        column is not :volume and is_out_of_range(price, quotes)
+      }
+    }
+  }
+}
+
+pub spec fn are_right(by_price: [Bar], placed: Placement) -> Bool {
+  by_price.size <= placed.assigned.size and every at, bar in by_price {
+    price = placed.assigned[at]
+    quotes = versions.all_of(price, placed.set_aside)
+    is_sound(bar, price, quotes) and is_complete(bar, price, quotes)
+  }
+}
+
+pub fn settle_all(placed: Placement) -> Bars {
+  claim result.by_price.size == placed.assigned.size and are_right(result.by_price, placed)
 
   index = Versions.of(placed.set_aside)
   var by_price = List<Bar>(), problems = List<Problem>()
   for at, price in placed.assigned {
-    invariant by_price.size == at
-    invariant every done, bar in by_price {
-      is_sound(bar, placed.assigned[done], versions.all_of(placed.assigned[done], placed.set_aside))
-    }
+    invariant by_price.size == at and are_right(by_price, placed)
 
     by_price.push(settle(price, index.for_price(price), edit problems))
   }
@@ -73,25 +101,9 @@ pub fn settle_all(placed: Placement) -> Bars {
   Bars { by_price, problems }
 }
 
-spec fn chosen(quotes: [Quote], column: Column) -> Text? {
-  choices.choose(quotes, column).cell()?.text
-}
-
 fn settle(price: Assigned, quotes: [Quote], edit problems: List<Problem>) -> Bar {
   claim is_sound(result, price, quotes)
-
-  // The chosen volume is always used, and the chosen prices are unless they're out of range.
-  claim every column: Column {
-    if column is :volume
-        or has_true_range(
-          chosen(quotes, :open),
-          chosen(quotes, :high),
-          chosen(quotes, :low),
-          price.quote.close,
-        ) {
-      result.cell(column) == chosen(quotes, column)
-    }
-  }
+  claim is_complete(result, price, quotes)
 
   open = choices.choose(quotes, :open)
   high = choices.choose(quotes, :high)

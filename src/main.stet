@@ -65,6 +65,9 @@ type Results { known: Register, placed: Placement, gaps: List<Gap>, jumps: List<
   claim placement.is_in_order(@placed.assigned)
   // The prices were placed by the lookup table that's saved with them.
   claim every price in @placed.assigned { placement.is_with_holder(price, @known.symbols) }
+  claim if @bars is some(settled) {
+    settled.by_price.size == @placed.assigned.size and bars.are_right(settled.by_price, @placed)
+  }
 
 fn work_out(options: Options) -> Results {
   known = read_register(options.notices)
