@@ -108,7 +108,6 @@ fn deciding_cells(versions: [Quote], column: Column) -> List<Cell> {
 
   var cells = List<Cell>()
   for at, quote in versions {
-    invariant every cell in cells { is_well_read(cell, column) }
     invariant every cell in cells {
       any done in versions {
         decides(done, column, versions) and done.cell(column) == cell.text

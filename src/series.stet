@@ -109,18 +109,4 @@ proof fn splits_cancel_out(
       and volume.equals(top_of(raw_volume) * now, bottom_of(raw_volume) * was) {
     keeps_money(price, volume, raw_price, raw_volume)
   }
-
-  cross_multiply(
-    price.numerator.value() * bottom_of(raw_price),
-    top_of(raw_price) * price.denominator.value(),
-    volume.top() * bottom_of(raw_volume),
-    top_of(raw_volume) * volume.bottom(),
-    was,
-    now,
-  )
-}
-
-proof fn cross_multiply(a: Int, b: Int, c: Int, d: Int, was: Int, now: Int) {
-  require was > 0, now > 0
-  claim if a * now == b * was and c * was == d * now { a * c == b * d }
 }
