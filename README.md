@@ -25,8 +25,8 @@ In that example ACME and BOLT swap symbols, ACME splits, and CORK reuses a symbo
 `--notices` and `--prices` can be repeated. `--out` has to be a new or empty folder. The exit code is
 0 if the results were written, even with rows set aside, 1 for a wrong header or for notices that
 are wrong or contradict each other, 2 for a bad option or a file that can't be read, and 3 if the
-results can't be saved. All rows are held in memory: 5 million took 6 s and 0.8 GB, and 37 million
-took 77 s and 6 GB.
+results can't be saved. All rows are held in memory: 5 million took 5 s and 0.9 GB. With `--bars`
+they took 15 s and 1.8 GB, and 15 million took 55 s and 5.4 GB.
 
 With `--bars`, the open, high, low and volume are carried too. Here they come from a second file:
 
@@ -159,6 +159,17 @@ before the results are laid out as CSV. They cover every input that the program 
   decimal, with a half going up.
 - Whether the ratio of two prices passes `--jump-percent` is decided exactly.
 
+**Proved of the bars**
+- No bar has a high below, or a low above, another of its prices.
+- Each value is a cell of that column, as written, from a row for the price's own market, symbol and
+  day. That row was issued after every `cancel`, no row with that column was issued later, and none
+  that was issued with it has a different value. An open, high or low is never zero.
+- If there's such a value, the bar has that number, unless it's an open, high or low and the day's
+  prices are out of range.
+- An adjusted open, high or low is exactly the number that was written times the factor, and an
+  adjusted volume is exactly the volume divided by it. So before rounding, each adjusted price times
+  the adjusted volume is the raw price times the raw volume. They're rounded as the close is.
+
 **Proved of the files:** nothing is written except through one call of the library that saves a
 whole folder. A run that gets past its options and doesn't crash exits with 0 if, and only if, that
 call succeeded.
@@ -176,9 +187,14 @@ are then the lowest is only tested.
 - Finding the gaps, and choosing the pairs of prices that might be jumps and dividing them.
 - Writing every row to its file, with its raw close, its own factor and rounded adjusted close, the
   right word for its reason, and the right file and line.
+- That `--bars` changes nothing that's written without it.
+- Which of several equal values a bar uses, which cells are bar problems and their order, the
+  summary's counts, and writing each bar beside its own close with its own adjusted values.
 - That the results appear whole or not at all after a crash or beside another run, and never
   replace anyone's files.
 
 One test compares every cell of all six results with those of made-up exchanges that know their true
 history. They spread their rows over several files, correct them late, garble some corrections, lose
-some or all of a market's prices, and spell their closes and ratios in different ways.
+some or all of a market's prices, and spell their closes and ratios in different ways. Another runs
+them with `--bars` as well, on files that lack some columns and have blank, bad, disputed and
+out-of-range cells, and compares all seven results.
