@@ -1,13 +1,19 @@
 # Notes
 
 ## Open questions
-None.
+- With `--loose-symbols`, which symbol is a row for if several that are alike are listed on its market
+  on its day, such as `BRK.B` and `BRK-B`? The ticket would count it for each, which breaks rules 2
+  and 3. So a row that's spelled exactly as one of them is for that one alone. Any other row is for
+  none of them, and is treated as it is without the option: a price is `unlisted`, and a correction,
+  a `cancel` or a `bad_issued` row leaves their prices standing. Should such a row put them in doubt
+  instead, or have a reason of its own?
 
 ## Rules that must always hold
 1. A symbol identifies at most one instrument per market on any day, even when two companies swap
    symbols.
 2. Every price row is assigned once or set aside, with its raw price unchanged.
-3. A price only goes to the instrument that had its symbol on its day.
+3. A price only goes to the instrument that had its symbol on its day. With `--loose-symbols`, if
+   none had it, the price may go to the only one that had an alike symbol on that market and day.
 4. A symbol reused after delisting starts a new instrument, unless a notice links them.
 5. An adjustment fraction is exactly the product of the splits after the price's day.
 6. The latest correction wins, whatever order the files and rows come in.
@@ -21,10 +27,18 @@ None.
     replaced, withdrawn, disputed, or filed for another symbol or day.
 13. Adjusting keeps the money traded: before rounding, each adjusted price times the adjusted volume
     is exactly the raw price times the raw volume.
+14. `--loose-symbols` changes nothing in symbols.csv or instruments.csv, nor which notices are
+    refused. Without it, no row counts for a symbol that's spelled another way.
 
 ## Other rules
-- Symbols, markets and ids are compared exactly, apart from spaces around them. Column names may be
-  in any case, and unknown columns are ignored. A header is refused if it repeats a known column.
+- Markets, ids and the notices' symbols are compared exactly, apart from spaces around them. So are
+  the prices' symbols, without `--loose-symbols`. Column names may be in any case, and unknown
+  columns are ignored. A header is refused if it repeats a known column.
+- With `--loose-symbols`, a row counts for the listed symbol that it's alike to under all of these
+  rules. So a `bad_issued` row puts that symbol's price in doubt, and of duplicates the first is kept
+  however it's spelled. Only that day's listings matter, even if the row's own spelling is another
+  instrument's on other days.
+- set_aside.csv shows a row's own spelling without the spaces around it.
 - A notice is refused if it fills in a symbol, an instrument or a ratio that its kind doesn't use,
   if it cancels an id that doesn't exist, or if its latest versions differ.
 - A quoted cell in a notices file may have several lines. The file is refused if such a cell holds a
