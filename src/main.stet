@@ -12,6 +12,7 @@ import ./placement { Placement }
 import ./prices { Row }
 import ./register { Register }
 import ./reports
+import ./spellings
 
 // Nothing is written, renamed or removed except by the one call that saves the whole folder.
 claim never uses files except [
@@ -33,6 +34,7 @@ data Options {
   places: u8 = 6,          // round adjusted values to N decimal places
   jump_percent: u32 = 40,  // report a close that's over N% above the one before or after it
   bars: Bool,              // carry open, high, low and volume too
+  loose_symbols: Bool,     // match a price's symbol in any case, and with - / or a space for a dot
 }
 
 type Files = List<cli.File> where it.size > 0, "is required"
@@ -71,7 +73,9 @@ type Results { known: Register, placed: Placement, gaps: List<Gap>, jumps: List<
 
 fn work_out(options: Options) -> Results {
   known = read_register(options.notices)
-  placed = placement.place(read_prices(options.prices, options.bars), known.symbols)
+  var rows = read_prices(options.prices, options.bars)
+  if options.loose_symbols { spellings.match_all(edit rows, known.symbols) }
+  placed = placement.place(rows, known.symbols)
   found_gaps = gaps.find(known, placed.assigned)
   found_jumps = jumps.find(known, placed.assigned, options.jump_percent)
   settled: Bars? = if options.bars { bars.settle_all(placed) } else { none }

@@ -555,3 +555,172 @@ test "a correction that ends a conflict of closes doesn't settle the other colum
     expect raw_bars() == ["10,,9,100", "10,11,9,70"]
   })
 }
+
+const berk: List<Str> = ["BERK,2024-01-02,X,list,,BRK.B"]
+
+const vendor_prices: List<Str> = [
+  "2024-01-02,X,brk-b,10",
+  "2024-01-03,X,BRK/B,11",
+  "2024-01-04,X, BRK B ,12",
+  "2024-01-05,X,BRK.B,13",
+  "2024-01-08,X,BRKB,14",
+]
+
+// Runs with --loose-symbols, and expects the summary's counts.
+fn run_loosely(instruments: Int, assigned: Int, set_aside: Int, gaps: Int = 0) {
+  stdout = "instruments: {instruments}\nrows assigned: {assigned}\nrows set aside: {set_aside}\n"
+    + "gaps: {gaps}\njumps: 0\n"
+  expect run_command("{command} --loose-symbols") == CommandResult { stdout }
+}
+
+test "a vendor's spelling is only matched with --loose-symbols" with scenarios {
+  with_input(berk, vendor_prices, () => {
+    run_loosely(instruments: 1, assigned: 4, set_aside: 1)
+    expect output("history.csv")[1] == "BERK,2024-01-02,X,BRK.B,10,1,1,10.000000,p,2"
+    expect output("set_aside.csv")[1..] == ["p,6,unlisted,2024-01-08,X,BRKB,14,"]
+
+    stdout = "instruments: 1\nrows assigned: 1\nrows set aside: 4\ngaps: 0\njumps: 0\n"
+    expect run_command("{command}2") == CommandResult { stdout }
+    expect run_command("--help").stdout.contains("--loose-symbols")
+  })
+}
+
+test "a row can repeat, correct, dispute or cancel one with another spelling" with scenarios {
+  price_rows: List<Str> = [
+    "2024-01-02,X,BRK.B,10",
+    "2024-01-02,X,brk-b,10.0",
+    "2024-01-03,X,BRK.B,110",
+    "2024-01-03,X,BRK-B,11,2024-02-01",
+    "2024-01-04,X,BRK.B,11",
+    "2024-01-04,X,BRK/B,12",
+    "2024-01-05,X,BRK.B,11",
+    "2024-01-05,X,BRK B,cancel,2024-02-01",
+    "2024-01-08,X,BRK.B,12",
+  ]
+  with_input(berk, price_rows, () => {
+    run_loosely(instruments: 1, assigned: 3, set_aside: 6, gaps: 1)
+    expect output("set_aside.csv")[1..] == [
+      "p,3,duplicate,2024-01-02,X,brk-b,10.0,",
+      "p,4,superseded,2024-01-03,X,BRK.B,110,",
+      "p,6,conflict,2024-01-04,X,BRK.B,11,",
+      "p,7,conflict,2024-01-04,X,BRK/B,12,",
+      "p,8,superseded,2024-01-05,X,BRK.B,11,",
+      "p,9,cancellation,2024-01-05,X,BRK B,cancel,",
+    ]
+  })
+}
+
+test "an unreadable issue date casts doubt on every spelling of a listed symbol" with scenarios {
+  price_rows: List<Str> = [
+    "2024-01-02,X,BRK.B,10", "2024-01-02,X,BRK/B,10", "2024-01-02,X,brk-b,11,soon",
+  ]
+  with_input(berk, price_rows, () => {
+    run_loosely(instruments: 1, assigned: 0, set_aside: 3)
+    expect output("set_aside.csv")[1..] == [
+      "p,2,in_doubt,2024-01-02,X,BRK.B,10,",
+      "p,3,in_doubt,2024-01-02,X,BRK/B,10,",
+      "p,4,bad_issued,,,,,\"2024-01-02,X,brk-b,11,soon\"",
+    ]
+  })
+}
+
+test "a row with another spelling can supply or dispute a bar's values" with scenarios {
+  with_input(berk, [], () => {
+    write_file("p", csv_file("date,market,symbol,close,open,high,low", [
+      "2024-01-02,X,BRK.B,10,10,11,9", "2024-01-03,X,BRK.B,10,10,11,9",
+    ]))
+
+    write_file("p2", csv_file("date,market,symbol,close,volume,high", [
+      "2024-01-02,X,brk-b,10,100,11", "2024-01-03,X,brk-b,10,200,12",
+    ]))
+
+    stdout = "instruments: 1\nrows assigned: 2\nrows set aside: 2\ngaps: 0\njumps: 0\n"
+      + "whole bars: 1\nbar problems: 2\n"
+    expect run_command("{command} --prices p2 --loose-symbols --bars") == CommandResult { stdout }
+    expect raw_bars() == ["10,11,9,100", "10,,9,200"]
+  })
+}
+
+test "loose spellings follow a rename and a reused symbol" with scenarios {
+  rename_and_reuse: List<Str> = [
+    "ACME,2024-01-02,X,list,,AC.A",
+    "r,2024-01-04,X,rename,AC.A,AM.A",
+    "s,2024-01-04,X,split,AC.A,,,2:1",
+    "CORK,2024-01-05,X,list,,AC.A",
+  ]
+  price_rows: List<Str> = [
+    "2024-01-02,X,ac-a,100",
+    "2024-01-03,X,ac-a,100",
+    "2024-01-03,X,am-a,100",
+    "2024-01-04,X,ac-a,50",
+    "2024-01-04,X,am-a,50",
+    "2024-01-05,X,am-a,50",
+    "2024-01-05,X,ac-a,7",
+  ]
+  with_input(rename_and_reuse, price_rows, () => {
+    run_loosely(instruments: 2, assigned: 5, set_aside: 2)
+    expect output("history.csv")[1..] == [
+      "ACME,2024-01-02,X,AC.A,100,1,2,50.000000,p,2",
+      "ACME,2024-01-03,X,AC.A,100,1,2,50.000000,p,3",
+      "ACME,2024-01-04,X,AM.A,50,1,1,50.000000,p,6",
+      "ACME,2024-01-05,X,AM.A,50,1,1,50.000000,p,7",
+      "CORK,2024-01-05,X,AC.A,7,1,1,7.000000,p,8",
+    ]
+  })
+}
+
+test "markets, other letters and other marks are still compared exactly" with scenarios {
+  price_rows: List<Str> = [
+    "2024-01-02,X,NDA SE,10",
+    "2024-01-02,X,Ør/b,20",
+    "2024-01-03,x,NDA SE,10",
+    "2024-01-03,X,øR.B,20",
+    "2024-01-03,X,NDA_SE,10",
+    "2024-01-03,X,NDA--SE,10",
+  ]
+  with_input(["NORD,2024-01-02,X,list,,nda-se", "ORST,2024-01-02,X,list,,ØR.B"], price_rows, () => {
+    run_loosely(instruments: 2, assigned: 2, set_aside: 4)
+    expect output("history.csv")[1..] == [
+      "NORD,2024-01-02,X,nda-se,10,1,1,10.000000,p,2",
+      "ORST,2024-01-02,X,ØR.B,20,1,1,20.000000,p,3",
+    ]
+  })
+}
+
+test "a notice's symbol is still compared exactly" with scenarios {
+  with_input(berk + ["d,2024-01-04,X,delist,brk-b"], vendor_prices, () => {
+    stderr = "rekey: n:3: notice d: no instrument has X:brk-b on 2024-01-03\n"
+      + "rekey: nothing was written\n"
+    expect run_command("{command} --loose-symbols") == CommandResult { exit_code: 1, stderr }
+  })
+}
+
+test "rows that are alike to no listed symbol don't affect each other" with scenarios {
+  price_rows: List<Str> = [
+    "2024-01-01,X,BRK.B,10",
+    "2024-01-01,X,brk-b,11,2024-02-01",
+    "2024-01-01,X,BRK/B,12,soon",
+  ]
+  with_input(berk, price_rows, () => {
+    run_loosely(instruments: 1, assigned: 0, set_aside: 3)
+    expect output("set_aside.csv")[1..3]
+      == ["p,2,unlisted,2024-01-01,X,BRK.B,10,", "p,3,unlisted,2024-01-01,X,brk-b,11,"]
+  })
+}
+
+test "two companies whose symbols are alike never get each other's prices" with scenarios {
+  price_rows: List<Str> = [
+    "2024-01-02,X,BRK.B,10",
+    "2024-01-02,X,BRK-B,500",
+    "2024-01-02,X,BRK/B,11,2024-02-01",
+    "2024-01-02,X,brk.b,12,soon",
+  ]
+  with_input(berk + ["TWIN,2024-01-02,X,list,,BRK-B"], price_rows, () => {
+    run_loosely(instruments: 2, assigned: 2, set_aside: 2)
+    expect output("history.csv")[1..] == [
+      "BERK,2024-01-02,X,BRK.B,10,1,1,10.000000,p,2",
+      "TWIN,2024-01-02,X,BRK-B,500,1,1,500.000000,p,3",
+    ]
+    expect output("set_aside.csv")[1] == "p,4,unlisted,2024-01-02,X,BRK/B,11,"
+  })
+}

@@ -15,7 +15,8 @@ pub type Cells = [Text?; 4]
 // ticker share its text, since there are millions of them. Only a correction has `issued`.
 pub data Quote {
   source: Source,
-  ticker: Frozen<Ticker>,
+  ticker: Frozen<Ticker>,   // This is the ticker that it counts for.
+  written: Frozen<Ticker>,  // This is its own spelling, which only differs with --loose-symbols.
   day: Day,
   close: Text,
   issued: Day?,
@@ -116,7 +117,8 @@ fn read_row(
   if issued is none and not issued_cell.is_empty() { fail Flaw.bad_issued(ticker, day) }
 
   bar: Frozen<Cells>? = if with_bars { Frozen.of(read_bar(header, cells)) } else { none }
-  :quote(Quote { source, ticker, day, close: header.cell(cells, "close"), issued, bar })
+  close = header.cell(cells, "close")
+  :quote(Quote { source, ticker, written: ticker, day, close, issued, bar })
 }
 
 fn read_bar(header: Header, cells: [Text]) -> Cells {

@@ -127,8 +127,8 @@ pub fn write_set_aside<E>(set_aside: [SetAside], with_bars: Bool, add: fn([u8]) 
     contents: List<Text> = match entry.row {
       :quote(quote) => [
         days.show(quote.day),
-        quote.ticker.market,
-        quote.ticker.symbol,
+        quote.written.market,
+        quote.written.symbol,
         quote.close,
         "",
       ]

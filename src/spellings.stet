@@ -1,6 +1,20 @@
 // Finds the listed symbol that a vendor's spelling stands for.
 import ./days { Day }
+import ./prices { Row }
 import ./symbols { SymbolTable, Ticker }
+
+// Makes each row count for the listed ticker that it's alike to. This comes before rows are
+// compared, so that they can repeat, correct or cast doubt on each other however they're spelled.
+pub fn match_all(edit rows: [Row], symbols: SymbolTable) {
+  spellings = Spellings.of(symbols)
+  for edit row in rows {
+    if edit row is :quote(quote) {
+      quote.ticker = spellings.resolve(quote.written, quote.day)
+    } else if edit row is :unreadable(line) and line.flaw is :bad_issued(written, day) {
+      line.flaw = :bad_issued(spellings.resolve(written, day), day)
+    }
+  }
+}
 
 // What tickers that are alike have in common. The spaces around a symbol were dropped when it was
 // read.
