@@ -5,7 +5,7 @@ import random
 import ./samples { notice_header, price_header }
 
 const markets: List<Text> = ["X", "Y"]
-const letters: List<Text> = ["A", "B", "C"]
+const letters: List<Text> = ["A.Z", "a-z", "c D"]  // The first two are alike.
 const last_day = 16  // Days are those of January 2024, which starts on a Monday.
 
 // A slot is a market and a symbol.
@@ -15,6 +15,7 @@ const all_days: List<Int> = List.filled_by(last_day, at => at + 1)
 
 fn market(slot: Int) -> Text { markets[slot / letters.size] }
 fn symbol(slot: Int) -> Text { letters[slot % letters.size] }
+fn twin(slot: Int) -> Int? { [some(slot + 1), some(slot - 1), none][slot % letters.size] }
 fn date(day: Int) -> Text { "2024-01-{day.zero_pad(2)}" }
 
 // Writes top / bottom to that many places, with a half rounded up.
@@ -44,6 +45,7 @@ type Merger { buyer: Int, ratio: Text }
 type Filing {
   day: Int,
   slot: Int,
+  spelling: Text,
   true_close: Int,
   close: Text,
   issued: Text,
@@ -62,6 +64,7 @@ const flaws: List<Str> = ["bad_issued", "bad_csv", "bad_date", "no_symbol"]
 
 pub type Exchange {
   rng: random.Rng,
+  is_loose: Bool,  // whether its prices are meant for --loose-symbols
   companies: List<Company> = [],
   holders: List<List<Int?>> = [List.filled(slots, none)],  // by day and then slot
   relistings: List<(Int, Int)> = [],                       // the day and the slot
@@ -73,8 +76,8 @@ pub type Exchange {
 
 pub data File { option: Text, name: Text, contents: Text }
 
-pub fn Exchange.new(seed: u32) -> Exchange {
-  var exchange = Exchange { rng: random.new(seed) }
+pub fn Exchange.new(seed: u32, is_loose: Bool = false) -> Exchange {
+  var exchange = Exchange { rng: random.new(seed), is_loose }
   filed_days = markets.map(_ => exchange.days_filed())
   for day in 1..=last_day {
     exchange.change_symbols(day)
@@ -126,11 +129,12 @@ fn Exchange.write_prices(edit self) {
     for at in cuts[file - 1]..cuts[file] {
       if @one_in(10) { lines.push("") }
       bar = extra.map(column => @bar_cell(column, @filings[at].true_close))
+      padding = if @one_in(8) { " " } else { "" }
       edit row = @filings[at]
       var cells: List<Text> = [
         date(row.day),
         market(row.slot),
-        symbol(row.slot),
+        "{padding}{row.spelling}{padding}",
         row.close,
         row.issued,
       ]
@@ -289,8 +293,38 @@ fn Exchange.maybe_split(edit self, day: Int, company: Int) {
   }
 }
 
+fn Exchange.twin_is_listed(self, day: Int, slot: Int) -> Bool {
+  twin(slot) is some(other) and @holders[day][other] is not none
+}
+
+// A vendor may spell a symbol its own way while it's listed, unless that could mean another
+// company.
+fn Exchange.spelling(edit self, day: Int, slot: Int) -> Text {
+  right = symbol(slot)
+  if not @is_loose or @holders[day][slot] is none or @twin_is_listed(day, slot) { return right }
+  (first, last) = (@in_any_case(right[..1]), @in_any_case(right[2..]))
+  "{first}{[".", "-", "/", " "][@rng.below(4)]}{last}"
+}
+
+fn Exchange.in_any_case(edit self, letter: Str) -> Text {
+  if @one_in(2) { letter.upper_ascii() } else { letter.lower_ascii() }
+}
+
+// Files a correction that's spelled nearly like the symbol, but mustn't count for it.
+fn Exchange.file_stray(edit self, day: Int, slot: Int, close: Int) {
+  listed_alike = [@holders[day][slot] is not none, @twin_is_listed(day, slot)].count(is_it => is_it)
+  mark = if @is_loose and listed_alike == 1 { ["", "_", "--"][@rng.below(3)] } else { "/" }
+  spelling = "{symbol(slot)[..1]}{mark}{symbol(slot)[2..]}"
+  (issued, fault) = [("2024-04-01", "unlisted"), ("soon", "bad_issued")][@rng.below(2)]
+  @filings.push(Filing { day, slot, spelling, true_close: close, close: "98", issued, fault })
+}
+
 fn Exchange.trade(edit self, day: Int, slot: Int) {
   if @one_in(3) { return }
+
+  // Rows with this spelling would then be the twin's, which files its own.
+  if @is_loose and @holders[day][slot] is none and @twin_is_listed(day, slot) { return }
+
   close = 1000 * (10 + @rng.below(6)) + if @one_in(2) { 0 } else { @rng.below(1000) }
   (right, again) = (if @one_in(4) { " {@spell(close)} " } else { @spell(close) }, @spell(close))
   wrong = @spell(close + 1)
@@ -315,6 +349,8 @@ fn Exchange.trade(edit self, day: Int, slot: Int) {
     else => [(right, "", "")]
   }
 
+  if @one_in(6) { @file_stray(day, slot, close) }
+
   // Any of those may come with corrections that can't be read.
   var is_in_doubt = false
   while @one_in(5) {
@@ -322,13 +358,23 @@ fn Exchange.trade(edit self, day: Int, slot: Int) {
     is_dated = fault != "bad_issued" and @one_in(2)
     issued = if is_dated { late } else { ["2024-02-01T10:00", "2024-02-30"][@rng.below(2)] }
     written = [right[..], wrong[..], "cancel", ""][@rng.below(4)]
-    @filings.push(Filing { day, slot, true_close: close, close: written, issued, fault })
+    spelling = @spelling(day, slot)
+    @filings.push(Filing { day, slot, spelling, true_close: close, close: written, issued, fault })
     if fault == "bad_issued" { is_in_doubt = true }
   }
 
   for (written, issued, fault) in rows {
     reason = if is_in_doubt { "in_doubt" } else { fault }
-    @filings.push(Filing { day, slot, true_close: close, close: written, issued, fault: reason })
+    spelling = @spelling(day, slot)
+    @filings.push(Filing {
+      day,
+      slot,
+      spelling,
+      true_close: close,
+      close: written,
+      issued,
+      fault: reason,
+    })
   }
 
   if is_in_doubt { return }
@@ -396,7 +442,10 @@ type Bar { used: Map<Text, (Text, Int)>, problems: List<Text> }
 // These are the ticket's first three steps. Dates sort as text does, and no date comes first.
 fn Exchange.deciding(self, price: Price, column: Str) -> List<Filing> {
   readable = @filings.filter(row => {
-    row.day == price.day and row.slot == price.slot and not flaws.has(row.fault)
+    row.day == price.day
+      and row.slot == price.slot
+      and not flaws.has(row.fault)
+      and row.fault != "unlisted"
   })
 
   cancels = readable.filter(row => row.close.trim() == "cancel")
@@ -503,7 +552,7 @@ pub fn Exchange.set_aside(self, with_bars: Bool) -> List<Text> {
 
     own_bar = bar_columns.map(column => ",{row.cell(column).text}").join("")
     lines.push(
-      "{row.origin},{reason},{date(row.day)},{market(row.slot)},{symbol(row.slot)},{row.close},"
+      "{row.origin},{reason},{date(row.day)},{market(row.slot)},{row.spelling},{row.close},"
         + if with_bars { own_bar } else { "" }
     )
   }

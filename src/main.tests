@@ -216,6 +216,29 @@ test "--bars adds a made-up exchange's bars, and changes nothing else" (seed: u3
   })
 }
 
+test "--loose-symbols recovers a made-up exchange from its vendors' spellings" (seed: u32)
+    with scenarios {
+  truth = Exchange.new(seed, is_loose: true)
+  with_bars = seed % 2 == 0
+  scenarios.run(main, autostart: false, () => {
+    for file in truth.files { write_file(file.name, file.contents) }
+    inputs = truth.files.map(file => "{file.option} {file.name}").join(" ")
+    result =
+      run_command("{inputs} --out out --loose-symbols{if with_bars { " --bars" } else { "" }}")
+    expect result.stderr == "" and result.exit_code == 0
+    expect output("history.csv")[1..] == truth.history(6, with_bars)
+    expect output("set_aside.csv")[1..] == truth.set_aside(with_bars)
+    expect output("gaps.csv")[1..].sorted() == truth.gaps().sorted()
+    expect output("jumps.csv")[1..] == truth.jumps()
+    if with_bars {
+      expect output("bar_problems.csv")[1..] == truth.bar_problems()
+    }
+
+    expect run_command("{inputs} --out plain").exit_code == 0
+    for name in ["symbols.csv", "instruments.csv"] { expect output(name) == output(name, "plain") }
+  })
+}
+
 test "contradictory notices exit with 1, and write nothing" with scenarios {
   with_input(["a,2024-01-01,X,list,,A", "b,2024-01-02,X,list,,A"], some_prices, () => {
     stderr = "rekey: n:3: notice b: X:A belongs to instrument a on 2024-01-02\n"
