@@ -2,10 +2,11 @@
 """Runs the built program, $PROGRAM, on a large exchange: large.py [INSTRUMENTS] [DAYS].
 
 Every instrument passes its symbol to its neighbor on one day, and splits 3:2 on another. It's run
-without --bars and then with it.
+without --bars and then with it, and last with --loose-symbols on prices in a vendor's spelling.
 """
 import csv
 import datetime
+import filecmp
 import os
 import subprocess
 import sys
@@ -18,7 +19,7 @@ rotation, split = days[day_count // 3], days[day_count // 2]
 
 
 def symbol(instrument, day):
-    return f"S{(instrument + (day >= rotation)) % instruments}"
+    return f"S.{(instrument + (day >= rotation)) % instruments}"
 
 
 def close(instrument, day):
@@ -35,8 +36,8 @@ def bar(instrument, day):
 with open("notices.csv", "w") as notices:
     notices.write("id,date,market,kind,old_symbol,new_symbol,ratio\n")
     for i in range(instruments):
-        notices.write(f"{i},{days[0]},X,list,,S{i},\n")
-        notices.write(f"r{i},{rotation},X,rename,S{i},{symbol(i, rotation)},\n")
+        notices.write(f"{i},{days[0]},X,list,,S.{i},\n")
+        notices.write(f"r{i},{rotation},X,rename,S.{i},{symbol(i, rotation)},\n")
         notices.write(f"s{i},{split},X,split,{symbol(i, split)},,3:2\n")
 
 with open("prices.csv", "w") as prices:
@@ -74,3 +75,12 @@ with open("results/history.csv") as history, open("bars/history.csv") as with_ba
         i = int(instrument)
         adjusted = bar(i, days[-1]).replace(",", ".000000,") + ".000000"
         assert longer == f"{line.rstrip()},{bar(i, day)},{adjusted}\n", longer
+
+os.rename("prices.csv", "exact.csv")
+with open("exact.csv") as exact, open("prices.csv", "w") as prices:
+    prices.writelines(line.replace(",S.", ",s-") for line in exact)
+
+loose_summary = subprocess.check_output([*command, "--out", "loose", "--loose-symbols"], text=True)
+assert loose_summary == summary, loose_summary
+for name in os.listdir("results"):
+    assert filecmp.cmp(f"results/{name}", f"loose/{name}", shallow=False), name
