@@ -1,11 +1,62 @@
 // Finds the listed symbol that a vendor's spelling stands for.
 import ./days { Day }
-import ./prices { Row }
+import ./prices { Quote, Row }
 import ./symbols { SymbolTable, Ticker }
+
+spec fn is_separator(byte: u8) -> Bool { byte is '.' | '-' | '/' | ' ' }
+
+spec fn is_capital_of(capital: u8, small: u8) -> Bool {
+  small is 'a'..='z' and capital == small - 32
+}
+
+pub spec fn are_alike(one: Ticker, other: Ticker) -> Bool {
+  one.market == other.market
+    and one.symbol.size == other.symbol.size
+    and every at in 0..one.symbol.size {
+      (a, b) = (one.symbol[at], other.symbol[at])
+      a == b or is_capital_of(a, b) or is_capital_of(b, a) or (is_separator(a) and is_separator(b))
+    }
+}
+
+// Says that of the tickers that are listed on that day, this one alone is alike to what was
+// written.
+spec fn is_only_match(ticker: Ticker, written: Ticker, day: Day, symbols: SymbolTable) -> Bool {
+  symbols.holder(ticker, day) is not none and are_alike(ticker, written) and every other: Ticker {
+    if symbols.holder(other, day) is not none and are_alike(other, written) { other == ticker }
+  }
+}
+
+// A row counts for its only match if it has one, and otherwise for the ticker that was written.
+spec fn counts_for(ticker: Ticker, written: Ticker, day: Day, symbols: SymbolTable) -> Bool {
+  is_only_match(ticker, written, day, symbols)
+    or (ticker == written
+      and every other: Ticker { not is_only_match(other, written, day, symbols) })
+}
+
+// Says that the row is as it was, but for the ticker that it counts for.
+spec fn is_matched(row: Row, before: Row, symbols: SymbolTable) -> Bool {
+  match before {
+    :quote(was) => row is :quote(quote)
+      and quote == Quote { ..was, ticker: quote.ticker }
+      and counts_for(quote.ticker.value, was.written.value, was.day, symbols)
+    :unreadable(was) => if was.flaw is :bad_issued(written, day) {
+      row is :unreadable(line)
+        and line.source == was.source
+        and line.text == was.text
+        and line.flaw is :bad_issued(ticker, its_day)
+        and its_day == day
+        and counts_for(ticker.value, written.value, day, symbols)
+    } else {
+      row == before
+    }
+  }
+}
 
 // Makes each row count for the listed ticker that it's alike to. This comes before rows are
 // compared, so that they can repeat, correct or cast doubt on each other however they're spelled.
 pub fn match_all(edit rows: [Row], symbols: SymbolTable) {
+  claim every at, row in rows { is_matched(row, (old rows)[at], symbols) }
+
   spellings = Spellings.of(symbols)
   for edit row in rows {
     if edit row is :quote(quote) {
@@ -28,12 +79,36 @@ fn key_of(ticker: Ticker) -> Key {
   (ticker.market, folded)
 }
 
+proof fn keys_agree(one: Ticker, other: Ticker) {
+  claim (key_of(one) == key_of(other)) == are_alike(one, other)
+}
+
 // The tickers of a lookup table, with those that are alike kept together.
 type Spellings { symbols: read SymbolTable, by_key: Map<Key, List<Frozen<Ticker>>> }
+  claim are_under_their_keys(@by_key)
+  claim every ticker: Ticker {
+    @symbols.spans(ticker).is_empty() or is_indexed(ticker, @by_key)
+  }
+
+spec fn are_under_their_keys(by_key: Map<Key, List<Frozen<Ticker>>>) -> Bool {
+  every key, alike in by_key {
+    every ticker in alike { key_of(ticker.value) == key }
+  }
+}
+
+spec fn is_indexed(ticker: Ticker, by_key: Map<Key, List<Frozen<Ticker>>>) -> Bool {
+  by_key.get(key_of(ticker)) is some(alike) and any each in alike { each.value == ticker }
+}
 
 fn Spellings.of(symbols: SymbolTable) -> Spellings {
+  claim identical(result.symbols, symbols)
+
   var by_key = Map<Key, List<Frozen<Ticker>>>()
-  for ticker in symbols.tickers() {
+  tickers = symbols.tickers()
+  for at, ticker in tickers {
+    invariant are_under_their_keys(by_key)
+    invariant every done in tickers[..at] { is_indexed(done, by_key) }
+
     by_key.get_or_insert(key_of(ticker), []).push(Frozen.of(ticker))
   }
 
@@ -44,6 +119,14 @@ fn Spellings.of(symbols: SymbolTable) -> Spellings {
 // guess could give one the other's price. So a row keeps its own ticker if that's listed, or if
 // it's alike to several that are.
 fn Spellings.resolve(self, written: Frozen<Ticker>, day: Day) -> Frozen<Ticker> {
+  claim counts_for(result.value, written.value, day, @symbols)
+
+  prove every ticker: Ticker {
+    (key_of(ticker) == key_of(written.value)) == are_alike(ticker, written.value)
+  } by {
+    keys_agree(ticker, written.value)
+  }
+
   if @is_listed(written, day) { return written }
   alike = @by_key.get(key_of(written.value)) else return written
   found = alike.first_where(ticker => @is_listed(ticker, day)) else return written

@@ -32,6 +32,8 @@ pub type SymbolTable { timelines: Map<Ticker, Timeline> }
 pub fn SymbolTable.new() -> SymbolTable { SymbolTable { timelines: Map() } }
 
 pub fn SymbolTable.tickers(self) -> List<Ticker> {
+  claim every ticker: Ticker { @spans(ticker).is_empty() or result.has(ticker) }
+
   @timelines.keys().sorted_by(ticker => (ticker.market[..], ticker.symbol[..]))
 }
 
