@@ -9,7 +9,7 @@ import ./input { Refused }
 import ./jumps { Jump }
 import ./notices { Draft }
 import ./placement { Placement }
-import ./prices { Row }
+import ./prices { Quote, Row }
 import ./register { Register }
 import ./reports
 import ./spellings
@@ -55,6 +55,8 @@ fn read_register(files: [cli.File]) -> Register {
 }
 
 fn read_prices(files: [cli.File], with_bars: Bool) -> List<Row> {
+  claim if succeeds { prices.are_as_written(result) }
+
   var rows = List<Row>()
   for file in files {
     prices.read_rows(file.text(), io.read(file.path()), edit rows, with_bars)
@@ -67,14 +69,41 @@ type Results { known: Register, placed: Placement, gaps: List<Gap>, jumps: List<
   claim placement.is_in_order(@placed.assigned)
   // The prices were placed by the lookup table that's saved with them.
   claim every price in @placed.assigned { placement.is_with_holder(price, @known.symbols) }
+  // However a price's symbol was spelled, it isn't another company's price.
+  claim every price in @placed.assigned {
+    spellings.can_only_mean(price.quote, price.instrument, @known.symbols)
+  }
   claim if @bars is some(settled) {
     settled.by_price.size == @placed.assigned.size and bars.are_right(settled.by_price, @placed)
   }
 
+spec fn has_due_ticker(quote: Quote, options: Options, known: Register) -> Bool {
+  if options.loose_symbols {
+    spellings.counts_for(quote.ticker.value, quote.written.value, quote.day, known.symbols)
+  } else {
+    quote.ticker == quote.written
+  }
+}
+
 fn work_out(options: Options) -> Results {
+  // Symbols are matched loosely if, and only if, that was asked for.
+  claim if succeeds {
+    every price in result.placed.assigned { has_due_ticker(price.quote, options, result.known) }
+  }
+
+  claim if succeeds {
+    every entry in result.placed.set_aside {
+      if entry.row is :quote(quote) { has_due_ticker(quote, options, result.known) }
+    }
+  }
+
   known = read_register(options.notices)
   var rows = read_prices(options.prices, options.bars)
   if options.loose_symbols { spellings.match_all(edit rows, known.symbols) }
+  prove every row in rows {
+    if row is :quote(quote) { has_due_ticker(quote, options, known) }
+  }
+
   placed = placement.place(rows, known.symbols)
   found_gaps = gaps.find(known, placed.assigned)
   found_jumps = jumps.find(known, placed.assigned, options.jump_percent)

@@ -91,6 +91,9 @@ pub fn place(take rows: List<Row>, symbols: SymbolTable) -> Placement {
     times_placed(row, result.assigned, result.set_aside) == (old rows).count(each => each == row)
   }
 
+  claim every price in result.assigned { (old rows).has(:quote(price.quote)) }
+  claim every entry in result.set_aside { (old rows).has(entry.row) }
+
   // A price only goes to the instrument that had its symbol on its day.
   claim every price in result.assigned { is_with_holder(price, symbols) }
 

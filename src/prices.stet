@@ -57,8 +57,16 @@ const required_columns: List<Text> = ["date", "market", "symbol", "close"]
 const optional_columns: List<Text> = ["issued"]
 const bar_columns: List<Text> = Column.all.map(column => copy column.name)
 
+pub spec fn are_as_written(rows: [Row]) -> Bool {
+  every row in rows {
+    if row is :quote(quote) { quote.ticker == quote.written }
+  }
+}
+
 // Adds a file's rows to `rows`. It only fails if the header is wrong.
 pub fn read_rows(name: Str, contents: [u8], edit rows: List<Row>, with_bars: Bool = false) {
+  claim if are_as_written(old rows) { are_as_written(rows) }
+
   file = Frozen.of(copy name)
   optional = if with_bars { optional_columns + bar_columns } else { optional_columns }
   var reader = csv.line_reader(','), header: Header? = none, line_number = 0

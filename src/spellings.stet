@@ -1,7 +1,7 @@
 // Finds the listed symbol that a vendor's spelling stands for.
 import ./days { Day }
 import ./prices { Quote, Row }
-import ./symbols { SymbolTable, Ticker }
+import ./symbols { InstrumentId, SymbolTable, Ticker }
 
 spec fn is_separator(byte: u8) -> Bool { byte is '.' | '-' | '/' | ' ' }
 
@@ -9,7 +9,7 @@ spec fn is_capital_of(capital: u8, small: u8) -> Bool {
   small is 'a'..='z' and capital == small - 32
 }
 
-pub spec fn are_alike(one: Ticker, other: Ticker) -> Bool {
+spec fn are_alike(one: Ticker, other: Ticker) -> Bool {
   one.market == other.market
     and one.symbol.size == other.symbol.size
     and every at in 0..one.symbol.size {
@@ -27,10 +27,22 @@ spec fn is_only_match(ticker: Ticker, written: Ticker, day: Day, symbols: Symbol
 }
 
 // A row counts for its only match if it has one, and otherwise for the ticker that was written.
-spec fn counts_for(ticker: Ticker, written: Ticker, day: Day, symbols: SymbolTable) -> Bool {
+pub spec fn counts_for(ticker: Ticker, written: Ticker, day: Day, symbols: SymbolTable) -> Bool {
   is_only_match(ticker, written, day, symbols)
     or (ticker == written
       and every other: Ticker { not is_only_match(other, written, day, symbols) })
+}
+
+// Says that no instrument but this one could have been meant: it had the very symbol that was
+// written, or else it had an alike one and no other instrument did.
+pub spec fn can_only_mean(quote: Quote, instrument: InstrumentId, symbols: SymbolTable) -> Bool {
+  written = quote.written.value
+  if symbols.holder(written, quote.day) is some(holder) { return holder == instrument }
+  are_alike(quote.ticker.value, written) and every ticker: Ticker {
+    if are_alike(ticker, written) and symbols.holder(ticker, quote.day) is some(holder) {
+      holder == instrument
+    }
+  }
 }
 
 // Says that the row is as it was, but for the ticker that it counts for.
