@@ -25,8 +25,10 @@ In that example ACME and BOLT swap symbols, ACME splits, and CORK reuses a symbo
 `--notices` and `--prices` can be repeated. `--out` has to be a new or empty folder. The exit code is
 0 if the results were written, even with rows set aside, 1 for a wrong header or for notices that
 are wrong or contradict each other, 2 for a bad option or a file that can't be read, and 3 if the
-results can't be saved. All rows are held in memory: 5 million took 5 s and 0.9 GB. With `--bars`
-they took 15 s and 1.8 GB, and 15 million took 55 s and 5.4 GB.
+results can't be saved. All rows are held in memory: 5 million took about 6 s and 1.0 GB, with or
+without `--loose-symbols`. With `--bars` they took 17 s and 1.9 GB.
+
+With `--loose-symbols`, a price for `BRK-B` or `brk b` counts for `BRK.B`. See [Spellings](#spellings).
 
 With `--bars`, the open, high, low and volume are carried too. Here they come from a second file:
 
@@ -97,12 +99,29 @@ with "more than one market".
 
 | Reason | The row was set aside because |
 |-|-|
-| `unlisted` | no instrument had its symbol that day |
+| `unlisted` | no instrument had its symbol that day. With `--loose-symbols`, either none had an alike one or several did |
 | `in_doubt` | a row for that symbol and day is `bad_issued`, so nobody knows which version is last. This comes before any other reason for a readable row. A later correction doesn't lift it, so mend that row's `issued` |
 | `superseded`, `cancellation` | a later correction replaced it, or it withdraws a price |
 | `duplicate`, `conflict` | another row for that symbol and day has the same price, or a different one. In a conflict, neither is used |
 | `bad_price` | its close isn't a plain positive decimal |
 | `bad_csv`, `bad_date`, `bad_issued`, `no_symbol` | it couldn't be read. The whole line is in `text` |
+
+## Spellings
+Two spellings are alike if they're the same once the spaces around them are dropped, the letters a to
+z are made capitals, and each `-`, `/` and space is made a `.`. Nothing else is ignored, so `BRKB` and
+`BRK_B` aren't alike to `BRK.B`.
+
+With `--loose-symbols`, a price row whose symbol is alike to one that's listed on its market on its day
+counts as a row for that symbol. So it can repeat, conflict with, correct or cancel a row with another
+spelling, put it in doubt, or supply a bar's values. A row that's alike to no listed symbol is treated
+as it is without the option. Markets and the notices' symbols are still compared exactly.
+
+history.csv, gaps.csv and jumps.csv show a symbol as the notices spell it on that day, and
+set_aside.csv shows the row's own spelling.
+
+**While two symbols that are alike are both listed on a market, their rows have to be spelled exactly.**
+A row with a third spelling could be either company's, so it counts for neither. It's set aside, and
+if it's a correction, the old price stands.
 
 ## Bars
 With `--bars`, a price file may also have any of `open`, `high`, `low` and `volume`. Each is a plain
@@ -144,6 +163,15 @@ before the results are laid out as CSV. They cover every input that the program 
   names. A delisting, a merger or a rename frees the old symbol, unless another notice takes it that
   day. No symbol changes hands without a notice.
 - Each split reaches the instrument that had its symbol, once. An instrument has no other splits.
+
+**Proved of the spellings**
+- With `--loose-symbols`, a row counts for a listed symbol if that's the only one on its market and
+  day that it's alike to, and otherwise for its own. That includes a `bad_issued` row. Nothing else
+  about a row changes. Without the option, every readable row counts for its own symbol.
+- If an instrument had the very symbol that a price was written with, the price goes to no other. If
+  none had, it only goes to one that had an alike symbol, and never if another had one too.
+
+Below, a row's symbol is the one that it counts for.
 
 **Proved of the prices**
 - Each row is assigned once or set aside, unchanged. It's assigned only to the instrument that the
@@ -188,6 +216,8 @@ are then the lowest is only tested.
 - Writing every row to its file, with its raw close, its own factor and rounded adjusted close, the
   right word for its reason, and the right file and line.
 - That `--bars` changes nothing that's written without it.
+- That `--loose-symbols` changes nothing in symbols.csv or instruments.csv, and which spelling each
+  file shows.
 - Which of several equal values a bar uses, which cells are bar problems and their order, the
   summary's counts, and writing each bar beside its own close with its own adjusted values.
 - That the results appear whole or not at all after a crash or beside another run, and never
@@ -197,4 +227,5 @@ One test compares every cell of all six results with those of made-up exchanges 
 history. They spread their rows over several files, correct them late, garble some corrections, lose
 some or all of a market's prices, and spell their closes and ratios in different ways. Another runs
 them with `--bars` as well, on files that lack some columns and have blank, bad, disputed and
-out-of-range cells, and compares all seven results.
+out-of-range cells, and compares all seven results. A third runs them with `--loose-symbols`, on prices
+in vendors' spellings, with two companies whose symbols are alike.
