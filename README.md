@@ -165,21 +165,29 @@ before the results are laid out as CSV. They cover every input that the program 
 - Each split reaches the instrument that had its symbol, once. An instrument has no other splits.
 
 **Proved of the spellings**
-- With `--loose-symbols`, a row counts for a listed symbol if that's the only one on its market and
-  day that it's alike to, and otherwise for its own. That includes a `bad_issued` row. Nothing else
-  about a row changes. Without the option, every readable row counts for its own symbol.
-- If an instrument had the very symbol that a price was written with, the price goes to no other. If
-  none had, it only goes to one that had an alike symbol, and never if another had one too.
+- With `--loose-symbols`, if a row's symbol is alike to exactly one that's listed on its market that
+  day, the row counts for that one. Otherwise it counts for its own. That includes a `bad_issued` row,
+  and nothing else about a row changes.
+- Without the option, every readable row counts for its own symbol.
+- If an instrument had a price's exact symbol on that market and day, the price goes to no other. If
+  none had, it can only go to the one instrument that had an alike symbol then, and to none if
+  several did.
 
-Below, a row's symbol is the one that it counts for.
+**Only that day's listings matter.** So with the option, a row for `BRK-B` that's dated before its
+listing or after its delisting counts for another company's `BRK.B`, if that's listed then. It can
+enter that company's history, or replace or cancel its price.
+
+Below, a row's symbol is the one that it counts for. A row that's `bad_csv`, `bad_date` or `no_symbol`
+counts for none, so **a correction that's damaged in one of those ways leaves the old values standing.**
 
 **Proved of the prices**
 - Each row is assigned once or set aside, unchanged. It's assigned only to the instrument that the
   lookup table gives for its symbol and day.
-- A price is assigned only if it's a positive number, no row for its symbol and day is `bad_issued`
-  or was issued later, and those that were issued with it are the same number. Every such price of a
-  listed symbol is assigned, or a duplicate of it is.
-- The reason for setting a readable row aside is true.
+- A price is assigned only if it's a positive number, and no other row for its symbol and day is
+  `bad_issued`, was issued later, or was issued with it and has a different close. Every such price of
+  a listed symbol is assigned, or a duplicate of it is.
+- The reason for setting a readable row aside is true. A blank or bad close counts as different from
+  a good one, so two such rows that were issued together are both a `conflict`.
 - An instrument has at most one price on a day. The histories, gaps and jumps get the prices in
   order of instrument and day, and a history never mixes instruments.
 - A price's factor is exactly the product of old shares over new for its instrument's later splits.
@@ -209,6 +217,8 @@ are then the lowest is only tested.
 - Reading every file that was named, splitting it into rows and cells, taking each cell from the
   right column, and reading dates. That includes noticing stray quotes that hide a notice, and
   deciding that a price row can't be read, why, and which symbol and day a `bad_issued` one is for.
+- That each proved step is handed all of the notices or rows that were read, and that `--bars`,
+  `--places` and `--jump-percent` reach the steps that use them.
 - That sound notices are accepted, what a refusal says, and the refusals that the rules above don't
   call for, such as relisting an instrument that ended in a merger.
 - An instrument's status, last day, latest symbol and successor in instruments.csv, and holidays.
