@@ -747,3 +747,53 @@ test "two companies whose symbols are alike never get each other's prices" with 
     expect output("set_aside.csv")[1] == "p,4,unlisted,2024-01-02,X,BRK/B,11,"
   })
 }
+
+const agm_twins: List<Str> = ["A1,2024-01-02,X,list,,AGM.A", "A2,2024-01-02,X,list,,AGM-A"]
+
+test "a delisted company's rows stay out of the history of one that's spelled alike"
+    with scenarios {
+  price_rows: List<Str> = [
+    "2024-01-04,X,AGM.A,10",
+    "2024-01-04,X,AGM-A,200",
+    "2024-01-05,X,AGM.A,10",
+    "2024-01-05,X,AGM-A,200",
+    "2024-01-08,X,AGM.A,10",
+    "2024-01-08,X,AGM-A,202,2024-02-01",
+    "2024-01-09,X,AGM.A,10",
+    "2024-01-09,X,AGM-A,cancel,2024-02-01",
+    "2024-01-10,X,agm/a,11",
+    "2024-01-11,X,AGM-A,201",
+  ]
+  with_input(agm_twins + ["d,2024-01-05,X,delist,AGM-A"], price_rows, () => {
+    run_loosely(instruments: 2, assigned: 6, set_aside: 4)
+    expect output("set_aside.csv")[1..] == [
+      "p,5,unlisted,2024-01-05,X,AGM-A,200,",
+      "p,7,unlisted,2024-01-08,X,AGM-A,202,",
+      "p,9,cancellation,2024-01-09,X,AGM-A,cancel,",
+      "p,11,unlisted,2024-01-11,X,AGM-A,201,",
+    ]
+  })
+}
+
+test "a company's own spellings match across a rename, but its predecessor's doesn't"
+    with scenarios {
+  notice_rows = berk + [
+    "r,2024-01-04,X,rename,BRK.B,BRK-B",
+    "OLD,2024-01-02,X,list,,AC-A",
+    "d,2024-01-03,X,delist,AC-A",
+    "NEW,2024-01-04,X,list,,AC.A",
+  ]
+  price_rows: List<Str> = [
+    "2024-01-02,X,BRK-B,10",
+    "2024-01-03,X,BRK-B,10",
+    "2024-01-04,X,BRK.B,10",
+    "2024-01-05,X,BRK.B,10",
+    "2024-01-02,X,AC-A,50",
+    "2024-01-04,X,AC-A,51",
+    "2024-01-05,X,ac/a,7",
+  ]
+  with_input(notice_rows, price_rows, () => {
+    run_loosely(instruments: 3, assigned: 6, set_aside: 1, gaps: 1)
+    expect output("set_aside.csv")[1..] == ["p,7,unlisted,2024-01-04,X,AC-A,51,"]
+  })
+}
