@@ -79,8 +79,10 @@ pub data File { option: Text, name: Text, contents: Text }
 pub fn Exchange.new(seed: u32, is_loose: Bool = false) -> Exchange {
   var exchange = Exchange { rng: random.new(seed), is_loose }
   filed_days = markets.map(_ => exchange.days_filed())
+
+  // What a spelling stands for depends on later listings too, so those come first.
+  for day in 1..=last_day { exchange.change_symbols(day) }
   for day in 1..=last_day {
-    exchange.change_symbols(day)
     for company in 0..exchange.companies.size { exchange.maybe_split(day, company) }
     for slot in 0..slots {
       if filed_days[slot / letters.size].has(day) { exchange.trade(day, slot) }
@@ -297,13 +299,22 @@ fn Exchange.twin_is_listed(self, day: Int, slot: Int) -> Bool {
   twin(slot) is some(other) and @holders[day][other] is not none
 }
 
+// Says that the symbol is ever a company's that has neither it nor its twin on that day.
+fn Exchange.is_reserved(self, day: Int, slot: Int) -> Bool {
+  @holders.filter_map(held => held[slot]).any(owner => {
+    @holders[day].find(owner) is not some(now) or (now != slot and now != twin(slot))
+  })
+}
+
 // A vendor may spell a symbol its own way while it's listed, unless that could mean another
 // company.
 fn Exchange.spelling(edit self, day: Int, slot: Int) -> Text {
   right = symbol(slot)
   if not @is_loose or @holders[day][slot] is none or @twin_is_listed(day, slot) { return right }
   (first, last) = (@in_any_case(right[..1]), @in_any_case(right[2..]))
-  "{first}{[".", "-", "/", " "][@rng.below(4)]}{last}"
+  own = "{first}{[".", "-", "/", " "][@rng.below(4)]}{last}"
+  is_taken = twin(slot) is some(other) and own == symbol(other) and @is_reserved(day, other)
+  if is_taken { right } else { own }
 }
 
 fn Exchange.in_any_case(edit self, letter: Str) -> Text {
@@ -323,7 +334,8 @@ fn Exchange.trade(edit self, day: Int, slot: Int) {
   if @one_in(3) { return }
 
   // Rows with this spelling would then be the twin's, which files its own.
-  if @is_loose and @holders[day][slot] is none and @twin_is_listed(day, slot) { return }
+  is_only_twin_listed = @holders[day][slot] is none and @twin_is_listed(day, slot)
+  if @is_loose and is_only_twin_listed and not @is_reserved(day, slot) { return }
 
   close = 1000 * (10 + @rng.below(6)) + if @one_in(2) { 0 } else { @rng.below(1000) }
   (right, again) = (if @one_in(4) { " {@spell(close)} " } else { @spell(close) }, @spell(close))

@@ -73,6 +73,11 @@ type Results { known: Register, placed: Placement, gaps: List<Gap>, jumps: List<
   claim every price in @placed.assigned {
     spellings.can_only_mean(price.quote, price.instrument, @known.symbols)
   }
+  // A row in one company's own spelling neither supplies another's price, nor is a version of it.
+  claim every price in @placed.assigned { spellings.stays_with_owners(price.quote, @known.symbols) }
+  claim every entry in @placed.set_aside {
+    if entry.row is :quote(quote) { spellings.stays_with_owners(quote, @known.symbols) }
+  }
   claim if @bars is some(settled) {
     settled.by_price.size == @placed.assigned.size and bars.are_right(settled.by_price, @placed)
   }

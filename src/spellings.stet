@@ -45,6 +45,15 @@ pub spec fn can_only_mean(quote: Quote, instrument: InstrumentId, symbols: Symbo
   }
 }
 
+// Says that if the quote is in some company's own spelling, it counts for no company that never had
+// that spelling.
+pub spec fn stays_with_owners(quote: Quote, symbols: SymbolTable) -> Bool {
+  owners = symbols.spans(quote.written.value)
+  if symbols.holder(quote.ticker.value, quote.day) is some(holder) {
+    owners.is_empty() or any span in owners { span.instrument == holder }
+  }
+}
+
 // Says that the row is as it was, but for the ticker that it counts for.
 spec fn is_matched(row: Row, before: Row, symbols: SymbolTable) -> Bool {
   match before {
