@@ -29,6 +29,8 @@
     is exactly the raw price times the raw volume.
 14. `--loose-symbols` changes nothing in symbols.csv or instruments.csv, nor which notices are
     refused. Without it, no row counts for a symbol that's spelled another way.
+15. A row in one company's own spelling never supplies or replaces a price of a company that never
+    had that spelling on that market.
 
 ## Other rules
 - Markets, ids and the notices' symbols are compared exactly, apart from spaces around them. So are
@@ -36,8 +38,7 @@
   columns are ignored. A header is refused if it repeats a known column.
 - With `--loose-symbols`, a row counts for the listed symbol that it's alike to under all of these
   rules. So a `bad_issued` row puts that symbol's price in doubt, and of duplicates the first is kept
-  however it's spelled. Only that day's listings matter, even if the row's own spelling is another
-  instrument's on other days.
+  however it's spelled.
 - set_aside.csv shows a row's own spelling without the spaces around it.
 - A notice is refused if it fills in a symbol, an instrument or a ratio that its kind doesn't use,
   if it cancels an id that doesn't exist, or if its latest versions differ.

@@ -116,6 +116,11 @@ counts as a row for that symbol. So it can repeat, conflict with, correct or can
 spelling, put it in doubt, or supply a bar's values. A row that's alike to no listed symbol is treated
 as it is without the option. Markets and the notices' symbols are still compared exactly.
 
+**A company's own spelling is reserved.** If the notices ever give that exact spelling, on that market,
+to an instrument that has no alike symbol there on the row's day, the row counts only for its own
+spelling. So after `AGM-A` is delisted, or before it's listed, its rows don't count for another
+company's `AGM.A`. A company that's renamed from `BRK.B` to `BRK-B` is still matched by both.
+
 history.csv, gaps.csv and jumps.csv show a symbol as the notices spell it on that day, and
 set_aside.csv shows the row's own spelling.
 
@@ -166,16 +171,14 @@ before the results are laid out as CSV. They cover every input that the program 
 
 **Proved of the spellings**
 - With `--loose-symbols`, if a row's symbol is alike to exactly one that's listed on its market that
-  day, the row counts for that one. Otherwise it counts for its own. That includes a `bad_issued` row,
-  and nothing else about a row changes.
+  day, and its own spelling isn't reserved, the row counts for that one. Otherwise it counts for its
+  own. That includes a `bad_issued` row, and nothing else about a row changes.
 - Without the option, every readable row counts for its own symbol.
 - If an instrument had a price's exact symbol on that market and day, the price goes to no other. If
   none had, it can only go to the one instrument that had an alike symbol then, and to none if
   several did.
-
-**Only that day's listings matter.** So with the option, a row for `BRK-B` that's dated before its
-listing or after its delisting counts for another company's `BRK.B`, if that's listed then. It can
-enter that company's history, or replace or cancel its price.
+- A readable row in a spelling that the notices give to some company never counts for a company that
+  never had that spelling on that market. So it can't supply, replace, cancel or dispute its price.
 
 Below, a row's symbol is the one that it counts for. A row that's `bad_csv`, `bad_date` or `no_symbol`
 counts for none, so **a correction that's damaged in one of those ways leaves the old values standing.**

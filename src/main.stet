@@ -105,6 +105,12 @@ fn work_out(options: Options) -> Results {
   known = read_register(options.notices)
   var rows = read_prices(options.prices, options.bars)
   if options.loose_symbols { spellings.match_all(edit rows, known.symbols) }
+  prove every row in rows {
+    if row is :quote(quote) { spellings.is_harmless(quote, known.symbols) }
+  } by {
+    if row is :quote(quote) { spellings.matching_is_harmless(quote, known.symbols) }
+  }
+
   placed = placement.place(rows, known.symbols)
   found_gaps = gaps.find(known, placed.assigned)
   found_jumps = jumps.find(known, placed.assigned, options.jump_percent)

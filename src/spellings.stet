@@ -26,8 +26,22 @@ spec fn is_only_match(ticker: Ticker, written: Ticker, day: Day, symbols: Symbol
   }
 }
 
-// A row counts for its only match if it has one, and otherwise for the ticker that was written.
+// Says that the notices ever give that very spelling to an instrument that has no alike symbol on
+// that day.
+spec fn is_reserved(written: Ticker, day: Day, symbols: SymbolTable) -> Bool {
+  any span in symbols.spans(written) {
+    every ticker: Ticker {
+      if are_alike(ticker, written) { symbols.holder(ticker, day) != span.instrument }
+    }
+  }
+}
+
+// A row counts for its only match, unless it has none or its own spelling is reserved. Then it
+// counts for the ticker that was written.
 pub spec fn counts_for(ticker: Ticker, written: Ticker, day: Day, symbols: SymbolTable) -> Bool {
+  opaque
+
+  if is_reserved(written, day, symbols) { return ticker == written }
   is_only_match(ticker, written, day, symbols)
     or (ticker == written
       and every other: Ticker { not is_only_match(other, written, day, symbols) })
@@ -51,6 +65,27 @@ pub spec fn stays_with_owners(quote: Quote, symbols: SymbolTable) -> Bool {
   owners = symbols.spans(quote.written.value)
   if symbols.holder(quote.ticker.value, quote.day) is some(holder) {
     owners.is_empty() or any span in owners { span.instrument == holder }
+  }
+}
+
+// Says that the quote counts for no company but one that it could have been meant for.
+pub spec fn is_harmless(quote: Quote, symbols: SymbolTable) -> Bool {
+  stays_with_owners(quote, symbols)
+    and if symbols.holder(quote.ticker.value, quote.day) is some(holder) {
+      can_only_mean(quote, holder, symbols)
+    }
+}
+
+pub proof fn matching_is_harmless(quote: Quote, symbols: SymbolTable) {
+  claim if quote.ticker == quote.written
+      or counts_for(quote.ticker.value, quote.written.value, quote.day, symbols) {
+    is_harmless(quote, symbols)
+  }
+
+  first = symbols.spans(quote.written.value).first() else return
+  prove if is_only_match(quote.ticker.value, quote.written.value, quote.day, symbols)
+      and not is_reserved(quote.written.value, quote.day, symbols) {
+    symbols.holder(quote.ticker.value, quote.day) == first.instrument
   }
 }
 
@@ -137,21 +172,49 @@ fn Spellings.of(symbols: SymbolTable) -> Spellings {
 }
 
 // Returns the ticker that a row counts for. Two companies may have symbols that are alike, and a
-// guess could give one the other's price. So a row keeps its own ticker if that's listed, or if
-// it's alike to several that are.
+// guess could give one the other's price. So a row keeps its own ticker if that's listed or
+// reserved, or if it's alike to several that are listed.
 fn Spellings.resolve(self, written: Frozen<Ticker>, day: Day) -> Frozen<Ticker> {
   claim counts_for(result.value, written.value, day, @symbols)
 
+  if @is_listed(written, day) { return written }
+  listed = @listed_alike(written.value, day)
+  if listed.is_empty() or @has_absent_owner(written.value, day, listed) { return written }
+  if listed.any(other => other != listed[0]) { written } else { listed[0] }
+}
+
+spec fn are_listed_alike(
+  tickers: [Frozen<Ticker>],
+  written: Ticker,
+  day: Day,
+  symbols: SymbolTable,
+) -> Bool {
+  every ticker: Ticker {
+    (any each in tickers { each.value == ticker })
+      == (symbols.holder(ticker, day) is not none and are_alike(ticker, written))
+  }
+}
+
+fn Spellings.listed_alike(self, written: Ticker, day: Day) -> List<Frozen<Ticker>> {
+  claim are_listed_alike(result, written, day, @symbols)
+
   prove every ticker: Ticker {
-    (key_of(ticker) == key_of(written.value)) == are_alike(ticker, written.value)
+    (key_of(ticker) == key_of(written)) == are_alike(ticker, written)
   } by {
-    keys_agree(ticker, written.value)
+    keys_agree(ticker, written)
   }
 
-  if @is_listed(written, day) { return written }
-  alike = @by_key.get(key_of(written.value)) else return written
-  found = alike.first_where(ticker => @is_listed(ticker, day)) else return written
-  if alike.any(other => other != found and @is_listed(other, day)) { written } else { found }
+  alike = @by_key.get(key_of(written)) else return []
+  alike.filter(ticker => @is_listed(ticker, day))
+}
+
+fn Spellings.has_absent_owner(self, written: Ticker, day: Day, listed: [Frozen<Ticker>]) -> Bool {
+  proved require are_listed_alike(listed, written, day, @symbols)
+  claim result == is_reserved(written, day, @symbols)
+
+  @symbols.spans(written).any(span => {
+    listed.all(ticker => @symbols.holder(ticker.value, day) != span.instrument)
+  })
 }
 
 fn Spellings.is_listed(self, ticker: Frozen<Ticker>, day: Day) -> Bool {

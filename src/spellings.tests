@@ -41,7 +41,21 @@ test "a spelling stands for the symbol as it's listed on that day" {
 test "while two listed symbols are alike, only an exact spelling stands for either" {
   twins = berk + ["TWIN,2024-01-03,X,list,,BRK-B", "1,2024-01-04,X,delist,BRK.B"]
   written = each("BRK.B", "BRK-B", "brk.b", "BRK/B")
-  expect resolved(twins, written, "2024-01-02") == "BRK.B"
   expect resolved(twins, written, "2024-01-03") == written
-  expect resolved(twins, written, "2024-01-04") == "BRK-B"
+}
+
+test "a company's own spelling stands for no other's symbol, before its listing or after it" {
+  twins = berk + ["TWIN,2024-01-03,X,list,,BRK-B", "1,2024-01-04,X,delist,BRK.B"]
+  spelled: List<Str> = ["BRK.B", "BRK-B", "brk.b", "BRK/B"]
+  expect spelled.map(written => resolved(twins, written, "2024-01-02"))
+    == ["BRK.B", "BRK-B", "BRK.B", "BRK.B"]
+  expect spelled.map(written => resolved(twins, written, "2024-01-04"))
+    == ["BRK.B", "BRK-B", "BRK-B", "BRK-B"]
+}
+
+test "a spelling is reserved by any one of its owners, but only on its own market" {
+  respelled = berk + ["1,2024-01-03,X,rename,BRK.B,BRK-B"]
+  (market, expected) = each(("X", "BRK.B"), ("Y", "BRK-B"))
+  next_owner = "NEXT,2024-06-03,{market},list,,BRK.B"
+  expect resolved(respelled + [next_owner], "BRK.B", "2024-01-03") == expected
 }
