@@ -797,3 +797,38 @@ test "a company's own spellings match across a rename, but its predecessor's doe
     expect output("set_aside.csv")[1..] == ["p,7,unlisted,2024-01-04,X,AC-A,51,"]
   })
 }
+
+test "correcting one notice doesn't erase another that has its id" with scenarios {
+  reused_id: List<Str> = [
+    "BOLT,2024-01-02,X,list,,BBB",
+    "7,2025-03-03,X,split,,BBB,,2:1",
+    each("7,2025-03-03,X,split,,BBB,,3:1,2025-03-10", "7,,,cancel,,,,,2025-03-10"),
+  ]
+  with_input(delisting_on_x + reused_id, prices_past_delisting, () => {
+    stderr = "rekey: n:3: notice 7 has differing versions with no issue date: here, and at n:5\n"
+      + "rekey: nothing was written\n"
+    expect run_command(command) == CommandResult { exit_code: 1, stderr }
+    expect read_file("out/history.csv") is none
+  })
+}
+
+test "a later correction settles tied corrections of a notice that was sent twice" with scenarios {
+  versions: List<Str> = [
+    "7,2024-01-04,X,delist,AAA",
+    "7,2024-01-05,X,delist,AAA,,,,2024-02-01",
+    "7,2024-01-08,X,delist,AAA,,,,2024-02-01",
+    "7,2024-01-09,X,delist,AAA,,,,2024-03-01",
+  ]
+  price_rows: List<Str> = [
+    "2024-01-05,X,AAA,10",
+    "\u{feff}Date, Market ,SYMBOL,close,issued",
+    "2024-01-08,X,AAA,10",
+    "2024-01-09,X,AAA,10",
+  ]
+  with_input(delisting_on_x + versions, price_rows, () => {
+    stdout = "instruments: 1\nrows assigned: 2\nrows set aside: 2\ngaps: 0\njumps: 0\n"
+    expect run_command(command) == CommandResult { stdout }
+    expect output("set_aside.csv")[1..]
+      == ["p,3,bad_date,,,,,\"{price_rows[1]}\"", "p,5,unlisted,2024-01-09,X,AAA,10,"]
+  })
+}
