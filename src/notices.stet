@@ -124,6 +124,16 @@ spec fn have_one_market_per_id(drafts: [Draft]) -> Bool {
   }
 }
 
+spec fn Draft.clashes_with(self, other: Draft) -> Bool {
+  @id == other.id and @issued == "" and other.issued == "" and @terms != other.terms
+}
+
+spec fn have_one_original_per_id(drafts: [Draft]) -> Bool {
+  every draft in drafts {
+    every other in drafts { not draft.clashes_with(other) }
+  }
+}
+
 // Any later row with the same id is another market's.
 spec fn Draft.is_latest_on_its_market(self, drafts: [Draft]) -> Bool {
   every other in drafts {
@@ -142,6 +152,9 @@ spec fn Draft.is_read_as(self, notice: Notice) -> Bool {
 pub fn check_all(drafts: [Draft]) -> List<Notice> {
   claim if succeeds { have_distinct_ids(result) }
   claim if succeeds { have_one_market_per_id(drafts) }
+
+  // No correction hides a clash between original notices.
+  claim if succeeds { have_one_original_per_id(drafts) }
 
   // Each notice is a latest version, so one that was replaced or canceled has no effect.
   claim if succeeds {

@@ -125,6 +125,20 @@ test "an id is refused for its markets if, and only if, its rows name two" (file
   }
 }
 
+test "an id on one market is refused for its originals if, and only if, they differ" (
+  filed: List<Filed>,
+) {
+  rows = filed.map(one => one.row())
+  messages = mistakes(rows.map(row => row[..]))
+  for id in Id.all {
+    originals =
+      Set.of(filed.filter(one => one.id == id and one.issue is :original).map(one => one.row()))
+    has_two_markets = messages.contains("notice {id.name} names more than one market")
+    expect messages.contains("notice {id.name} has differing versions with no issue date")
+      == (originals.size > 1 and not has_two_markets)
+  }
+}
+
 test "rows with no id aren't taken for one notice on two markets" {
   expect mistakes([",2024-01-02,X,holiday", ",2024-01-02,Y,holiday"]) == "n:2: id is empty"
 }
