@@ -31,6 +31,7 @@
     refused. Without it, no row counts for a symbol that's spelled another way.
 15. A row in one company's own spelling never supplies or replaces a price of a company that never
     had that spelling on that market.
+16. No correction hides a clash between original notices.
 
 ## Other rules
 - Markets, ids and the notices' symbols are compared exactly, apart from spaces around them. So are
@@ -42,6 +43,8 @@
 - set_aside.csv shows a row's own spelling without the spaces around it.
 - A notice is refused if it fills in a symbol, an instrument or a ratio that its kind doesn't use,
   if it cancels an id that doesn't exist, or if its latest versions differ.
+- Versions of a notice differ if any known cell does, as text. So `2:1` differs from `2.0:1`, an empty
+  market from a named one, and a `cancel` with no issue date from the notice that it would withdraw.
 - A quoted cell in a notices file may have several lines. The file is refused if such a cell holds a
   row's worth of cells and one of those is a kind, since stray quotes have then swallowed a notice.
 - Contradictory notices stop the run, since leaving one out could file one company's prices under

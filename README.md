@@ -87,6 +87,11 @@ with "more than one market".
   no row with that id names another market, cancel it with an empty market and issue it again under a
   new id. For a listing, that id becomes the instrument's identity.
 
+**An id has one original.** If rows with one id and no issue date differ, the run stops with "differing
+versions", whatever corrections or cancellations follow. If your market restarts its numbers each year,
+put the year in each id, as in `2024-7`. Corrections that were issued together and differ stop the run
+too, unless a later one settles them.
+
 ## Results
 | File | Has |
 |-|-|
@@ -161,6 +166,7 @@ before the results are laid out as CSV. They cover every input that the program 
   order. Each has the kind, the symbols and exactly the ratio that were written.
 - A notice is never replaced or withdrawn by a row that names another market. The notices are refused
   if rows with one id name two markets.
+- They're also refused if two rows with one id and no issue date differ, whatever other rows there are.
 - A symbol identifies at most one instrument per market on any day, and an instrument has at most
   one symbol. No two instruments share a name.
 - The lookup table follows the notices. A listing starts a new instrument, whoever had the symbol

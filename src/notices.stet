@@ -200,7 +200,10 @@ pub fn check_all(drafts: [Draft]) -> List<Notice> {
 
     invariant every draft in drafts {
       if problems.is_empty() and not _rest.has(draft.id) {
-        every other in drafts { other.id != draft.id or draft.could_share_market(other) }
+        every other in drafts {
+          (other.id != draft.id or draft.could_share_market(other))
+            and not draft.clashes_with(other)
+        }
       }
     }
 
@@ -219,11 +222,14 @@ pub fn check_all(drafts: [Draft]) -> List<Notice> {
   notices
 }
 
-// Returns the latest version of one notice, or none if that cancels it. Apart from the market, only
-// that version's terms are checked, so a correction can mend a notice that couldn't be read.
+// Returns the latest version of one notice, or none if that cancels it. Only that version's terms
+// have to make sense, so a correction can mend a notice that couldn't be read.
 fn settle(same_id: [Draft]) -> Notice? {
   proved require every draft in same_id { draft.id == same_id[0].id }
-  claim if succeeds { have_one_market_per_id(same_id) }
+  claim if succeeds {
+    have_one_market_per_id(same_id) and have_one_original_per_id(same_id)
+  }
+
   claim if succeeds {
     any draft in same_id { draft.is_latest(same_id) }
   }
@@ -238,6 +244,7 @@ fn settle(same_id: [Draft]) -> Notice? {
 
   if same_id[0].id.is_empty() { fail same_id[0].problem("id is empty") }
   refuse_second_market(same_id)
+  refuse_second_original(same_id)
   standings = corrections.standings(same_id.map(draft => draft.version()))
   current = standings.find(:current) else {
     first = same_id[standings.find(:conflict) else panic("with none current, some conflict")]
@@ -265,6 +272,16 @@ fn refuse_second_market(same_id: [Draft]) {
     both = "{market} here, and {first.terms.market} at {first.source}"
     fail draft.problem("notice {draft.id} names more than one market: {both}")
   }
+}
+
+// Originals that differ may be two notices with a reused id, and a correction of one would erase
+// the other.
+fn refuse_second_original(same_id: [Draft]) {
+  first = same_id.first_where(draft => draft.issued.is_empty()) else return
+  other =
+    same_id.first_where(draft => draft.issued.is_empty() and draft.terms != first.terms) else return
+  both = "here, and at {other.source}"
+  fail first.problem("notice {first.id} has differing versions with no issue date: {both}")
 }
 
 fn Draft.problem(self, message: Str) -> Problem { Problem { source: @source, message } }

@@ -78,7 +78,16 @@ test "each mistake in a notice is named" {
 
 test "all the mistakes are reported together" {
   expect mistakes(["1,2024-01-02,X,list", "2,2024-01-02,X,list,,A", "2,2024-01-02,X,list,,B"])
-    == "n:2: new_symbol is empty\nn:3: notice 2 has differing versions, and none was issued last"
+    == "n:2: new_symbol is empty\n"
+      + "n:3: notice 2 has differing versions with no issue date: here, and at n:4"
+}
+
+test "corrections that were issued last together are refused if they differ" {
+  expect mistakes([
+    "1,2024-01-02,X,list,,A",
+    "1,2024-01-02,X,list,,B,,,2024-06-01",
+    "1,2024-01-02,X,list,,C,,,2024-06-01",
+  ]) == "n:3: notice 1 has differing versions, and none was issued last"
 }
 
 test "the latest correction replaces a notice, even one that couldn't be read" {
