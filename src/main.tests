@@ -832,3 +832,17 @@ test "a later correction settles tied corrections of a notice that was sent twic
       == ["p,3,bad_date,,,,,\"{price_rows[1]}\"", "p,5,unlisted,2024-01-09,X,AAA,10,"]
   })
 }
+
+test "joined price files whose columns differ in order are refused" with scenarios {
+  with_input(acme, [], () => {
+    write_file(
+      "p",
+      "date,market,symbol,close,open\n2024-01-02,X,AAA,10,9\n"
+        + "date,market,symbol,open,close\n2024-01-03,X,AAA,10.2,11\n",
+    )
+    stderr = "rekey: p:3: this is a second header, and it differs from the first\n"
+      + "rekey: nothing was written\n"
+    expect run_command(each(command, "{command} --bars")) == CommandResult { exit_code: 1, stderr }
+    expect read_file("out/history.csv") is none
+  })
+}
