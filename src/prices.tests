@@ -67,3 +67,41 @@ test "a bar's cells are kept as written, and a blank one isn't a missing column"
   expect bar_cells(text, with_bars: true) == [" 04.0 ", none, "", "1,000"]
   expect bar_cells(text, with_bars: false) == [none, none, none, none]
 }
+
+const own_names: List<Str> = ["date", "market", "symbol", "close", "open"]
+const own_cells: List<Str> = ["2024-01-02", "X", "A", "10", "9"]
+
+// How a vendor writes a file of one price.
+type Style { is_quoted: Bool, is_padded: Bool, is_upper: Bool, has_mark: Bool, has_cr: Bool }
+
+fn Style.file(self, columns: [Int]) -> Text {
+  (quote, pad) = (if @is_quoted { "\"" } else { "" }, if @is_padded { " " } else { "" })
+  header = columns.map(at => "{quote}{pad}{own_names[at]}{pad}{quote}").join(",")
+  lines: List<Text> = [
+    if @is_upper { header.upper_ascii() } else { header },
+    columns.map(at => own_cells[at]).join(","),
+  ]
+  (if @has_mark { "\u{feff}" } else { "" }) + lines.join(if @has_cr { "\r\n" } else { "\n" })
+}
+
+test "joined files are refused unless they have the same columns, and then give the same prices" (
+  first: Style,
+  second: Style,
+  swaps: List<(u8, u8)>,
+) {
+  var columns: List<Int> = each([0, 1, 2, 3, 4], [0, 1, 2, 3], [0, 1, 2, 4], [0, 1, 2, 3, 4, 4])
+  for (one, other) in swaps {
+    columns.swap(Int(one) % columns.size, Int(other) % columns.size)
+  }
+
+  joined = "{first.file([0, 1, 2, 3, 4])}\n{second.file(columns)}"
+  if columns == [0, 1, 2, 3, 4] {
+    [before, header, after] = described(joined) else panic("each later line is a row")
+    expect before == "p:2 X:A 2024-01-02 [10]" and after == "p:4 X:A 2024-01-02 [10]"
+    expect header.starts_with(
+      if second.has_mark and second.is_quoted { "p:3 bad_csv" } else { "p:3 bad_date" }
+    )
+  } else {
+    expect refusal(() => { _ = described(joined) }).starts_with("p:3: this is a second header")
+  }
+}
