@@ -70,6 +70,8 @@
 - Rows for a price that isn't assigned have no bar problems. Gaps and jumps only look at the close.
 - A price row is one line, so a quoted cell in a price file can't hold a line break. An empty line
   isn't a row. A line that isn't UTF-8 is `bad_csv`, and its bad bytes are shown as U+FFFD.
+- A line that's bad CSV is still a second header if three of the names can be made out as its cells,
+  despite another encoding or a stray quote.
 - Closes that are equal as numbers, such as 7.5 and 7.50, are duplicates, and the first is kept.
 - A correction whose close is bad still supersedes the old price. A row that's `bad_csv`,
   `bad_date` or `no_symbol` affects no other row, even if its issue date is unreadable too.

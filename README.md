@@ -59,6 +59,11 @@ Files are UTF-8 CSV with a header, and rows may come in any order. Dates are YYY
 breaks out of quoted cells first. **A line inside a quoted cell is read as a row,** and if it looks
 like a price, it's taken as one.
 
+**Joined price files need the same columns.** A later line is a second header if its cells include at
+least three of `date`, `market`, `symbol` and `close`, ignoring case, spaces around names and a leading
+byte-order mark. If it has just the first header's names, in order, it's set aside as unreadable.
+Otherwise the run stops with "second header". Give each such file its own `--prices`.
+
 **Notices** have `id`, `date`, `market` and `kind`, and the columns that their kind uses. `date` is
 the first day on which the change is in effect. `old_symbol` always means the symbol as of the day
 before, and `new_symbol` as of that day. A day's notices take effect together.
@@ -224,8 +229,9 @@ are then the lowest is only tested.
 
 **Only tested**
 - Reading every file that was named, splitting it into rows and cells, taking each cell from the
-  right column, and reading dates. That includes noticing stray quotes that hide a notice, and
-  deciding that a price row can't be read, why, and which symbol and day a `bad_issued` one is for.
+  right column, and reading dates. That includes noticing a second header, or stray quotes that hide a
+  notice, and deciding that a price row can't be read, why, and which symbol and day a `bad_issued`
+  one is for.
 - That each proved step is handed all of the notices or rows that were read, and that `--bars`,
   `--places` and `--jump-percent` reach the steps that use them.
 - That sound notices are accepted, what a refusal says, and the refusals that the rules above don't

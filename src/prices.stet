@@ -56,6 +56,7 @@ pub fn Row.source(self) -> read Source {
 const required_columns: List<Text> = ["date", "market", "symbol", "close"]
 const optional_columns: List<Text> = ["issued"]
 const bar_columns: List<Text> = Column.all.map(column => copy column.name)
+const byte_order_mark = "\u{feff}"
 
 pub spec fn are_as_written(rows: [Row]) -> Bool {
   every row in rows {
@@ -63,14 +64,14 @@ pub spec fn are_as_written(rows: [Row]) -> Bool {
   }
 }
 
-// Adds a file's rows to `rows`. It only fails if the header is wrong.
+// Adds a file's rows to `rows`. It only fails if the header is wrong, or a later one differs.
 pub fn read_rows(name: Str, contents: [u8], edit rows: List<Row>, with_bars: Bool = false) {
   claim if are_as_written(old rows) { are_as_written(rows) }
 
   file = Frozen.of(copy name)
   optional = if with_bars { optional_columns + bar_columns } else { optional_columns }
   var reader = csv.line_reader(','), header: Header? = none, line_number = 0
-  var tickers = Map<Ticker, Frozen<Ticker>>()
+  var names = List<Text>(), tickers = Map<Ticker, Frozen<Ticker>>()
   reader.max_row_bytes = system.no_limit
 
   for ending_in_cr in contents.split('\n') {
@@ -85,19 +86,55 @@ pub fn read_rows(name: Str, contents: [u8], edit rows: List<Row>, with_bars: Boo
     match outcome {
       :need_input => {}
       :row if header is some(columns) => {
+        refuse_second_header(reader.row, names, source)
         rows.push(read_row(columns, reader.row, source, with_bars, edit tickers) catch Flaw(flaw) {
           unreadable(source, flaw, line)
         })
       }
-      :row => header = Header.read(reader.row, required_columns, optional, source)
+      :row => {
+        header = Header.read(reader.row, required_columns, optional, source)
+        names = names_in(reader.row)
+      }
       :invalid(kind) if header is none => fail refused(source, "{kind.message()}")
-      :invalid(_) => rows.push(unreadable(source, :bad_csv, line))
+      :invalid(_) => {
+        refuse_second_header(salvage_cells(line), names, source)
+        rows.push(unreadable(source, :bad_csv, line))
+      }
     }
   }
 
   if header is none {
     fail refused(Source { file, line: 1 }, "the file has no header")
   }
+}
+
+// Where files were joined, the rows below a header that differs would be read by the wrong columns.
+fn refuse_second_header(cells: [Text], first_names: [Text], source: Source) {
+  // This runs on every row, and most have only two cells that don't start with a digit.
+  if cells.count(cell => cell.get(0) is some(byte) and not byte.is_digit()) < 3 { return }
+
+  found = required_columns.count(name => cells.any(cell => bare(cell).equals_no_case_ascii(name)))
+  if found >= 3 and names_in(cells) != first_names {
+    fail refused(source, "this is a second header, and it differs from the first")
+  }
+}
+
+fn names_in(cells: [Text]) -> List<Text> { cells.map(cell => bare(cell).lower_ascii()) }
+
+fn bare(cell: Str) -> Str { cell.trim_prefix(byte_order_mark).trim() }
+
+// A line that's bad CSV may still be a header. It may have a byte-order mark before a quote, be in
+// another encoding, be joined to a last line that had no line break, or leave a quote open.
+fn salvage_cells(line: [u8]) -> List<Text> {
+  text = line.utf8_lossy()
+  leniency = csv.Leniency { quotes: :allow_stray, trim_around_quotes: true, allow_lone_cr: true }
+  for closing in ["", "\""] {
+    repaired = csv.repair("{text.trim_prefix(byte_order_mark)}{closing}", ',', leniency)
+    var reader = csv.reader(repaired, ',')
+    if (reader.next() catch _ { false }) { return reader.row }
+  }
+
+  []
 }
 
 fn unreadable(source: Source, flaw: Flaw, line: [u8]) -> Row {

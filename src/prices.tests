@@ -105,3 +105,30 @@ test "joined files are refused unless they have the same columns, and then give 
     expect refusal(() => { _ = described(joined) }).starts_with("p:3: this is a second header")
   }
 }
+
+test "a second header is refused even if its line is damaged or could be a price" {
+  line: List<u8> = each(
+    concat(["date,market,symbol,open,close,soci", [0xe9], "t", [0xe9]]),
+    concat(["date,market,symbol,open,close\r\r"]),
+    concat(["date,market,symbol,open,close,\"a name of"]),
+    concat(["\u{feff}\"date\", \"symbol\", \"close\""]),
+    concat(["2024-01-02,X,A,1date,market,symbol,close"]),
+    concat(["2024-01-02,X,A,1\"date\",\"market\",\"symbol\",\"close\""]),
+    concat(["2024-01-02,market,symbol,close"]),
+    concat(["date,market,symbol,close,"]),
+  )
+
+  expect refusal(() => { _ = described(concat([header_line, "\n", line, "\n"])) })
+    == "p:3: this is a second header, and it differs from the first"
+}
+
+test "a line without three of the names as its cells isn't a header" {
+  (line, flaw) = each(
+    ("date,exchange,ticker,close", "bad_date"),
+    ("date,date,close,close", "bad_date"),
+    ("\"date,market,symbol,close\"", "bad_csv"),
+    ("2024-01-02,X,A,\"see date, market, symbol, close", "bad_csv"),
+  )
+
+  expect described("{header_line}{line}") == ["p:2 {flaw} [{line}]"]
+}
