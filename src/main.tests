@@ -846,3 +846,40 @@ test "joined price files whose columns differ in order are refused" with scenari
     expect read_file("out/history.csv") is none
   })
 }
+
+test "a correction that could be either of two companies' puts both prices in doubt"
+    with scenarios {
+  price_rows: List<Str> = [
+    "2024-01-02,X,AGM.A,10",
+    "2024-01-02,X,AGM-A,20",
+    "2024-01-02,X,agm/a,11",
+    "2024-01-03,X,AGM.A,10",
+    "2024-01-03,X,AGM-A,20",
+    "2024-01-03,X,AGM/A,11,2024-02-01",
+    "2024-01-04,X,AGM.A,10",
+    "2024-01-04,X,AGM-A,20",
+    "2024-01-04,X,AGM A,cancel,2024-02-01",
+    "2024-01-04,X,AGM.A,12,2024-03-01",
+    "2024-01-05,X,AGM.A,10",
+    "2024-01-05,X,AGM-A,20",
+    "2024-01-05,X,agm.a,11,soon",
+    "2024-01-08,X,AGM.A,10",
+    "2024-01-08,X,AGM-A,20",
+  ]
+  with_input(agm_twins, price_rows, () => {
+    run_loosely(instruments: 2, assigned: 4, set_aside: 11, gaps: 1)
+    expect output("set_aside.csv")[1..] == [
+      "p,4,ambiguous,2024-01-02,X,agm/a,11,",
+      "p,5,in_doubt,2024-01-03,X,AGM.A,10,",
+      "p,6,in_doubt,2024-01-03,X,AGM-A,20,",
+      "p,7,ambiguous,2024-01-03,X,AGM/A,11,",
+      "p,8,in_doubt,2024-01-04,X,AGM.A,10,",
+      "p,9,in_doubt,2024-01-04,X,AGM-A,20,",
+      "p,10,ambiguous,2024-01-04,X,AGM A,cancel,",
+      "p,11,in_doubt,2024-01-04,X,AGM.A,12,",
+      "p,12,in_doubt,2024-01-05,X,AGM.A,10,",
+      "p,13,in_doubt,2024-01-05,X,AGM-A,20,",
+      "p,14,bad_issued,,,,,\"2024-01-05,X,agm.a,11,soon\"",
+    ]
+  })
+}
