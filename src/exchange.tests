@@ -69,6 +69,7 @@ pub type Exchange {
   holders: List<List<Int?>> = [List.filled(slots, none)],  // by day and then slot
   relistings: List<(Int, Int)> = [],                       // the day and the slot
   holidays: Set<(Text, Int)> = Set(),
+  doubted: Set<(Int, Int)> = Set(),  // the day and the slot, where a row was ambiguous
   notice_rows: List<Text> = [],
   filings: List<Filing> = [],
   pub files: List<File> = [],
@@ -85,7 +86,9 @@ pub fn Exchange.new(seed: u32, is_loose: Bool = false) -> Exchange {
   for day in 1..=last_day {
     for company in 0..exchange.companies.size { exchange.maybe_split(day, company) }
     for slot in 0..slots {
-      if filed_days[slot / letters.size].has(day) { exchange.trade(day, slot) }
+      if not filed_days[slot / letters.size].has(day) { continue }
+      if slot % letters.size == 0 { exchange.file_ambiguous(day, slot) }
+      exchange.trade(day, slot)
     }
   }
 
@@ -323,11 +326,24 @@ fn Exchange.in_any_case(edit self, letter: Str) -> Text {
 
 // Files a correction that's spelled nearly like the symbol, but mustn't count for it.
 fn Exchange.file_stray(edit self, day: Int, slot: Int, close: Int) {
-  listed_alike = [@holders[day][slot] is not none, @twin_is_listed(day, slot)].count(is_it => is_it)
-  mark = if @is_loose and listed_alike == 1 { ["", "_", "--"][@rng.below(3)] } else { "/" }
+  is_alike_listed = @holders[day][slot] is not none or @twin_is_listed(day, slot)
+  mark = if @is_loose and is_alike_listed { ["", "_", "--"][@rng.below(3)] } else { "/" }
   spelling = "{symbol(slot)[..1]}{mark}{symbol(slot)[2..]}"
   (issued, fault) = [("2024-04-01", "unlisted"), ("soon", "bad_issued")][@rng.below(2)]
   @filings.push(Filing { day, slot, spelling, true_close: close, close: "98", issued, fault })
+}
+
+// While both twins are listed, files rows that are spelled as neither.
+fn Exchange.file_ambiguous(edit self, day: Int, slot: Int) {
+  if not @is_loose or @holders[day][slot] is none or not @twin_is_listed(day, slot) { return }
+  while @one_in(3) {
+    spelling = ["A/Z", "a.z"][@rng.below(2)]
+    close = ["98", "cancel", ""][@rng.below(3)]
+    issued = ["", "", "2024-01-20", "2024-04-01", "soon"][@rng.below(5)]
+    fault = if issued == "soon" { "bad_issued" } else { "ambiguous" }
+    @filings.push(Filing { day, slot, spelling, true_close: 98_000, close, issued, fault })
+    if issued != "" { @doubted.extend([(day, slot), (day, slot + 1)]) }
+  }
 }
 
 fn Exchange.trade(edit self, day: Int, slot: Int) {
@@ -364,7 +380,7 @@ fn Exchange.trade(edit self, day: Int, slot: Int) {
   if @one_in(6) { @file_stray(day, slot, close) }
 
   // Any of those may come with corrections that can't be read.
-  var is_in_doubt = false
+  var is_in_doubt = @doubted.has((day, slot))
   while @one_in(5) {
     fault = flaws[@rng.below(flaws.size)]
     is_dated = fault != "bad_issued" and @one_in(2)
@@ -458,6 +474,7 @@ fn Exchange.deciding(self, price: Price, column: Str) -> List<Filing> {
       and row.slot == price.slot
       and not flaws.has(row.fault)
       and row.fault != "unlisted"
+      and row.fault != "ambiguous"
   })
 
   cancels = readable.filter(row => row.close.trim() == "cancel")

@@ -102,6 +102,15 @@ fn work_out(options: Options) -> Results {
     }
   }
 
+  // No price is kept while a later correction in a vendor's spelling could have been meant for it.
+  claim if succeeds and options.loose_symbols {
+    every price in result.placed.assigned {
+      every entry in result.placed.set_aside {
+        not spellings.may_correct(entry.row, price.quote, result.known.symbols)
+      }
+    }
+  }
+
   known = read_register(options.notices)
   var rows = read_prices(options.prices, options.bars)
   if options.loose_symbols { spellings.match_all(edit rows, known.symbols) }

@@ -1,4 +1,5 @@
 // Finds the listed symbol that a vendor's spelling stands for.
+import ./corrections
 import ./days { Day }
 import ./prices { Quote, Row }
 import ./symbols { InstrumentId, SymbolTable, Ticker }
@@ -66,6 +67,22 @@ pub spec fn stays_with_owners(quote: Quote, symbols: SymbolTable) -> Bool {
   if symbols.holder(quote.ticker.value, quote.day) is some(holder) {
     owners.is_empty() or any span in owners { span.instrument == holder }
   }
+}
+
+// Says that the quote could have been meant for that ticker, since it's alike to it and its own
+// spelling is neither listed nor reserved.
+spec fn could_be_for(quote: Quote, ticker: Ticker, symbols: SymbolTable) -> Bool {
+  written = quote.written.value
+  are_alike(ticker, written)
+    and symbols.holder(written, quote.day) is none
+    and not is_reserved(written, quote.day, symbols)
+}
+
+pub spec fn may_correct(row: Row, price: Quote, symbols: SymbolTable) -> Bool {
+  row is :quote(quote)
+    and quote.day == price.day
+    and corrections.is_later(quote.issued, price.issued)
+    and could_be_for(quote, price.ticker.value, symbols)
 }
 
 // Says that the quote counts for no company but one that it could have been meant for.
