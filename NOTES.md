@@ -1,12 +1,7 @@
 # Notes
 
 ## Open questions
-- With `--loose-symbols`, which symbol is a row for if several that are alike are listed on its market
-  on its day, such as `BRK.B` and `BRK-B`? The ticket would count it for each, which breaks rules 2
-  and 3. So a row that's spelled exactly as one of them is for that one alone. Any other row is for
-  none of them, and is treated as it is without the option: a price is `unlisted`, and a correction,
-  a `cancel` or a `bad_issued` row leaves their prices standing. Should such a row put them in doubt
-  instead, or have a reason of its own?
+None.
 
 ## Rules that must always hold
 1. A symbol identifies at most one instrument per market on any day, even when two companies swap
@@ -20,7 +15,8 @@
 7. The results appear whole or not at all, and never replace anyone's files.
 8. An instrument has at most one symbol and one price on any day.
 9. A notice is never replaced or withdrawn by another market's notice.
-10. No price enters a history while an unreadable issue date leaves that symbol and day in doubt.
+10. No price enters a history while an unreadable issue date, or an ambiguous correction, leaves that
+    symbol and day in doubt.
 11. `--bars` only adds. Unless it refuses a header, every row and cell that a run without it writes
     is the same with it.
 12. No bar in a history has a high below, or a low above, another of its prices, or a value that was
@@ -40,6 +36,9 @@
 - With `--loose-symbols`, a row counts for the listed symbol that it's alike to under all of these
   rules. So a `bad_issued` row puts that symbol's price in doubt, and of duplicates the first is kept
   however it's spelled.
+- An ambiguous row supplies no bar values, and one with no issue date affects no other row. One with
+  an issue date casts doubt whatever its close is, but not on rows in a reserved spelling that's
+  unlisted that day.
 - set_aside.csv shows a row's own spelling without the spaces around it.
 - A notice is refused if it fills in a symbol, an instrument or a ratio that its kind doesn't use,
   if it cancels an id that doesn't exist, or if its latest versions differ.

@@ -109,8 +109,9 @@ too, unless a later one settles them.
 
 | Reason | The row was set aside because |
 |-|-|
-| `unlisted` | no instrument had its symbol that day. With `--loose-symbols`, either none had an alike one or several did |
-| `in_doubt` | a row for that symbol and day is `bad_issued`, so nobody knows which version is last. This comes before any other reason for a readable row. A later correction doesn't lift it, so mend that row's `issued` |
+| `unlisted` | no instrument had its symbol that day. With `--loose-symbols`, either none had an alike one or its spelling is reserved |
+| `ambiguous` | with `--loose-symbols`, it could be for any of several listed symbols. This comes before any other reason for a readable row |
+| `in_doubt` | a row for that symbol and day is `bad_issued`, or an ambiguous correction could be for it, so nobody knows which version is last. This comes next. A later correction doesn't lift it, so mend that row's `issued` or its symbol |
 | `superseded`, `cancellation` | a later correction replaced it, or it withdraws a price |
 | `duplicate`, `conflict` | another row for that symbol and day has the same price, or a different one. In a conflict, neither is used |
 | `bad_price` | its close isn't a plain positive decimal |
@@ -135,8 +136,9 @@ history.csv, gaps.csv and jumps.csv show a symbol as the notices spell it on tha
 set_aside.csv shows the row's own spelling.
 
 **While two symbols that are alike are both listed on a market, their rows have to be spelled exactly.**
-A row with a third spelling could be either company's, so it counts for neither. It's set aside, and
-if it's a correction, the old price stands.
+A row is ambiguous if it's alike to several listed symbols, is spelled as none of them, and its spelling
+isn't reserved. It counts for none of them, and is set aside. If it has an issue date, or is
+`bad_issued`, every readable row that counts for those symbols that day is `in_doubt`.
 
 ## Bars
 With `--bars`, a price file may also have any of `open`, `high`, `low` and `volume`. Each is a plain
@@ -184,7 +186,11 @@ before the results are laid out as CSV. They cover every input that the program 
 - With `--loose-symbols`, if a row's symbol is alike to exactly one that's listed on its market that
   day, and its own spelling isn't reserved, the row counts for that one. Otherwise it counts for its
   own. That includes a `bad_issued` row, and nothing else about a row changes.
-- Without the option, every readable row counts for its own symbol.
+- Exactly the readable rows that are ambiguous get that reason. An ambiguous row that has an issue date,
+  or is `bad_issued`, puts each listed symbol that it's alike to in doubt for that day.
+- No price is assigned if a readable row for that day was issued later, is alike to its symbol, and
+  has a spelling that's neither listed nor reserved.
+- Without the option, every readable row counts for its own symbol, and none is ambiguous.
 - If an instrument had a price's exact symbol on that market and day, the price goes to no other. If
   none had, it can only go to the one instrument that had an alike symbol then, and to none if
   several did.
@@ -197,9 +203,9 @@ counts for none, so **a correction that's damaged in one of those ways leaves th
 **Proved of the prices**
 - Each row is assigned once or set aside, unchanged. It's assigned only to the instrument that the
   lookup table gives for its symbol and day.
-- A price is assigned only if it's a positive number, and no other row for its symbol and day is
-  `bad_issued`, was issued later, or was issued with it and has a different close. Every such price of
-  a listed symbol is assigned, or a duplicate of it is.
+- A price is assigned only if it's a positive number, isn't in doubt, and no other row for its symbol
+  and day was issued later, or was issued with it and has a different close. Every such price of a
+  listed symbol is assigned, or a duplicate of it is.
 - The reason for setting a readable row aside is true. A blank or bad close counts as different from
   a good one, so two such rows that were issued together are both a `conflict`.
 - An instrument has at most one price on a day. The histories, gaps and jumps get the prices in

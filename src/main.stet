@@ -84,9 +84,9 @@ type Results { known: Register, placed: Placement, gaps: List<Gap>, jumps: List<
 
 spec fn has_due_ticker(quote: Quote, options: Options, known: Register) -> Bool {
   if options.loose_symbols {
-    spellings.counts_for(quote.ticker.value, quote.written.value, quote.day, known.symbols)
+    spellings.is_resolved(quote, known.symbols)
   } else {
-    quote.ticker == quote.written
+    quote.ticker == quote.written and quote.candidates is none
   }
 }
 
@@ -121,6 +121,18 @@ fn work_out(options: Options) -> Results {
   }
 
   placed = placement.place(rows, known.symbols)
+  prove every price in placed.assigned {
+    every entry in placed.set_aside {
+      if options.loose_symbols {
+        not spellings.may_correct(entry.row, price.quote, known.symbols)
+      }
+    }
+  } by {
+    if entry.row is :quote(quote) {
+      spellings.reaches(quote, price.quote.ticker.value, known.symbols)
+    }
+  }
+
   found_gaps = gaps.find(known, placed.assigned)
   found_jumps = jumps.find(known, placed.assigned, options.jump_percent)
   settled: Bars? = if options.bars { bars.settle_all(placed) } else { none }

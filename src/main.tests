@@ -735,16 +735,22 @@ test "two companies whose symbols are alike never get each other's prices" with 
   price_rows: List<Str> = [
     "2024-01-02,X,BRK.B,10",
     "2024-01-02,X,BRK-B,500",
-    "2024-01-02,X,BRK/B,11,2024-02-01",
-    "2024-01-02,X,brk.b,12,soon",
+    "2024-01-02,X,BRK/B,11",
+    "2024-01-03,X,BRK.B,10",
+    "2024-01-03,X,BRK/B,11,2024-02-01",
+    "2024-01-03,X,brk.b,12,soon",
   ]
   with_input(berk + ["TWIN,2024-01-02,X,list,,BRK-B"], price_rows, () => {
-    run_loosely(instruments: 2, assigned: 2, set_aside: 2)
+    run_loosely(instruments: 2, assigned: 2, set_aside: 4)
     expect output("history.csv")[1..] == [
       "BERK,2024-01-02,X,BRK.B,10,1,1,10.000000,p,2",
       "TWIN,2024-01-02,X,BRK-B,500,1,1,500.000000,p,3",
     ]
-    expect output("set_aside.csv")[1] == "p,4,unlisted,2024-01-02,X,BRK/B,11,"
+    expect output("set_aside.csv")[1..4] == [
+      "p,4,ambiguous,2024-01-02,X,BRK/B,11,",
+      "p,5,in_doubt,2024-01-03,X,BRK.B,10,",
+      "p,6,ambiguous,2024-01-03,X,BRK/B,11,",
+    ]
   })
 }
 
@@ -881,5 +887,20 @@ test "a correction that could be either of two companies' puts both prices in do
       "p,13,in_doubt,2024-01-05,X,AGM-A,20,",
       "p,14,bad_issued,,,,,\"2024-01-05,X,agm.a,11,soon\"",
     ]
+  })
+}
+
+test "a reserved spelling is never ambiguous, and is out of reach of one that is" with scenarios {
+  price_rows: List<Str> = [
+    "2024-01-02,X,AGM.A,10",
+    "2024-01-02,X,AGM/A,30,2024-02-01",
+    "2024-01-02,X,AGM/A,30,soon",
+    "2024-01-03,X,AGM/A,30",
+    "2024-01-03,X,agm a,11,2024-02-01",
+  ]
+  with_input(agm_twins + ["A3,2024-06-03,X,list,,AGM/A"], price_rows, () => {
+    run_loosely(instruments: 3, assigned: 1, set_aside: 4, gaps: 1)
+    expect output("set_aside.csv")[1..].map(line => line.split(',').list()[2])
+      == ["in_doubt", "bad_issued", "unlisted", "ambiguous"]
   })
 }

@@ -8,6 +8,7 @@ import ./symbols { InstrumentId, SymbolTable, Ticker }
 
 pub type Reason =
   | unreadable(Flaw)
+  | ambiguous
   | in_doubt
   | not_current(Standing)
   | cancellation
@@ -17,6 +18,7 @@ pub type Reason =
 pub fn Reason.word(self) -> Text {
   match self {
     :unreadable(flaw) => flaw.word()
+    :ambiguous => "ambiguous"
     :in_doubt => "in_doubt"
     :not_current(standing) => standing.name
     :cancellation => "cancellation"
@@ -57,10 +59,11 @@ spec fn is_justified(entry: SetAside, rows: [Row], symbols: SymbolTable) -> Bool
   :quote(quote) =
     entry.row else return entry.row is :unreadable(line) and entry.reason == :unreadable(line.flaw)
 
+  if quote.candidates is not none { return entry.reason is :ambiguous }
   if is_in_doubt(quote, rows) { return entry.reason is :in_doubt }
   close = quote.close.trim()
   match entry.reason {
-    :unreadable(_) | :in_doubt | :not_current(:current) => false
+    :unreadable(_) | :ambiguous | :in_doubt | :not_current(:current) => false
     :not_current(:superseded) => is_replaced(quote, rows)
     :not_current(:conflict) => not is_replaced(quote, rows) and is_disputed(quote, rows)
     :not_current(:duplicate) => stands(quote, rows) and is_repeated(quote, rows)
@@ -83,8 +86,17 @@ pub spec fn is_in_order(assigned: [Assigned]) -> Bool {
 
 spec fn slot_of(price: Assigned) -> (Ticker, Int) { (price.quote.ticker.value, price.quote.day) }
 
+// Says that no ambiguous row counts for a listed symbol.
+pub spec fn has_no_guess(rows: [Row], symbols: SymbolTable) -> Bool {
+  every row in rows {
+    if row is :quote(quote) and quote.candidates is not none {
+      symbols.holder(quote.ticker.value, quote.day) is none
+    }
+  }
+}
+
 pub fn place(take rows: List<Row>, symbols: SymbolTable) -> Placement {
-  proved require symbols.has_one_ticker_each()
+  proved require symbols.has_one_ticker_each() and has_no_guess(rows, symbols)
 
   // Every row is assigned once or set aside, unchanged, and no row is made up.
   claim every row: Row {
@@ -159,6 +171,7 @@ pub fn place(take rows: List<Row>, symbols: SymbolTable) -> Placement {
 type Fate = assign(InstrumentId) | set_aside(Reason)
 
 fn fate(quote: Quote, standing: Standing, doubted: Doubts, symbols: SymbolTable) -> Fate {
+  if quote.candidates is not none { return :set_aside(:ambiguous) }
   if doubted.covers(quote) { return :set_aside(:in_doubt) }
   if standing is not :current { return :set_aside(:not_current(standing)) }
   close = quote.close.trim()

@@ -11,12 +11,20 @@ pub type Column = open | high | low | volume
 // A cell for each Column, in that order, just as it was written.
 pub type Cells = [Text?; 4]
 
+// The listed tickers that an ambiguous row could be for. Other rows have none.
+pub type Candidates = Frozen<List<Frozen<Ticker>>>
+
+pub spec fn is_candidate(ticker: Ticker, candidates: Candidates?) -> Bool {
+  candidates is some(listed) and any each in listed.value { each.value == ticker }
+}
+
 // `close` is the cell just as it was written, and may not be a number at all. The quotes of one
 // ticker share its text, since there are millions of them. Only a correction has `issued`.
 pub data Quote {
   source: Source,
   ticker: Frozen<Ticker>,   // This is the ticker that it counts for.
   written: Frozen<Ticker>,  // This is its own spelling, which only differs with --loose-symbols.
+  candidates: Candidates? = none,
   day: Day,
   close: Text,
   issued: Day?,
@@ -33,14 +41,14 @@ pub fn Quote.cell(self, column: Column) -> Str? {
 pub data Unreadable { source: Source, flaw: Flaw, text: Text }
 
 // With `bad_issued` it's still known which price the line is a version of.
-pub type Flaw = bad_csv | no_symbol | bad_date | bad_issued(Frozen<Ticker>, Day)
+pub type Flaw = bad_csv | no_symbol | bad_date | bad_issued(Frozen<Ticker>, Candidates?, Day)
 
 pub fn Flaw.word(self) -> Text {
   match self {
     :bad_csv => "bad_csv"
     :no_symbol => "no_symbol"
     :bad_date => "bad_date"
-    :bad_issued(_, _) => "bad_issued"
+    :bad_issued(_, _, _) => "bad_issued"
   }
 }
 
@@ -60,7 +68,7 @@ const byte_order_mark = "\u{feff}"
 
 pub spec fn are_as_written(rows: [Row]) -> Bool {
   every row in rows {
-    if row is :quote(quote) { quote.ticker == quote.written }
+    if row is :quote(quote) { quote.ticker == quote.written and quote.candidates is none }
   }
 }
 
@@ -159,7 +167,7 @@ fn read_row(
 
   issued_cell = header.cell(cells, "issued").trim()
   issued = days.parse(issued_cell)
-  if issued is none and not issued_cell.is_empty() { fail Flaw.bad_issued(ticker, day) }
+  if issued is none and not issued_cell.is_empty() { fail Flaw.bad_issued(ticker, none, day) }
 
   bar: Frozen<Cells>? = if with_bars { Frozen.of(read_bar(header, cells)) } else { none }
   close = header.cell(cells, "close")

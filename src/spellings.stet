@@ -1,7 +1,7 @@
 // Finds the listed symbol that a vendor's spelling stands for.
 import ./corrections
 import ./days { Day }
-import ./prices { Quote, Row }
+import ./prices { Candidates, Quote, Row, is_candidate }
 import ./symbols { InstrumentId, SymbolTable, Ticker }
 
 spec fn is_separator(byte: u8) -> Bool { byte is '.' | '-' | '/' | ' ' }
@@ -19,11 +19,15 @@ spec fn are_alike(one: Ticker, other: Ticker) -> Bool {
     }
 }
 
+spec fn is_listed_alike(ticker: Ticker, written: Ticker, day: Day, symbols: SymbolTable) -> Bool {
+  symbols.holder(ticker, day) is not none and are_alike(ticker, written)
+}
+
 // Says that of the tickers that are listed on that day, this one alone is alike to what was
 // written.
 spec fn is_only_match(ticker: Ticker, written: Ticker, day: Day, symbols: SymbolTable) -> Bool {
-  symbols.holder(ticker, day) is not none and are_alike(ticker, written) and every other: Ticker {
-    if symbols.holder(other, day) is not none and are_alike(other, written) { other == ticker }
+  is_listed_alike(ticker, written, day, symbols) and every other: Ticker {
+    if is_listed_alike(other, written, day, symbols) { other == ticker }
   }
 }
 
@@ -46,6 +50,37 @@ pub spec fn counts_for(ticker: Ticker, written: Ticker, day: Day, symbols: Symbo
   is_only_match(ticker, written, day, symbols)
     or (ticker == written
       and every other: Ticker { not is_only_match(other, written, day, symbols) })
+}
+
+// Says that the spelling is alike to several listed tickers, is none of them, and isn't reserved.
+spec fn is_ambiguous(written: Ticker, day: Day, symbols: SymbolTable) -> Bool {
+  symbols.holder(written, day) is none
+    and not is_reserved(written, day, symbols)
+    and any one: Ticker {
+      any other: Ticker {
+        one != other
+          and is_listed_alike(one, written, day, symbols)
+          and is_listed_alike(other, written, day, symbols)
+      }
+    }
+}
+
+// Only an ambiguous row has candidates, and they're all the listed tickers that it's alike to.
+pub spec fn are_due(
+  candidates: Candidates?,
+  written: Ticker,
+  day: Day,
+  symbols: SymbolTable,
+) -> Bool {
+  opaque
+
+  listed = candidates else return not is_ambiguous(written, day, symbols)
+  is_ambiguous(written, day, symbols) and are_listed_alike(listed.value, written, day, symbols)
+}
+
+pub spec fn is_resolved(quote: Quote, symbols: SymbolTable) -> Bool {
+  counts_for(quote.ticker.value, quote.written.value, quote.day, symbols)
+    and are_due(quote.candidates, quote.written.value, quote.day, symbols)
 }
 
 // Says that no instrument but this one could have been meant: it had the very symbol that was
@@ -89,13 +124,13 @@ pub spec fn may_correct(row: Row, price: Quote, symbols: SymbolTable) -> Bool {
 pub spec fn is_harmless(quote: Quote, symbols: SymbolTable) -> Bool {
   stays_with_owners(quote, symbols)
     and if symbols.holder(quote.ticker.value, quote.day) is some(holder) {
-      can_only_mean(quote, holder, symbols)
+      can_only_mean(quote, holder, symbols) and quote.candidates is none
     }
 }
 
 pub proof fn matching_is_harmless(quote: Quote, symbols: SymbolTable) {
-  claim if quote.ticker == quote.written
-      or counts_for(quote.ticker.value, quote.written.value, quote.day, symbols) {
+  claim if (quote.ticker == quote.written and quote.candidates is none)
+      or is_resolved(quote, symbols) {
     is_harmless(quote, symbols)
   }
 
@@ -106,19 +141,29 @@ pub proof fn matching_is_harmless(quote: Quote, symbols: SymbolTable) {
   }
 }
 
-// Says that the row is as it was, but for the ticker that it counts for.
+// A quote that could be for a listed ticker counts for it, or has it as a candidate.
+pub proof fn reaches(quote: Quote, ticker: Ticker, symbols: SymbolTable) {
+  claim if is_resolved(quote, symbols)
+      and could_be_for(quote, ticker, symbols)
+      and symbols.holder(ticker, quote.day) is not none {
+    quote.ticker.value == ticker or is_candidate(ticker, quote.candidates)
+  }
+}
+
+// Says that the row is as it was, but for the ticker that it counts for and its candidates.
 spec fn is_matched(row: Row, before: Row, symbols: SymbolTable) -> Bool {
   match before {
     :quote(was) => row is :quote(quote)
-      and quote == Quote { ..was, ticker: quote.ticker }
-      and counts_for(quote.ticker.value, was.written.value, was.day, symbols)
-    :unreadable(was) => if was.flaw is :bad_issued(written, day) {
+      and quote == Quote { ..was, ticker: quote.ticker, candidates: quote.candidates }
+      and is_resolved(quote, symbols)
+    :unreadable(was) => if was.flaw is :bad_issued(written, _, day) {
       row is :unreadable(line)
         and line.source == was.source
         and line.text == was.text
-        and line.flaw is :bad_issued(ticker, its_day)
+        and line.flaw is :bad_issued(ticker, candidates, its_day)
         and its_day == day
         and counts_for(ticker.value, written.value, day, symbols)
+        and are_due(candidates, written.value, day, symbols)
     } else {
       row == before
     }
@@ -133,9 +178,10 @@ pub fn match_all(edit rows: [Row], symbols: SymbolTable) {
   spellings = Spellings.of(symbols)
   for edit row in rows {
     if edit row is :quote(quote) {
-      quote.ticker = spellings.resolve(quote.written, quote.day)
-    } else if edit row is :unreadable(line) and line.flaw is :bad_issued(written, day) {
-      line.flaw = :bad_issued(spellings.resolve(written, day), day)
+      (quote.ticker, quote.candidates) = spellings.resolve(quote.written, quote.day)
+    } else if edit row is :unreadable(line) and line.flaw is :bad_issued(written, _, day) {
+      (ticker, candidates) = spellings.resolve(written, day)
+      line.flaw = :bad_issued(ticker, candidates, day)
     }
   }
 }
@@ -190,14 +236,19 @@ fn Spellings.of(symbols: SymbolTable) -> Spellings {
 
 // Returns the ticker that a row counts for. Two companies may have symbols that are alike, and a
 // guess could give one the other's price. So a row keeps its own ticker if that's listed or
-// reserved, or if it's alike to several that are listed.
-fn Spellings.resolve(self, written: Frozen<Ticker>, day: Day) -> Frozen<Ticker> {
-  claim counts_for(result.value, written.value, day, @symbols)
+// reserved, or if it's alike to several that are listed. Those are then its candidates.
+fn Spellings.resolve(self, written: Frozen<Ticker>, day: Day) -> (Frozen<Ticker>, Candidates?) {
+  claim counts_for(result.0.value, written.value, day, @symbols)
+  claim are_due(result.1, written.value, day, @symbols)
 
-  if @is_listed(written, day) { return written }
+  if @is_listed(written, day) { return (written, none) }
   listed = @listed_alike(written.value, day)
-  if listed.is_empty() or @has_absent_owner(written.value, day, listed) { return written }
-  if listed.any(other => other != listed[0]) { written } else { listed[0] }
+  if listed.is_empty() or @has_absent_owner(written.value, day, listed) { return (written, none) }
+  if listed.any(other => other != listed[0]) {
+    (written, Frozen.of(listed))
+  } else {
+    (listed[0], none)
+  }
 }
 
 spec fn are_listed_alike(
@@ -207,8 +258,7 @@ spec fn are_listed_alike(
   symbols: SymbolTable,
 ) -> Bool {
   every ticker: Ticker {
-    (any each in tickers { each.value == ticker })
-      == (symbols.holder(ticker, day) is not none and are_alike(ticker, written))
+    (any each in tickers { each.value == ticker }) == is_listed_alike(ticker, written, day, symbols)
   }
 }
 

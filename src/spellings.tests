@@ -5,7 +5,7 @@ import ./samples { day, notices_of }
 fn resolved(notice_rows: [Str], symbol: Str, date: Str = "2024-01-02", market: Str = "X") -> Text {
   known = register.build(notices_of(notice_rows))
   written = Frozen.of(Ticker { market, symbol })
-  Spellings.of(known.symbols).resolve(written, day(date)).symbol
+  Spellings.of(known.symbols).resolve(written, day(date)).0.symbol
 }
 
 const berk: List<Str> = ["BERK,2024-01-02,X,list,,BRK.B"]

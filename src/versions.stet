@@ -20,7 +20,7 @@ pub spec fn all_of(price: Assigned, set_aside: [SetAside]) -> [Quote] {
 
 // A price's versions are exactly the readable rows of the input for its own ticker and day.
 pub proof fn none_is_missed(rows: List<Row>, symbols: SymbolTable, price: Assigned, quote: Quote) {
-  require symbols.has_one_ticker_each()
+  require symbols.has_one_ticker_each(), placement.has_no_guess(rows, symbols)
   claim if placement.place(rows, symbols) returns placed {
     if placed.assigned.has(price) {
       all_of(price, placed.set_aside).has(quote)
