@@ -904,3 +904,33 @@ test "a reserved spelling is never ambiguous, and is out of reach of one that is
       == ["in_doubt", "bad_issued", "unlisted", "ambiguous"]
   })
 }
+
+test "one vendor's missing close doesn't knock out another's good one" with scenarios {
+  price_rows: List<Str> = [
+    "2024-01-02,X,AAA,",
+    "2024-01-03,X,AAA,N/A",
+    "2024-01-04,X,AAA,0.00",
+    "2024-01-05,X,AAA,\"1,000\",",
+    "2024-01-08,X,AAA,CANCEL",
+    "2024-01-09,X,AAA,,2024-02-01",
+  ]
+  with_input(acme, price_rows, () => {
+    good = [2, 3, 4, 5, 8, 9, 10].map(day => "2024-01-{day.zero_pad(2)},X,AAA,10")
+    write_file("p2", csv_file(price_header, good.map(row => row[..])))
+    stdout = "instruments: 1\nrows assigned: 4\nrows set aside: 9\ngaps: 1\njumps: 0\n"
+    expect run_command("{command} --prices p2") == CommandResult { stdout }
+    expect output("set_aside.csv")[1..].map(line => line.split(',').list()[..3].join(",")) == [
+      "p,2,bad_price", "p,3,bad_price", "p,4,bad_price", "p,5,conflict", "p,6,conflict",
+      "p,7,bad_price", "p2,5,conflict", "p2,6,conflict", "p2,7,superseded",
+    ]
+  })
+}
+
+test "a row with a missing close can still supply or dispute a bar's values" with scenarios {
+  p: List<Str> = ["2024-01-02,X,AAA,10,11,9,10,100,", "2024-01-03,X,AAA,10,11,9,10,,"]
+  p2 = csv_file(bar_header, ["2024-01-02,X,AAA,0,0,0,0,0", "2024-01-03,X,AAA,,,,,150"])
+  with_input(acme, [], () => {
+    run_with_bars(p, p2, assigned: 2, set_aside: 2, whole: 1, problems: 2)
+    expect raw_bars() == ["10,11,9,", "10,11,9,150"]
+  })
+}
