@@ -357,9 +357,11 @@ fn Exchange.trade(edit self, day: Int, slot: Int) {
   (right, again) = (if @one_in(4) { " {@spell(close)} " } else { @spell(close) }, @spell(close))
   wrong = @spell(close + 1)
   (early, late) = ("2024-02-01", "2024-03-01")
+  missing = ["", " ", "N/A", "0", "-0.00", "canceled"][@rng.below(6)]
+  garbled = ["-5", "1e3", " CANCEL", "Cancel"][@rng.below(4)]
 
   // Each row's close, day of issue and fault.
-  rows: List<(Str, Str, Str)> = match @rng.below(20) {
+  rows: List<(Str, Str, Str)> = match @rng.below(28) {
     0 => [(right, "", ""), (again, "", "")]
     1 => [("99", "", "superseded"), (wrong, early, "superseded"), (right, late, "")]
     2 => [(right, "", "conflict"), (wrong, "", "conflict")]
@@ -374,6 +376,14 @@ fn Exchange.trade(edit self, day: Int, slot: Int) {
     11 => [(right, early, "superseded"), (" cancel", early, "superseded"), (right, late, "")]
     12 => [(right, "", "superseded"), (wrong, "", "superseded"), (right, early, "")]
     13 => [(right, "", ""), (again, "", ""), (right, "", "")]
+    14 => [(right, "", ""), (missing, "", "bad_price")]
+    15 => [(right, "", ""), (again, "", ""), (missing, "", "bad_price"), (missing, "", "bad_price")]
+    16 => [(missing, "", "superseded"), (right, late, ""), (missing, late, "bad_price")]
+    17 => [(right, "", "conflict"), (wrong, "", "conflict"), (missing, "", "bad_price")]
+    18 => [(right, "", "conflict"), (garbled, "", "conflict"), (missing, "", "bad_price")]
+    19 => [(right, "", "superseded"), ("cancel", late, "conflict"), (missing, late, "conflict")]
+    20 => [(right, "", "superseded"), (missing, "", "superseded"), (missing, late, "bad_price")]
+    21 => [(missing, "", "conflict"), ("none", "", "conflict")]
     else => [(right, "", "")]
   }
 

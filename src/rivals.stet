@@ -30,14 +30,32 @@ pub spec fn ties(row: Row, quote: Quote) -> Bool {
   row is :quote(other) and are_rivals(other, quote) and other.issued == quote.issued
 }
 
+pub spec fn is_missing(close: [u8]) -> Bool {
+  opaque
+
+  (every byte in close { byte is not '1'..='9' }) and not close.equals_no_case_ascii("cancel")
+}
+
+// A missing close yields to a good one.
+spec fn yields(one: Quote, other: Quote) -> Bool {
+  is_missing(one.close.trim()) and fractions.is_number(other.close.trim())
+}
+
+// Says that the row was issued with the quote, and doesn't yield to it.
+pub spec fn contends(row: Row, quote: Quote) -> Bool {
+  ties(row, quote) and row is :quote(other) and not yields(other, quote)
+}
+
 spec fn disputes(row: Row, quote: Quote) -> Bool {
-  ties(row, quote) and row is :quote(other) and not agree(other.close.trim(), quote.close.trim())
+  contends(row, quote)
+    and row is :quote(other)
+    and not agree(other.close.trim(), quote.close.trim())
 }
 
 pub spec fn is_replaced(quote: Quote, rows: [Row]) -> Bool { rows.any(row => replaces(row, quote)) }
 pub spec fn is_disputed(quote: Quote, rows: [Row]) -> Bool { rows.any(row => disputes(row, quote)) }
 
-// No row for its ticker and day was issued later, and those that were issued with it agree.
+// No row for its ticker and day was issued later, and those that contend with it agree.
 pub spec fn stands(quote: Quote, rows: [Row]) -> Bool {
   not is_replaced(quote, rows) and not is_disputed(quote, rows)
 }
