@@ -72,6 +72,9 @@ None.
 - A line that's bad CSV is still a second header if three of the names can be made out as its cells,
   despite another encoding or a stray quote.
 - Closes that are equal as numbers, such as 7.5 and 7.50, are duplicates, and the first is kept.
+- A close is good if it's a plain positive decimal, even if its symbol is unlisted or it's in conflict.
+  With no good close among the latest rows, missing closes are compared as text, so a blank and `N/A`
+  are a `conflict`.
 - A correction whose close is bad still supersedes the old price. A row that's `bad_csv`,
   `bad_date` or `no_symbol` affects no other row, even if its issue date is unreadable too.
 - A price `cancel` that matches nothing is just set aside, as a `cancellation`.

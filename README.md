@@ -117,6 +117,11 @@ too, unless a later one settles them.
 | `bad_price` | its close isn't a plain positive decimal |
 | `bad_csv`, `bad_date`, `bad_issued`, `no_symbol` | it couldn't be read. The whole line is in `text` |
 
+**A close is missing** if it has no digit from 1 to 9, such as a blank, `N/A` or `0`, unless it's `cancel`
+in any letter case. If a symbol and day's latest rows include a good close, those with a missing close
+are `bad_price`, and the rest are settled without them. Their bar cells still count. A missing close
+that's issued later still supersedes a good one.
+
 ## Spellings
 Two spellings are alike if they're the same once the spaces around them are dropped, the letters a to
 z are made capitals, and each `-`, `/` and space is made a `.`. Nothing else is ignored, so `BRKB` and
@@ -204,10 +209,11 @@ counts for none, so **a correction that's damaged in one of those ways leaves th
 - Each row is assigned once or set aside, unchanged. It's assigned only to the instrument that the
   lookup table gives for its symbol and day.
 - A price is assigned only if it's a positive number, isn't in doubt, and no other row for its symbol
-  and day was issued later, or was issued with it and has a different close. Every such price of a
-  listed symbol is assigned, or a duplicate of it is.
-- The reason for setting a readable row aside is true. A blank or bad close counts as different from
-  a good one, so two such rows that were issued together are both a `conflict`.
+  and day was issued later, or was issued with it and has a different close that isn't missing. Every
+  such price of a listed symbol is assigned, or a duplicate of it is.
+- The reason for setting a readable row aside is true. A missing close that's among the latest rows
+  along with a good one is `bad_price`, unless it's `ambiguous` or `in_doubt`. Any other bad close, such
+  as `1,000`, is in `conflict` with a good one.
 - An instrument has at most one price on a day. The histories, gaps and jumps get the prices in
   order of instrument and day, and a history never mixes instruments.
 - A price's factor is exactly the product of old shares over new for its instrument's later splits.

@@ -95,10 +95,28 @@ pub fn settle_all(placed: Placement) -> Bars {
   for at, price in placed.assigned {
     invariant by_price.size == at and are_right(by_price, placed)
 
-    by_price.push(settle(price, index.for_price(price), edit problems))
+    quotes = index.for_price(price)
+    bar = settle(price, quotes, edit problems)
+    proof is_right_in_any_order(bar, price, quotes, versions.all_of(price, placed.set_aside))
+    by_price.push(bar)
   }
 
   Bars { by_price, problems }
+}
+
+proof fn is_right_in_any_order(bar: Bar, price: Assigned, one: [Quote], other: [Quote]) {
+  require is_permutation(one, other), is_sound(bar, price, one), is_complete(bar, price, one)
+  claim is_sound(bar, price, other) and is_complete(bar, price, other)
+
+  prove every column: Column {
+    every text: Text {
+      is_agreed(text, column, one) == is_agreed(text, column, other)
+    }
+  } by {
+    choices.order_is_ignored(one, other, text, column)
+  }
+
+  prove is_out_of_range(price, one) == is_out_of_range(price, other)
 }
 
 fn settle(price: Assigned, quotes: [Quote], edit problems: List<Problem>) -> Bar {

@@ -38,6 +38,15 @@ pub spec fn is_agreed(text: Str, column: Column, versions: [Quote]) -> Bool {
     }
 }
 
+pub proof fn order_is_ignored(one: [Quote], other: [Quote], text: Str, column: Column) {
+  require is_permutation(one, other)
+  claim is_agreed(text, column, one) == is_agreed(text, column, other)
+
+  prove every quote in one { other.has(quote) }
+  prove every quote in other { one.has(quote) }
+  prove every quote: Quote { decides(quote, column, one) == decides(quote, column, other) }
+}
+
 spec fn is_well_read(cell: Cell, column: Column) -> Bool {
   if cell.reading is :value(amount) {
     is_value(cell.text, column) and amount.is_read_from(cell.text.trim())

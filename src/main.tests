@@ -934,3 +934,15 @@ test "a row with a missing close can still supply or dispute a bar's values" wit
     expect raw_bars() == ["10,11,9,", "10,11,9,150"]
   })
 }
+
+test "of a bar's equal values the first that was read is used, even if its close is missing"
+    with scenarios {
+  p: List<Str> = ["2024-01-02,X,AAA,10.0,,,N/A,100,"]
+  p2 = csv_file(bar_header, ["2024-01-02,X,AAA,10,11,9,10,200", "2024-01-02,X,AAA,,11.0,,,300"])
+  with_input(acme, [], () => {
+    run_with_bars(p, p2, assigned: 1, set_aside: 2, whole: 0, problems: 3)
+    expect raw_bars() == ["10.0,11,9,"]
+    expect output("bar_problems.csv")[1..].map(line => line.split(',').list()[4])
+      == ["100", "200", "300"]
+  })
+}

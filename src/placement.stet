@@ -3,7 +3,7 @@ import ./corrections { Standing }
 import ./doubts { Doubts, is_in_doubt }
 import ./fractions { Fraction }
 import ./prices { Flaw, Quote, Row }
-import ./rivals { is_disputed, is_replaced, stands, ties }
+import ./rivals { contends, is_disputed, is_passed_over, is_replaced, stands, ties }
 import ./symbols { InstrumentId, SymbolTable, Ticker }
 
 pub type Reason =
@@ -27,7 +27,9 @@ pub fn Reason.word(self) -> Text {
   }
 }
 
-pub data Assigned { quote: Quote, instrument: InstrumentId }
+// `set_aside_before` counts the rows that were read before it and set aside.
+pub data Assigned { quote: Quote, instrument: InstrumentId, set_aside_before: Size }
+
 pub data SetAside { row: Row, reason: Reason }
 
 // `assigned` is in order of instrument and then day, and `set_aside` in the order of the input.
@@ -51,7 +53,7 @@ spec fn is_good(quote: Quote, rows: [Row], symbols: SymbolTable) -> Bool {
 
 spec fn is_repeated(quote: Quote, rows: [Row]) -> Bool {
   any at, row in rows {
-    row == :quote(quote) and any earlier in 0..at { ties(rows[earlier], quote) }
+    row == :quote(quote) and any earlier in 0..at { contends(rows[earlier], quote) }
   }
 }
 
@@ -61,6 +63,7 @@ spec fn is_justified(entry: SetAside, rows: [Row], symbols: SymbolTable) -> Bool
 
   if quote.candidates is not none { return entry.reason is :ambiguous }
   if is_in_doubt(quote, rows) { return entry.reason is :in_doubt }
+  if is_passed_over(quote, rows) { return entry.reason is :bad_price }
   close = quote.close.trim()
   match entry.reason {
     :unreadable(_) | :ambiguous | :in_doubt | :not_current(:current) => false
@@ -154,7 +157,8 @@ pub fn place(take rows: List<Row>, symbols: SymbolTable) -> Placement {
     proof rivals.duplicate_has_original(old rows, at)
     match take row {
       :quote(quote) => match fate(quote, standings[at], doubted, symbols) {
-        :assign(instrument) => assigned.push(Assigned { quote, instrument })
+        :assign(instrument) =>
+          assigned.push(Assigned { quote, instrument, set_aside_before: set_aside.size })
         :set_aside(reason) => set_aside.push(SetAside { row: :quote(quote), reason })
       }
       :unreadable(line) => {

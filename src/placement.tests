@@ -45,6 +45,14 @@ test "only the zeros that don't change a price are ignored" {
     == ["conflict", "conflict"]
 }
 
+test "missing closes are only passed over beside a good one" {
+  (blank, good) = ("2024-01-02,X,A,", "2024-01-02,X,A,7")
+  expect fates([blank, blank, good, good]) == ["bad_price", "bad_price", "a", "duplicate"]
+  expect fates([blank, blank]) == ["bad_price", "duplicate"]
+  expect fates([blank, "2024-01-02,X,A,{each("0", "-7", "cancel")}"]) == ["conflict", "conflict"]
+  expect fates(["2024-01-02,X,B,", "2024-01-02,X,B,7"]) == ["bad_price", "unlisted"]
+}
+
 test "the latest correction is assigned, and what it replaces is set aside" {
   expect fates(["2024-01-02,X,A,9,2024-03-01", "2024-01-02,X,A,7", "2024-01-02,X,A,8,2024-02-01"])
     == ["a", "superseded", "superseded"]

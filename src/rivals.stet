@@ -1,5 +1,5 @@
 // Finds the price rows that are for the same ticker and day, and has corrections.stet choose.
-import ./corrections { Standing, Version, is_later }
+import ./corrections { Standing, Version, is_later, rank }
 import ./days { Day }
 import ./fractions { Fraction }
 import ./prices { Quote, Row }
@@ -55,19 +55,30 @@ spec fn disputes(row: Row, quote: Quote) -> Bool {
 pub spec fn is_replaced(quote: Quote, rows: [Row]) -> Bool { rows.any(row => replaces(row, quote)) }
 pub spec fn is_disputed(quote: Quote, rows: [Row]) -> Bool { rows.any(row => disputes(row, quote)) }
 
+spec fn displaces(row: Row, quote: Quote) -> Bool {
+  ties(row, quote) and row is :quote(other) and yields(quote, other)
+}
+
+// Its close is missing, and it's among the latest rows along with a good one.
+pub spec fn is_passed_over(quote: Quote, rows: [Row]) -> Bool {
+  not is_replaced(quote, rows) and rows.any(row => displaces(row, quote))
+}
+
 // No row for its ticker and day was issued later, and those that contend with it agree.
 pub spec fn stands(quote: Quote, rows: [Row]) -> Bool {
   not is_replaced(quote, rows) and not is_disputed(quote, rows)
 }
 
-// The standing that a row ought to have. Only the choice among duplicates depends on the order.
+// The standing that a row ought to have. Only the choice among duplicates depends on the order. A
+// row that's passed over has no rivals, so it's left to be judged by its own close.
 pub spec fn due(rows: [Row], at: Int) -> Standing {
   opaque
 
   some(:quote(quote)) = rows.get(at) else return :current
   if is_replaced(quote, rows) { return :superseded }
+  if is_passed_over(quote, rows) { return :current }
   if is_disputed(quote, rows) { return :conflict }
-  if any earlier in 0..at { ties(rows[earlier], quote) } { :duplicate } else { :current }
+  if any earlier in 0..at { contends(rows[earlier], quote) } { :duplicate } else { :current }
 }
 
 // Returns each row's standing among the rows for the same ticker and day.
@@ -138,19 +149,61 @@ fn settle_ticker(rows: [Row], positions: [Position], edit standings: [Standing])
 }
 
 fn settle_day(rows: [Row], rivals: [Position], edit standings: [Standing]) {
-  proved require are_current_or_due(standings, rows) and has_all_rivals(rivals, rows)
-  proved require every (day, _) in rivals { day == rivals[0].0 }
+  proved require are_current_or_due(standings, rows) and is_one_day(rivals, rows)
   claim only_mends(standings, old standings, rows)
   claim every (_, at) in rivals { standings[at] == due(rows, at) }
 
   if rivals.size == 1 { return }
-  versions = rivals.map(((_, at)) => version_of(rows[at]))
+  kept = without_passed_over(rows, rivals)
+  versions = kept.map(((_, at)) => version_of(rows[at]))
   chosen = corrections.standings(versions)
-  prove every i, rival in rivals { chosen[i] == due(rows, rival.1) } by {
-    choice_is_due(rows, rivals, versions, i)
+  prove every i, rival in kept { chosen[i] == due(rows, rival.1) } by {
+    choice_is_due(rows, rivals, kept, versions, i)
   }
 
-  for rival, standing in chosen { standings[rivals[rival].1] = standing }
+  for rival, standing in chosen { standings[kept[rival].1] = standing }
+}
+
+// If the latest rows include a good close, leaves out those of them whose close is missing.
+fn without_passed_over(rows: [Row], rivals: [Position]) -> List<Position> {
+  proved require is_one_day(rivals, rows)
+  claim are_kept(result, rivals, rows)
+
+  latest = rivals.max_by(((_, at)) => rank(quote_in(rows[at]).issued)) else return []
+  issued = quote_in(rows[latest.1]).issued
+  has_good = rivals.any(((_, at)) => {
+    quote = quote_in(rows[at])
+    quote.issued == issued and fractions.is_positive_decimal(quote.close.trim())
+  })
+
+  prove every (_, at) in rivals {
+    if rows[at] is :quote(quote) { is_replaced(quote, rows) == (quote.issued != issued) }
+  }
+
+  prove every (_, at) in rivals {
+    if rows[at] is :quote(quote) {
+      is_passed_over(quote, rows)
+        == (has_good and quote.issued == issued and is_missing(quote.close.trim()))
+    }
+  }
+
+  rivals.filter(((_, at)) => {
+    quote = quote_in(rows[at])
+    not (has_good and quote.issued == issued and lacks_close(quote))
+  })
+}
+
+fn lacks_close(quote: Quote) -> Bool {
+  claim result == is_missing(quote.close.trim())
+
+  close = quote.close.trim()
+  not close.bytes.any(byte => byte is '1'..='9')
+    and not close.equals_no_case_ascii(corrections.cancel)
+}
+
+fn quote_in(row: Row) -> read Quote {
+  :quote(quote) = row else panic("only quotes have rivals")
+  quote
 }
 
 // What a quote says, in a form in which 10.5 and 10.50 are the same.
@@ -159,7 +212,7 @@ type Content = price(Fraction) | other(Text)
 fn version_of(row: Row) -> Version<Content> {
   claim is_version_of(result, row)
 
-  :quote(quote) = row else panic("only quotes have rivals")
+  quote = quote_in(row)
   close = quote.close.trim()
   content: Content = match fractions.parse_decimal(close) {
     some(price) => :price(price)
@@ -219,6 +272,25 @@ spec fn has_all_rivals(positions: [Position], rows: [Row]) -> Bool {
     }
 }
 
+spec fn is_one_day(rivals: [Position], rows: [Row]) -> Bool {
+  has_all_rivals(rivals, rows) and every (day, _) in rivals { day == rivals[0].0 }
+}
+
+spec fn takes_part(position: Position, rows: [Row]) -> Bool {
+  rows.get(position.1) is some(:quote(quote)) and not is_passed_over(quote, rows)
+}
+
+// Says that they're the rivals that aren't passed over, in order.
+spec fn are_kept(kept: [Position], rivals: [Position], rows: [Row]) -> Bool {
+  (every j in 0..kept.size {
+    every i in 0..j { kept[i] < kept[j] }
+  })
+    and (every one in kept { rivals.has(one) and takes_part(one, rows) })
+    and every one in rivals {
+      if takes_part(one, rows) { kept.has(one) }
+    }
+}
+
 proof fn one_day(rows: [Row], positions: [Position], from: Int, to: Int) {
   require has_all_rivals(positions, rows), runs.is_run(positions, day_of, from, to)
   claim has_all_rivals(positions[from..to], rows)
@@ -249,26 +321,82 @@ spec fn is_version_of(version: Version<Content>, row: Row) -> Bool {
     and says(quote.close.trim(), version.content)
 }
 
-proof fn choice_is_due(rows: [Row], rivals: [Position], versions: [Version<Content>], i: Int) {
-  require has_all_rivals(rivals, rows), every (day, _) in rivals { day == rivals[0].0 }
-  require 0 <= i < rivals.size, versions.size == rivals.size
-  require every j, rival in rivals { is_version_of(versions[j], rows[rival.1]) }
-  claim corrections.due(versions, i) == due(rows, rivals[i].1)
+proof fn missing_is_no_number(close: [u8]) {
+  claim not (is_missing(close) and fractions.is_number(close))
+}
 
-  :quote(quote) = rows[rivals[i].1] else return
-  prove every j, rival in rivals {
+proof fn is_kept_or_displaced(
+  rows: [Row],
+  rivals: [Position],
+  kept: [Position],
+  known: Size,
+  at: Size,
+) {
+  require is_one_day(rivals, rows), are_kept(kept, rivals, rows)
+  require any one in rivals { one.1 == known }
+  require at < rows.size, known < rows.size
+  claim if rows[at] is :quote(other) and rows[known] is :quote(quote) and are_rivals(other, quote) {
+    if is_passed_over(other, rows) {
+      any one in kept { displaces(rows[one.1], other) }
+    } else {
+      any one in kept { one.1 == at }
+    }
+  }
+
+  :quote(other) = rows[at] else return
+  good = rows.find_where(row => displaces(row, other)) else return
+  :quote(better) = rows[good] else return
+  missing_is_no_number(better.close.trim())
+  prove not is_passed_over(better, rows)
+}
+
+proof fn choice_is_due(
+  rows: [Row],
+  rivals: [Position],
+  kept: [Position],
+  versions: [Version<Content>],
+  i: Int,
+) {
+  require is_one_day(rivals, rows), are_kept(kept, rivals, rows)
+  require 0 <= i < kept.size, versions.size == kept.size
+  require every j, rival in kept { is_version_of(versions[j], rows[rival.1]) }
+  claim corrections.due(versions, i) == due(rows, kept[i].1)
+
+  :quote(quote) = rows[kept[i].1] else return
+  prove every j, rival in kept {
     replaces(rows[rival.1], quote) == is_later(versions[j].issued, quote.issued)
   }
 
-  prove every j, rival in rivals {
+  prove every j, rival in kept {
     ties(rows[rival.1], quote) == (versions[j].issued == quote.issued)
   }
 
-  // Every rival is among the versions, so searching those finds what searching the rows would.
+  // Every rival is among the versions, or else a good close that was issued with it is. So
+  // searching those finds what searching the rows would.
+  prove every at, row in rows {
+    if row is :quote(other) and are_rivals(other, quote) {
+      if is_passed_over(other, rows) {
+        any one in kept { displaces(rows[one.1], other) }
+      } else {
+        any one in kept { one.1 == at }
+      }
+    }
+  } by {
+    if row is :quote(other) and are_rivals(other, quote) {
+      is_kept_or_displaced(rows, rivals, kept, kept[i].1, at)
+    }
+  }
+
   prove rows.any(row => replaces(row, quote))
     == any other in versions { is_later(other.issued, quote.issued) }
 
-  prove (any earlier in 0..rivals[i].1 { ties(rows[earlier], quote) })
+  if is_replaced(quote, rows) { return }
+  prove is_disputed(quote, rows) == any other in versions {
+    other.issued == quote.issued and other.content != versions[i].content
+  }
+
+  if is_disputed(quote, rows) { return }
+  prove (any earlier in 0..kept[i].1 { contends(rows[earlier], quote) })
     == any earlier in 0..i { versions[earlier].issued == quote.issued }
 }
 
@@ -289,7 +417,7 @@ pub proof fn duplicate_has_original(rows: [Row], at: Int) {
 
   if due(rows, at) is not :duplicate { return }
   :quote(quote) = rows[at] else return
-  earlier = rows[..at].find_where(row => ties(row, quote)) else return
+  earlier = rows[..at].find_where(row => contends(row, quote)) else return
   :quote(original) = rows[earlier] else return
   prove every row in rows { not disputes(row, original) } by {
     if row is :quote(other) {

@@ -67,19 +67,18 @@ pub fn Versions.of(set_aside: [SetAside]) -> Versions {
   Versions { set_aside, positions }
 }
 
-// Versions that were issued together come in the order read, since the first of the latest ones is
-// the one that's assigned.
+// They come in the order read. The assigned one may follow a row whose close is missing.
 pub fn Versions.for_price(self, price: Assigned) -> List<Quote> {
-  claim result == all_of(price, @set_aside)
+  claim is_permutation(result, all_of(price, @set_aside))
 
   var found: List<Quote> = [price.quote]
   by_day = @positions.get(price.quote.ticker.value) else return found
   positions = by_day.get(price.quote.day) else return found
   for done, at in positions {
-    invariant found == all_of(price, @set_aside)[..done + 1]
+    invariant is_permutation(found, all_of(price, @set_aside)[..done + 1])
 
     :quote(quote) = @set_aside[at].row else panic("only quotes are indexed")
-    found.push(quote)
+    found.insert(if at < price.set_aside_before { done } else { done + 1 }, quote)
   }
 
   found

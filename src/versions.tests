@@ -17,5 +17,5 @@ test "a price's versions are the readable rows for its own market, symbol and da
   placed = placement.place(rows, known.symbols)
   index = Versions.of(placed.set_aside)
   lines = placed.assigned.map(price => index.for_price(price).map(quote => quote.source.line))
-  expect lines == [[3, 2, 8, 9], [6]]
+  expect lines == [[2, 3, 8, 9], [6]]
 }
