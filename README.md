@@ -169,6 +169,18 @@ clears it. Duplicates fill in each other's blanks, and of equal values the first
 
 The summary gains `whole bars`, the history rows that have all four values, and `bar problems`.
 
+## Limits
+- With `--loose-symbols`, a spelling that no notice uses goes to the day's only alike symbol, even if
+  the vendor meant another company.
+- A reused id with an issue date is a correction, and replaces the earlier notice. A correction with an
+  unknown id is a new notice, so a split whose id is mistyped can be applied twice.
+- A price correction needs its own day's symbol. Under the company's present symbol, it corrects
+  whoever had that symbol then. Any readable issue date is trusted, even one in 2204.
+- Only lowercase `cancel` withdraws a bar. `CANCEL` is a bad close, so a later correction can bring the
+  old bar back.
+- A cut-off last cell, or stray quotes around a malformed notice, can go unnoticed.
+- Thousands of splits of one instrument are slow.
+
 ## What's proved and what's tested
 The proofs begin once each row has been read and its cells picked out by their column names, and end
 before the results are laid out as CSV. They cover every input that the program accepts.
@@ -262,7 +274,8 @@ are then the lowest is only tested.
 
 One test compares every cell of all six results with those of made-up exchanges that know their true
 history. They spread their rows over several files, correct them late, garble some corrections, lose
-some or all of a market's prices, and spell their closes and ratios in different ways. Another runs
-them with `--bars` as well, on files that lack some columns and have blank, bad, disputed and
-out-of-range cells, and compares all seven results. A third runs them with `--loose-symbols`, on prices
-in vendors' spellings, with two companies whose symbols are alike.
+some or all of a market's prices, leave some closes missing, and spell their closes and ratios in
+different ways. Another runs them with `--bars` as well, on files that lack some columns and have blank,
+bad, disputed and out-of-range cells, and compares all seven results. A third runs them with
+`--loose-symbols`, on prices in vendors' spellings, with two companies whose symbols are alike, and with
+reserved and ambiguous spellings.
