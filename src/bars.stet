@@ -115,8 +115,6 @@ proof fn is_right_in_any_order(bar: Bar, price: Assigned, one: [Quote], other: [
   } by {
     choices.order_is_ignored(one, other, text, column)
   }
-
-  prove is_out_of_range(price, one) == is_out_of_range(price, other)
 }
 
 fn settle(price: Assigned, quotes: [Quote], edit problems: List<Problem>) -> Bar {

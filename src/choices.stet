@@ -42,8 +42,6 @@ pub proof fn order_is_ignored(one: [Quote], other: [Quote], text: Str, column: C
   require is_permutation(one, other)
   claim is_agreed(text, column, one) == is_agreed(text, column, other)
 
-  prove every quote in one { other.has(quote) }
-  prove every quote in other { one.has(quote) }
   prove every quote: Quote { decides(quote, column, one) == decides(quote, column, other) }
 }
 

@@ -133,12 +133,6 @@ pub proof fn matching_is_harmless(quote: Quote, symbols: SymbolTable) {
       or is_resolved(quote, symbols) {
     is_harmless(quote, symbols)
   }
-
-  first = symbols.spans(quote.written.value).first() else return
-  prove if is_only_match(quote.ticker.value, quote.written.value, quote.day, symbols)
-      and not is_reserved(quote.written.value, quote.day, symbols) {
-    symbols.holder(quote.ticker.value, quote.day) == first.instrument
-  }
 }
 
 // A quote that could be for a listed ticker counts for it, or has it as a candidate.
@@ -196,10 +190,6 @@ fn key_of(ticker: Ticker) -> Key {
   })
 
   (ticker.market, folded)
-}
-
-proof fn keys_agree(one: Ticker, other: Ticker) {
-  claim (key_of(one) == key_of(other)) == are_alike(one, other)
 }
 
 // The tickers of a lookup table, with those that are alike kept together.
@@ -267,8 +257,6 @@ fn Spellings.listed_alike(self, written: Ticker, day: Day) -> List<Frozen<Ticker
 
   prove every ticker: Ticker {
     (key_of(ticker) == key_of(written)) == are_alike(ticker, written)
-  } by {
-    keys_agree(ticker, written)
   }
 
   alike = @by_key.get(key_of(written)) else return []
