@@ -267,9 +267,10 @@ fn Spellings.has_absent_owner(self, written: Ticker, day: Day, listed: [Frozen<T
   proved require are_listed_alike(listed, written, day, @symbols)
   claim result == is_reserved(written, day, @symbols)
 
-  @symbols.spans(written).any(span => {
-    listed.all(ticker => @symbols.holder(ticker.value, day) != span.instrument)
-  })
+  owners = @symbols.spans(written)
+  if owners.is_empty() { return false }
+  holders = listed.map(ticker => @symbols.holder(ticker.value, day))
+  owners.any(span => not holders.has(span.instrument))
 }
 
 fn Spellings.is_listed(self, ticker: Frozen<Ticker>, day: Day) -> Bool {
