@@ -39,6 +39,8 @@ None.
 - An ambiguous row supplies no bar values, and one with no issue date affects no other row. One with
   an issue date casts doubt whatever its close is, but not on rows in a reserved spelling that's
   unlisted that day.
+- A company's former or future spelling is ambiguous, and not reserved, on a day when that company and
+  another both have alike symbols. A correction in it then puts both prices in doubt.
 - set_aside.csv shows a row's own spelling without the spaces around it.
 - A notice is refused if it fills in a symbol, an instrument or a ratio that its kind doesn't use,
   if it cancels an id that doesn't exist, or if its latest versions differ.

@@ -25,8 +25,8 @@ In that example ACME and BOLT swap symbols, ACME splits, and CORK reuses a symbo
 `--notices` and `--prices` can be repeated. `--out` has to be a new or empty folder. The exit code is
 0 if the results were written, even with rows set aside, 1 for a wrong header or for notices that
 are wrong or contradict each other, 2 for a bad option or a file that can't be read, and 3 if the
-results can't be saved. All rows are held in memory: 5 million took about 6 s and 1.0 GB, with or
-without `--loose-symbols`. With `--bars` they took 17 s and 1.9 GB.
+results can't be saved. All rows are held in memory: 5 million took about 7 s and 1.1 GB, with or
+without `--loose-symbols`. With `--bars` they took 22 s and 2.0 GB.
 
 With `--loose-symbols`, a price for `BRK-B` or `brk b` counts for `BRK.B`. See [Spellings](#spellings).
 

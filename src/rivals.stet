@@ -30,6 +30,7 @@ pub spec fn ties(row: Row, quote: Quote) -> Bool {
   row is :quote(other) and are_rivals(other, quote) and other.issued == quote.issued
 }
 
+// A blank, N/A or 0 gives no price, and doesn't withdraw one.
 pub spec fn is_missing(close: [u8]) -> Bool {
   opaque
 

@@ -113,6 +113,7 @@ spec fn could_be_for(quote: Quote, ticker: Ticker, symbols: SymbolTable) -> Bool
     and not is_reserved(written, quote.day, symbols)
 }
 
+// Says that the row was issued after the price, and could have been meant for it.
 pub spec fn may_correct(row: Row, price: Quote, symbols: SymbolTable) -> Bool {
   row is :quote(quote)
     and quote.day == price.day
