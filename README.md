@@ -205,14 +205,14 @@ before the results are laid out as CSV. They cover every input that the program 
   own. That includes a `bad_issued` row, and nothing else about a row changes.
 - Exactly the readable rows that are ambiguous get that reason. An ambiguous row that has an issue date,
   or is `bad_issued`, puts each listed symbol that it's alike to in doubt for that day.
-- No price is assigned if a readable row for that day was issued later, is alike to its symbol, and
-  has a spelling that's neither listed nor reserved.
+- With the option, no price is assigned if a readable row for its market and day was issued later, is
+  alike to its symbol, and has a spelling that's neither listed that day nor reserved.
 - Without the option, every readable row counts for its own symbol, and none is ambiguous.
 - If an instrument had a price's exact symbol on that market and day, the price goes to no other. If
   none had, it can only go to the one instrument that had an alike symbol then, and to none if
   several did.
-- A readable row in a spelling that the notices give to some company never counts for a company that
-  never had that spelling on that market. So it can't supply, replace, cancel or dispute its price.
+- If the notices give a readable row's spelling to any company on its market, the row never counts for
+  a company that never had it there. So it can't supply, replace, cancel or dispute that one's price.
 
 Below, a row's symbol is the one that it counts for. A row that's `bad_csv`, `bad_date` or `no_symbol`
 counts for none, so **a correction that's damaged in one of those ways leaves the old values standing.**
@@ -224,8 +224,8 @@ counts for none, so **a correction that's damaged in one of those ways leaves th
   and day was issued later, or was issued with it and has a different close that isn't missing. Every
   such price of a listed symbol is assigned, or a duplicate of it is.
 - The reason for setting a readable row aside is true. A missing close that's among the latest rows
-  along with a good one is `bad_price`, unless it's `ambiguous` or `in_doubt`. Any other bad close, such
-  as `1,000`, is in `conflict` with a good one.
+  along with a good one is `bad_price`, unless it's `ambiguous` or `in_doubt`. Any other bad close among
+  them, such as `1,000`, is in `conflict` with the good one.
 - An instrument has at most one price on a day. The histories, gaps and jumps get the prices in
   order of instrument and day, and a history never mixes instruments.
 - A price's factor is exactly the product of old shares over new for its instrument's later splits.
