@@ -39,6 +39,29 @@ fn output(name: Str, folder: Str = "out") -> List<Text> {
   text.lines().map(line => copy line)
 }
 
+// The result of a run that saves its results, with the counts in its summary.
+fn saved(
+  instruments: Int,
+  assigned: Int,
+  set_aside: Int,
+  gaps: Int = 0,
+  jumps: Int = 0,
+) -> CommandResult {
+  stdout = "instruments: {instruments}\nrows assigned: {assigned}\nrows set aside: {set_aside}\n"
+    + "gaps: {gaps}\njumps: {jumps}\n"
+  CommandResult { stdout }
+}
+
+// The result of a run with --bars, given that of the same run without it.
+fn with_bar_counts(plain: CommandResult, whole: Int, problems: Int) -> CommandResult {
+  CommandResult { stdout: "{plain.stdout}whole bars: {whole}\nbar problems: {problems}\n" }
+}
+
+// The result of a run whose input has one mistake.
+fn refused(message: Str) -> CommandResult {
+  CommandResult { exit_code: 1, stderr: "rekey: {message}\nrekey: nothing was written\n" }
+}
+
 test "writes the lookup table and the instruments" with scenarios {
   with_input(swap_and_reuse, some_prices, () => {
     expect run_command(command).exit_code == 0
@@ -61,8 +84,7 @@ test "writes the lookup table and the instruments" with scenarios {
 
 test "histories follow a swap, and the other rows are set aside" with scenarios {
   with_input(swap_and_reuse, some_prices, () => {
-    stdout = "instruments: 3\nrows assigned: 5\nrows set aside: 2\ngaps: 2\njumps: 0\n"
-    expect run_command(command) == CommandResult { stdout }
+    expect run_command(command) == saved(instruments: 3, assigned: 5, set_aside: 2, gaps: 2)
     expect output("history.csv") == [
       "instrument,date,market,symbol,close,factor_num,factor_den,adjusted_close,file,line",
       "a,2024-01-02,X,A,010.25,1,1,10.250000,p,4",
@@ -172,37 +194,47 @@ test "a merger ends one history, and names its successor" with scenarios {
   })
 }
 
+// Writes the exchange's files, and gives the scene the options that name them.
+fn with_exchange(truth: Exchange, scene: fn(Str)) {
+  scenarios.run(main, autostart: false, () => {
+    for file in truth.files { write_file(file.name, file.contents) }
+    scene(truth.files.map(file => "{file.option} {file.name}").join(" "))
+  })
+}
+
+// Compares each result that depends on the prices with the exchange's own.
+fn expect_true_prices(truth: Exchange, places: Size, with_bars: Bool) {
+  expect output("history.csv")[1..] == truth.history(places, with_bars)
+  expect output("set_aside.csv")[1..] == truth.set_aside(with_bars)
+  expect output("gaps.csv")[1..].sorted() == truth.gaps().sorted()
+  expect output("jumps.csv")[1..] == truth.jumps()
+  if with_bars {
+    expect output("bar_problems.csv")[1..] == truth.bar_problems()
+  } else {
+    expect read_file("out/bar_problems.csv") is none
+  }
+}
+
 test "recovers the true history of a made-up exchange" (seed: u32) with scenarios {
   truth = Exchange.new(seed)
   places = Size(seed % 7)
-  scenarios.run(main, autostart: false, () => {
-    for file in truth.files { write_file(file.name, file.contents) }
-    inputs = truth.files.map(file => "{file.option} {file.name}").join(" ")
+  with_exchange(truth, inputs => {
     result = run_command("{inputs} --places {places} --out out")
     expect result.stderr == "" and result.exit_code == 0
     expect output("symbols.csv")[1..] == truth.symbols()
     expect output("instruments.csv")[1..] == truth.instruments()
-    expect output("history.csv")[1..] == truth.history(places, with_bars: false)
-    expect output("set_aside.csv")[1..] == truth.set_aside(with_bars: false)
-    expect output("gaps.csv")[1..].sorted() == truth.gaps().sorted()
-    expect output("jumps.csv")[1..] == truth.jumps()
-    expect read_file("out/bar_problems.csv") is none
+    expect_true_prices(truth, places, with_bars: false)
   })
 }
 
 test "--bars adds a made-up exchange's bars, and changes nothing else" (seed: u32) with scenarios {
   truth = Exchange.new(seed)
   places = Size(seed % 7)
-  scenarios.run(main, autostart: false, () => {
-    for file in truth.files { write_file(file.name, file.contents) }
-    inputs = truth.files.map(file => "{file.option} {file.name}").join(" ")
-    without = run_command("{inputs} --places {places} --out plain")
-    problems = truth.bar_problems()
-    stdout = "{without.stdout}whole bars: {truth.whole_bars()}\nbar problems: {problems.size}\n"
-    expect run_command("{inputs} --places {places} --out out --bars") == CommandResult { stdout }
-    expect output("history.csv")[1..] == truth.history(places, with_bars: true)
-    expect output("set_aside.csv")[1..] == truth.set_aside(with_bars: true)
-    expect output("bar_problems.csv")[1..] == problems
+  with_exchange(truth, inputs => {
+    plain = run_command("{inputs} --places {places} --out plain")
+    expect run_command("{inputs} --places {places} --out out --bars")
+      == with_bar_counts(plain, truth.whole_bars(), truth.bar_problems().size)
+    expect_true_prices(truth, places, with_bars: true)
 
     for name in ["symbols.csv", "instruments.csv", "gaps.csv", "jumps.csv"] {
       expect output(name) == output(name, "plain")
@@ -220,19 +252,11 @@ test "--loose-symbols recovers a made-up exchange from its vendors' spellings" (
     with scenarios {
   truth = Exchange.new(seed, is_loose: true)
   with_bars = seed % 2 == 0
-  scenarios.run(main, autostart: false, () => {
-    for file in truth.files { write_file(file.name, file.contents) }
-    inputs = truth.files.map(file => "{file.option} {file.name}").join(" ")
+  with_exchange(truth, inputs => {
     result =
       run_command("{inputs} --out out --loose-symbols{if with_bars { " --bars" } else { "" }}")
     expect result.stderr == "" and result.exit_code == 0
-    expect output("history.csv")[1..] == truth.history(6, with_bars)
-    expect output("set_aside.csv")[1..] == truth.set_aside(with_bars)
-    expect output("gaps.csv")[1..].sorted() == truth.gaps().sorted()
-    expect output("jumps.csv")[1..] == truth.jumps()
-    if with_bars {
-      expect output("bar_problems.csv")[1..] == truth.bar_problems()
-    }
+    expect_true_prices(truth, 6, with_bars)
 
     expect run_command("{inputs} --out plain").exit_code == 0
     for name in ["symbols.csv", "instruments.csv"] { expect output(name) == output(name, "plain") }
@@ -241,9 +265,8 @@ test "--loose-symbols recovers a made-up exchange from its vendors' spellings" (
 
 test "contradictory notices exit with 1, and write nothing" with scenarios {
   with_input(["a,2024-01-01,X,list,,A", "b,2024-01-02,X,list,,A"], some_prices, () => {
-    stderr = "rekey: n:3: notice b: X:A belongs to instrument a on 2024-01-02\n"
-      + "rekey: nothing was written\n"
-    expect run_command(command) == CommandResult { exit_code: 1, stderr }
+    expect run_command(command)
+      == refused("n:3: notice b: X:A belongs to instrument a on 2024-01-02")
     expect read_file("out/symbols.csv") is none
   })
 }
@@ -298,9 +321,8 @@ test "one market can't correct another market's notice" with scenarios {
     "7,2024-01-05,Y,holiday,,,,,2024-01-03",
   ]
   with_input(delisting_on_x + on_y, prices_past_delisting, () => {
-    stderr = "rekey: n:5: notice 7 names more than one market: Y here, and X at n:3\n"
-      + "rekey: nothing was written\n"
-    expect run_command(command) == CommandResult { exit_code: 1, stderr }
+    expect run_command(command)
+      == refused("n:5: notice 7 names more than one market: Y here, and X at n:3")
     expect read_file("out/history.csv") is none
   })
 }
@@ -308,9 +330,8 @@ test "one market can't correct another market's notice" with scenarios {
 test "one market can't cancel another market's notice" with scenarios {
   with_input(delisting_on_x, prices_past_delisting, () => {
     write_file("n2", csv_file(notice_header, ["7,,Y,cancel,,,,,2024-01-05"]))
-    stderr = "rekey: n2:2: notice 7 names more than one market: Y here, and X at n:3\n"
-      + "rekey: nothing was written\n"
-    expect run_command("{command} --notices n2") == CommandResult { exit_code: 1, stderr }
+    expect run_command("{command} --notices n2")
+      == refused("n2:2: notice 7 names more than one market: Y here, and X at n:3")
     expect read_file("out/history.csv") is none
   })
 }
@@ -322,8 +343,7 @@ test "a notice's empty market agrees with any" with scenarios {
     "8,2024-01-05,X,delist,AAA,,,,2024-01-06",
   ]
   with_input(delisting_on_x + later, prices_past_delisting + ["2024-01-05,X,AAA,11"], () => {
-    stdout = "instruments: 1\nrows assigned: 2\nrows set aside: 1\ngaps: 0\njumps: 0\n"
-    expect run_command(command) == CommandResult { stdout }
+    expect run_command(command) == saved(instruments: 1, assigned: 2, set_aside: 1)
     expect output("set_aside.csv")[1..] == ["p,4,unlisted,2024-01-05,X,AAA,11,"]
   })
 }
@@ -336,8 +356,7 @@ test "a correction with an unreadable issue date keeps the old price out" with s
     "2024-01-04,X,AAA,10",
   ]
   with_input(["ACME,2024-01-02,X,list,,AAA"], price_rows, () => {
-    stdout = "instruments: 1\nrows assigned: 2\nrows set aside: 2\ngaps: 1\njumps: 0\n"
-    expect run_command(command) == CommandResult { stdout }
+    expect run_command(command) == saved(instruments: 1, assigned: 2, set_aside: 2, gaps: 1)
     expect output("set_aside.csv")[1..] == [
       "p,3,in_doubt,2024-01-03,X,AAA,12,",
       "p,4,bad_issued,,,,,\"2024-01-03,X,AAA,10.20,2024-02-01T10:00\"",
@@ -359,8 +378,8 @@ test "doubt reaches other files, and a row that's bad CSV casts none" with scena
       "2024-01-03,X,CCC,5",
     ]))
 
-    stdout = "instruments: 2\nrows assigned: 3\nrows set aside: 4\ngaps: 1\njumps: 0\n"
-    expect run_command("{command} --prices p2") == CommandResult { stdout }
+    expect run_command("{command} --prices p2")
+      == saved(instruments: 2, assigned: 3, set_aside: 4, gaps: 1)
     expect output("set_aside.csv")[1..] == [
       "p,2,bad_issued,,,,,\"{doubtful}\"",
       "p,3,bad_csv,,,,,\"{too_wide}\"",
@@ -383,8 +402,7 @@ const week_on_x: List<Str> = [
 
 test "a market whose prices were left out has a gap" with scenarios {
   with_input(two_markets + ["h,2024-01-04,Y,holiday"], week_on_x, () => {
-    stdout = "instruments: 2\nrows assigned: 5\nrows set aside: 0\ngaps: 1\njumps: 0\n"
-    expect run_command(command) == CommandResult { stdout }
+    expect run_command(command) == saved(instruments: 2, assigned: 5, set_aside: 0, gaps: 1)
     expect output("gaps.csv")[1..] == ["Y,,,2024-01-02,2024-01-08,4"]
   })
 }
@@ -394,8 +412,7 @@ test "a market whose prices start late and stop early has two gaps" with scenari
     two_markets + ["9,2024-01-08,Y,delist,BBB"],
     week_on_x + ["2024-01-03,Y,BBB,20"],
     () => {
-      stdout = "instruments: 2\nrows assigned: 6\nrows set aside: 0\ngaps: 2\njumps: 0\n"
-      expect run_command(command) == CommandResult { stdout }
+      expect run_command(command) == saved(instruments: 2, assigned: 6, set_aside: 0, gaps: 2)
       expect output("gaps.csv")[1..]
         == ["Y,,,2024-01-02,2024-01-02,1", "Y,,,2024-01-04,2024-01-05,2"]
     },
@@ -404,8 +421,7 @@ test "a market whose prices start late and stop early has two gaps" with scenari
 
 test "a run with no assigned price has no gaps" with scenarios {
   with_input(two_markets, ["2024-01-02,X,AAA,n/a", "2024-01-08,Y,ZZZ,10"], () => {
-    stdout = "instruments: 2\nrows assigned: 0\nrows set aside: 2\ngaps: 0\njumps: 0\n"
-    expect run_command(command) == CommandResult { stdout }
+    expect run_command(command) == saved(instruments: 2, assigned: 0, set_aside: 2)
   })
 }
 
@@ -415,11 +431,10 @@ test "a bar's column may only be repeated without --bars" with scenarios {
   with_input(acme, [], () => {
     (name, again) = each(("open", "OPEN"), ("high", "high"), ("low", " low"), ("volume", "Volume"))
     write_file("p", "date,market,symbol,close,{name},{again}\n2024-01-02,X,AAA,10,100,junk\n")
-    stderr = "rekey: p:1: the header has two columns named {name}\nrekey: nothing was written\n"
-    expect run_command("{command} --bars") == CommandResult { exit_code: 1, stderr }
+    expect run_command("{command} --bars")
+      == refused("p:1: the header has two columns named {name}")
 
-    stdout = "instruments: 1\nrows assigned: 1\nrows set aside: 0\ngaps: 0\njumps: 0\n"
-    expect run_command(command) == CommandResult { stdout }
+    expect run_command(command) == saved(instruments: 1, assigned: 1, set_aside: 0)
   })
 }
 
@@ -442,9 +457,8 @@ test "a row that's set aside keeps its own bar, unless it couldn't be read" with
 fn run_with_bars(p: [Str], p2: Str, assigned: Int, set_aside: Int, whole: Int, problems: Int) {
   write_file("p", "{bar_header}\n{p.join("\n")}\n")
   write_file("p2", p2)
-  stdout = "instruments: 1\nrows assigned: {assigned}\nrows set aside: {set_aside}\n"
-    + "gaps: 0\njumps: 0\nwhole bars: {whole}\nbar problems: {problems}\n"
-  expect run_command("{command} --prices p2 --bars") == CommandResult { stdout }
+  expect run_command("{command} --prices p2 --bars")
+    == with_bar_counts(saved(1, assigned, set_aside), whole, problems)
 }
 
 // The open, high, low and volume of each history row, as written.
@@ -470,9 +484,8 @@ test "bars follow a swap, and a split divides prices and multiplies volumes" wit
       "2024-01-04,X,AAA,5.5,6,5,6,2.5",
     ]))
 
-    stdout = "instruments: 2\nrows assigned: 6\nrows set aside: 0\ngaps: 0\njumps: 0\n"
-      + "whole bars: 5\nbar problems: 0\n"
-    expect run_command("{command} --bars") == CommandResult { stdout }
+    expect run_command("{command} --bars")
+      == with_bar_counts(saved(instruments: 2, assigned: 6, set_aside: 0), whole: 5, problems: 0)
     expect output("history.csv")[..3] == [
       "instrument,date,market,symbol,close,factor_num,factor_den,adjusted_close,file,line,"
         + "open,high,low,volume,adjusted_open,adjusted_high,adjusted_low,adjusted_volume",
@@ -591,9 +604,7 @@ const vendor_prices: List<Str> = [
 
 // Runs with --loose-symbols, and expects the summary's counts.
 fn run_loosely(instruments: Int, assigned: Int, set_aside: Int, gaps: Int = 0) {
-  stdout = "instruments: {instruments}\nrows assigned: {assigned}\nrows set aside: {set_aside}\n"
-    + "gaps: {gaps}\njumps: 0\n"
-  expect run_command("{command} --loose-symbols") == CommandResult { stdout }
+  expect run_command("{command} --loose-symbols") == saved(instruments, assigned, set_aside, gaps)
 }
 
 test "a vendor's spelling is only matched with --loose-symbols" with scenarios {
@@ -602,8 +613,7 @@ test "a vendor's spelling is only matched with --loose-symbols" with scenarios {
     expect output("history.csv")[1] == "BERK,2024-01-02,X,BRK.B,10,1,1,10.000000,p,2"
     expect output("set_aside.csv")[1..] == ["p,6,unlisted,2024-01-08,X,BRKB,14,"]
 
-    stdout = "instruments: 1\nrows assigned: 1\nrows set aside: 4\ngaps: 0\njumps: 0\n"
-    expect run_command("{command}2") == CommandResult { stdout }
+    expect run_command("{command}2") == saved(instruments: 1, assigned: 1, set_aside: 4)
     expect run_command("--help").stdout.contains("--loose-symbols")
   })
 }
@@ -657,9 +667,8 @@ test "a row with another spelling can supply or dispute a bar's values" with sce
       "2024-01-02,X,brk-b,10,100,11", "2024-01-03,X,brk-b,10,200,12",
     ]))
 
-    stdout = "instruments: 1\nrows assigned: 2\nrows set aside: 2\ngaps: 0\njumps: 0\n"
-      + "whole bars: 1\nbar problems: 2\n"
-    expect run_command("{command} --prices p2 --loose-symbols --bars") == CommandResult { stdout }
+    expect run_command("{command} --prices p2 --loose-symbols --bars")
+      == with_bar_counts(saved(instruments: 1, assigned: 2, set_aside: 2), whole: 1, problems: 2)
     expect raw_bars() == ["10,11,9,100", "10,,9,200"]
   })
 }
@@ -712,9 +721,8 @@ test "markets, other letters and other marks are still compared exactly" with sc
 
 test "a notice's symbol is still compared exactly" with scenarios {
   with_input(berk + ["d,2024-01-04,X,delist,brk-b"], vendor_prices, () => {
-    stderr = "rekey: n:3: notice d: no instrument has X:brk-b on 2024-01-03\n"
-      + "rekey: nothing was written\n"
-    expect run_command("{command} --loose-symbols") == CommandResult { exit_code: 1, stderr }
+    expect run_command("{command} --loose-symbols")
+      == refused("n:3: notice d: no instrument has X:brk-b on 2024-01-03")
   })
 }
 
@@ -811,9 +819,8 @@ test "correcting one notice doesn't erase another that has its id" with scenario
     each("7,2025-03-03,X,split,,BBB,,3:1,2025-03-10", "7,,,cancel,,,,,2025-03-10"),
   ]
   with_input(delisting_on_x + reused_id, prices_past_delisting, () => {
-    stderr = "rekey: n:3: notice 7 has differing versions with no issue date: here, and at n:5\n"
-      + "rekey: nothing was written\n"
-    expect run_command(command) == CommandResult { exit_code: 1, stderr }
+    expect run_command(command)
+      == refused("n:3: notice 7 has differing versions with no issue date: here, and at n:5")
     expect read_file("out/history.csv") is none
   })
 }
@@ -832,8 +839,7 @@ test "a later correction settles tied corrections of a notice that was sent twic
     "2024-01-09,X,AAA,10",
   ]
   with_input(delisting_on_x + versions, price_rows, () => {
-    stdout = "instruments: 1\nrows assigned: 2\nrows set aside: 2\ngaps: 0\njumps: 0\n"
-    expect run_command(command) == CommandResult { stdout }
+    expect run_command(command) == saved(instruments: 1, assigned: 2, set_aside: 2)
     expect output("set_aside.csv")[1..]
       == ["p,3,bad_date,,,,,\"{price_rows[1]}\"", "p,5,unlisted,2024-01-09,X,AAA,10,"]
   })
@@ -846,9 +852,8 @@ test "joined price files whose columns differ in order are refused" with scenari
       "date,market,symbol,close,open\n2024-01-02,X,AAA,10,9\n"
         + "date,market,symbol,open,close\n2024-01-03,X,AAA,10.2,11\n",
     )
-    stderr = "rekey: p:3: this is a second header, and it differs from the first\n"
-      + "rekey: nothing was written\n"
-    expect run_command(each(command, "{command} --bars")) == CommandResult { exit_code: 1, stderr }
+    expect run_command(each(command, "{command} --bars"))
+      == refused("p:3: this is a second header, and it differs from the first")
     expect read_file("out/history.csv") is none
   })
 }
@@ -917,8 +922,8 @@ test "one vendor's missing close doesn't knock out another's good one" with scen
   with_input(acme, price_rows, () => {
     good = [2, 3, 4, 5, 8, 9, 10].map(day => "2024-01-{day.zero_pad(2)},X,AAA,10")
     write_file("p2", csv_file(price_header, good.map(row => row[..])))
-    stdout = "instruments: 1\nrows assigned: 4\nrows set aside: 9\ngaps: 1\njumps: 0\n"
-    expect run_command("{command} --prices p2") == CommandResult { stdout }
+    expect run_command("{command} --prices p2")
+      == saved(instruments: 1, assigned: 4, set_aside: 9, gaps: 1)
     expect output("set_aside.csv")[1..].map(line => line.split(',').list()[..3].join(",")) == [
       "p,2,bad_price", "p,3,bad_price", "p,4,bad_price", "p,5,conflict", "p,6,conflict",
       "p,7,bad_price", "p2,5,conflict", "p2,6,conflict", "p2,7,superseded",
