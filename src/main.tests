@@ -1,46 +1,38 @@
-// These tests run the real main on a simulated machine.
+// Runs the real main on a simulated machine. This has the helpers for that, and the tests of exit
+// codes and saving. The tests in scenes/ use those helpers, with a file for each subject.
 import server/scenarios {
   CommandResult, check_all_or_nothing, check_concurrent, read_file, run_command, write_file,
 }
-import ./exchange { Exchange }
-import ./samples { bar_header, csv_file, notice_header, price_header }
+import ./samples {
+  acme, csv_file, delisting_on_x, notice_header, price_header, some_prices, swap_and_reuse,
+}
 
-const command = "--notices n --prices p --out out"
+pub const command = "--notices n --prices p --out out"
 
-const swap_and_reuse: List<Str> = [
-  "a,2024-01-01,X,list,,A",
-  "b,2024-01-01,X,list,,B",
-  "1,2024-01-03,X,rename,A,B",
-  "2,2024-01-03,X,rename,B,A",
-  "3,2024-01-04,X,delist,A",
-  "c,2024-01-05,X,list,,A",
-]
+// Runs the scene on an empty machine, which has the command.
+pub fn with_command(scene: fn()) { scenarios.run(main, autostart: false, scene) }
 
-const some_prices: List<Str> = [
-  "2024-01-03,X,A,20.0",
-  "2024-01-03,X,B,10.50",
-  "2024-01-02,X,A,010.25",
-  "2024-01-02,X,B,21",
-  "2024-01-04,X,A,19",
-  "Friday,X,A,5",
-  "2024-01-05,X,A,5",
-]
-
-fn with_input(notice_rows: [Str], price_rows: [Str], scene: fn()) {
-  scenarios.run(main, autostart: false, () => {
+// Writes the files that `command` names first.
+pub fn with_input(notice_rows: [Str], price_rows: [Str], scene: fn()) {
+  with_command(() => {
     write_file("n", csv_file(notice_header, notice_rows))
     write_file("p", csv_file(price_header, price_rows))
     scene()
   })
 }
 
-fn output(name: Str, folder: Str = "out") -> List<Text> {
+pub fn output(name: Str, folder: Str = "out") -> List<Text> {
   text = read_file("{folder}/{name}") else panic("the file wasn't written")
   text.lines().map(line => copy line)
 }
 
+// The open, high, low and volume of each history row, as written.
+pub fn raw_bars() -> List<Text> {
+  output("history.csv")[1..].map(line => line.split(',').list()[10..14].join(","))
+}
+
 // The result of a run that saves its results, with the counts in its summary.
-fn saved(
+pub fn saved(
   instruments: Int,
   assigned: Int,
   set_aside: Int,
@@ -53,12 +45,12 @@ fn saved(
 }
 
 // The result of a run with --bars, given that of the same run without it.
-fn with_bar_counts(plain: CommandResult, whole: Int, problems: Int) -> CommandResult {
+pub fn with_bar_counts(plain: CommandResult, whole: Int, problems: Int) -> CommandResult {
   CommandResult { stdout: "{plain.stdout}whole bars: {whole}\nbar problems: {problems}\n" }
 }
 
 // The result of a run whose input has one mistake.
-fn refused(message: Str) -> CommandResult {
+pub fn refused(message: Str) -> CommandResult {
   CommandResult { exit_code: 1, stderr: "rekey: {message}\nrekey: nothing was written\n" }
 }
 
@@ -194,75 +186,6 @@ test "a merger ends one history, and names its successor" with scenarios {
   })
 }
 
-// Writes the exchange's files, and gives the scene the options that name them.
-fn with_exchange(truth: Exchange, scene: fn(Str)) {
-  scenarios.run(main, autostart: false, () => {
-    for file in truth.files { write_file(file.name, file.contents) }
-    scene(truth.files.map(file => "{file.option} {file.name}").join(" "))
-  })
-}
-
-// Compares each result that depends on the prices with the exchange's own.
-fn expect_true_prices(truth: Exchange, places: Size, with_bars: Bool) {
-  expect output("history.csv")[1..] == truth.history(places, with_bars)
-  expect output("set_aside.csv")[1..] == truth.set_aside(with_bars)
-  expect output("gaps.csv")[1..].sorted() == truth.gaps().sorted()
-  expect output("jumps.csv")[1..] == truth.jumps()
-  if with_bars {
-    expect output("bar_problems.csv")[1..] == truth.bar_problems()
-  } else {
-    expect read_file("out/bar_problems.csv") is none
-  }
-}
-
-test "recovers the true history of a made-up exchange" (seed: u32) with scenarios {
-  truth = Exchange.new(seed)
-  places = Size(seed % 7)
-  with_exchange(truth, inputs => {
-    result = run_command("{inputs} --places {places} --out out")
-    expect result.stderr == "" and result.exit_code == 0
-    expect output("symbols.csv")[1..] == truth.symbols()
-    expect output("instruments.csv")[1..] == truth.instruments()
-    expect_true_prices(truth, places, with_bars: false)
-  })
-}
-
-test "--bars adds a made-up exchange's bars, and changes nothing else" (seed: u32) with scenarios {
-  truth = Exchange.new(seed)
-  places = Size(seed % 7)
-  with_exchange(truth, inputs => {
-    plain = run_command("{inputs} --places {places} --out plain")
-    expect run_command("{inputs} --places {places} --out out --bars")
-      == with_bar_counts(plain, truth.whole_bars(), truth.bar_problems().size)
-    expect_true_prices(truth, places, with_bars: true)
-
-    for name in ["symbols.csv", "instruments.csv", "gaps.csv", "jumps.csv"] {
-      expect output(name) == output(name, "plain")
-    }
-
-    for name in ["history.csv", "set_aside.csv"] {
-      (longer, shorter) = (output(name), output(name, "plain"))
-      expect longer.size == shorter.size
-      for at, line in shorter { expect longer[at].starts_with("{line},") }
-    }
-  })
-}
-
-test "--loose-symbols recovers a made-up exchange from its vendors' spellings" (seed: u32)
-    with scenarios {
-  truth = Exchange.new(seed, is_loose: true)
-  with_bars = seed % 2 == 0
-  with_exchange(truth, inputs => {
-    result =
-      run_command("{inputs} --out out --loose-symbols{if with_bars { " --bars" } else { "" }}")
-    expect result.stderr == "" and result.exit_code == 0
-    expect_true_prices(truth, 6, with_bars)
-
-    expect run_command("{inputs} --out plain").exit_code == 0
-    for name in ["symbols.csv", "instruments.csv"] { expect output(name) == output(name, "plain") }
-  })
-}
-
 test "contradictory notices exit with 1, and write nothing" with scenarios {
   with_input(["a,2024-01-01,X,list,,A", "b,2024-01-02,X,list,,A"], some_prices, () => {
     expect run_command(command)
@@ -312,7 +235,6 @@ test "columns that aren't used may share a name" with scenarios {
   })
 }
 
-const delisting_on_x: List<Str> = ["ACME,2024-01-02,X,list,,AAA", "7,2024-01-04,X,delist,AAA"]
 const prices_past_delisting: List<Str> = ["2024-01-03,X,AAA,10", "2024-01-04,X,AAA,11"]
 
 test "one market can't correct another market's notice" with scenarios {
@@ -425,8 +347,6 @@ test "a run with no assigned price has no gaps" with scenarios {
   })
 }
 
-const acme: List<Str> = ["ACME,2024-01-02,X,list,,AAA"]
-
 test "a bar's column may only be repeated without --bars" with scenarios {
   with_input(acme, [], () => {
     (name, again) = each(("open", "OPEN"), ("high", "high"), ("low", " low"), ("volume", "Volume"))
@@ -435,380 +355,6 @@ test "a bar's column may only be repeated without --bars" with scenarios {
       == refused("p:1: the header has two columns named {name}")
 
     expect run_command(command) == saved(instruments: 1, assigned: 1, set_aside: 0)
-  })
-}
-
-test "a row that's set aside keeps its own bar, unless it couldn't be read" with scenarios {
-  with_input(acme, ["2024-01-02,X,ZZZ,7"], () => {
-    (bad_price, bad_date) =
-      ("2024-01-02,X,AAA, 1 ,junk,0,n/a,\"1,000\",", "Friday,X,AAA,1,2,3,4,5,")
-    write_file("p2", "{bar_header}\n{bad_price}\n{bad_date}\n")
-    expect run_command("{command} --prices p2 --bars").exit_code == 0
-    expect output("set_aside.csv") == [
-      "file,line,reason,date,market,symbol,close,text,open,high,low,volume",
-      "p,2,unlisted,2024-01-02,X,ZZZ,7,,,,,",
-      "p2,2,bad_price,2024-01-02,X,AAA,n/a,, 1 ,junk,0,\"1,000\"",
-      "p2,3,bad_date,,,,,\"Friday,X,AAA,1,2,3,4,5,\",,,,",
-    ]
-  })
-}
-
-// Writes the price files p and p2, runs with --bars, and expects the summary's counts.
-fn run_with_bars(p: [Str], p2: Str, assigned: Int, set_aside: Int, whole: Int, problems: Int) {
-  write_file("p", "{bar_header}\n{p.join("\n")}\n")
-  write_file("p2", p2)
-  expect run_command("{command} --prices p2 --bars")
-    == with_bar_counts(saved(1, assigned, set_aside), whole, problems)
-}
-
-// The open, high, low and volume of each history row, as written.
-fn raw_bars() -> List<Text> {
-  output("history.csv")[1..].map(line => line.split(',').list()[10..14].join(","))
-}
-
-test "bars follow a swap, and a split divides prices and multiplies volumes" with scenarios {
-  swap_and_split: List<Str> = [
-    "ACME,2024-01-02,X,list,,AAA",
-    "BOLT,2024-01-02,X,list,,BBB",
-    "r1,2024-01-03,X,rename,AAA,BBB",
-    "r2,2024-01-03,X,rename,BBB,AAA",
-    "s,2024-01-04,X,split,BBB,,,3:1",
-  ]
-  with_input(swap_and_split, [], () => {
-    write_file("p", csv_file(bar_header, [
-      "2024-01-02,X,AAA,89,92,88,90,100",
-      "2024-01-02,X,BBB,5,5,5,5,10",
-      "2024-01-03,X,BBB,0,0.00,0,90,0",
-      "2024-01-03,X,AAA,5,6,5,5.5,20",
-      "2024-01-04,X,BBB,30,31,29,30,300",
-      "2024-01-04,X,AAA,5.5,6,5,6,2.5",
-    ]))
-
-    expect run_command("{command} --bars")
-      == with_bar_counts(saved(instruments: 2, assigned: 6, set_aside: 0), whole: 5, problems: 0)
-    expect output("history.csv")[..3] == [
-      "instrument,date,market,symbol,close,factor_num,factor_den,adjusted_close,file,line,"
-        + "open,high,low,volume,adjusted_open,adjusted_high,adjusted_low,adjusted_volume",
-      "ACME,2024-01-02,X,AAA,90,1,3,30.000000,p,2,89,92,88,100,"
-        + "29.666667,30.666667,29.333333,300.000000",
-      "ACME,2024-01-03,X,BBB,90,1,3,30.000000,p,4,,,,0,,,,0.000000",
-    ]
-    expect output("bar_problems.csv") == ["instrument,date,column,problem,cell,file,line"]
-  })
-}
-
-test "bad values and prices out of range are left out and listed" with scenarios {
-  p: List<Str> = [
-    "2024-01-02,X,AAA,10,11,9,10,\"1,000\",",
-    "2024-01-03,X,AAA,10,10.5,9,10.51,100,",
-    "2024-01-04,X,AAA,N/A,11,9,10,-5,",
-    "2024-01-05,X,AAA,9,,9.5,10,100,",
-    "2024-01-08,X,AAA, 10 ,10.0,10.00,10,100,",
-    "2024-01-08,X,ZZZ,junk,1,2,3,junk,",
-  ]
-  with_input(acme, [], () => {
-    run_with_bars(p, price_header, assigned: 5, set_aside: 1, whole: 1, problems: 8)
-    expect raw_bars() == ["10,11,9,", ",,,100", ",11,9,", ",,,100", " 10 ,10.0,10.00,100"]
-    expect output("bar_problems.csv")[1..] == [
-      "ACME,2024-01-02,volume,bad_value,\"1,000\",p,2",
-      "ACME,2024-01-03,open,out_of_range,10,p,3",
-      "ACME,2024-01-03,high,out_of_range,10.5,p,3",
-      "ACME,2024-01-03,low,out_of_range,9,p,3",
-      "ACME,2024-01-04,open,bad_value,N/A,p,4",
-      "ACME,2024-01-04,volume,bad_value,-5,p,4",
-      "ACME,2024-01-05,open,out_of_range,9,p,5",
-      "ACME,2024-01-05,low,out_of_range,9.5,p,5",
-    ]
-  })
-}
-
-test "duplicates fill in each other's blanks, and may dispute a value" with scenarios {
-  p: List<Str> = ["2024-01-02,X,AAA,,11,9,10,100,", "2024-01-03,X,AAA,10,11,9,10,100,"]
-  p2 = csv_file("date,market,symbol,close,Open,Volume", [
-    "2024-01-03,X,AAA,10.0,10.00,1000",
-    "2024-01-02,X,AAA,10,9.5,100.0",
-  ])
-  with_input(acme, [], () => {
-    run_with_bars(p, p2, assigned: 2, set_aside: 2, whole: 1, problems: 2)
-    expect raw_bars() == ["9.5,11,9,100", "10,11,9,"]
-    expect output("bar_problems.csv")[1..] == [
-      "ACME,2024-01-03,volume,disputed,100,p,3",
-      "ACME,2024-01-03,volume,disputed,1000,p2,2",
-    ]
-  })
-}
-
-test "a correction replaces just the columns that its file has" with scenarios {
-  p: List<Str> = [
-    "2024-01-02,X,AAA,10,11,9,10,100,",
-    "2024-01-03,X,AAA,10,11,9,10,100,",
-    "2024-01-04,X,AAA,10,11,9,10,100,",
-    "2024-01-04,X,AAA,10,11,9,10,,2024-02-01",
-    "2024-01-05,X,AAA,10,11,9,10,200,2024-02-01",
-    "2024-01-05,X,AAA,10,1,9,10,junk,",
-  ]
-  p2 = csv_file(price_header, [
-    "2024-01-02,X,AAA,10.20,2024-02-01", "2024-01-03,X,AAA,12,2024-02-01",
-  ])
-  with_input(acme, [], () => {
-    run_with_bars(p, p2, assigned: 4, set_aside: 4, whole: 2, problems: 3)
-    expect raw_bars() == ["10,11,9,100", ",,,100", "10,11,9,", "10,11,9,200"]
-  })
-}
-
-test "a cancellation withdraws the whole bar, and only assigned prices have problems"
-    with scenarios {
-  p: List<Str> = [
-    "2024-01-02,X,AAA,10,11,9,10,100,",
-    "2024-01-03,X,AAA,10,11,9,10,100,",
-    "2024-01-03,X,AAA,10,12,9,11,150,2024-03-01",
-    "2024-01-04,X,AAA,10,1,9,10,junk,",
-    "2024-01-05,X,AAA,10,11,9,10,100,",
-    "2024-01-05,X,AAA,10,11,9,10.5,200,",
-  ]
-  p2 = csv_file(price_header, [
-    "2024-01-02,X,AAA,cancel,2024-02-01",
-    "2024-01-02,X,AAA,10,2024-03-01",
-    "2024-01-03,X,AAA,cancel,2024-02-01",
-    "2024-01-04,X,AAA,10,soon",
-  ])
-  with_input(acme, [], () => {
-    run_with_bars(p, p2, assigned: 2, set_aside: 8, whole: 1, problems: 0)
-    expect raw_bars() == [",,,", "10,12,9,150"]
-  })
-}
-
-test "a correction that ends a conflict of closes doesn't settle the other columns" with scenarios {
-  p: List<Str> = [
-    "2024-01-02,X,AAA,10,11,9,10,100,",
-    "2024-01-02,X,AAA,10,9.5,9,9.5,100,",
-    "2024-01-03,X,AAA,10,11,9,10,N/A,",
-    "2024-01-03,X,AAA,10,11,9,10,70,",
-  ]
-  p2 = csv_file(price_header, ["2024-01-02,X,AAA,10,2024-02-01"])
-  with_input(acme, [], () => {
-    run_with_bars(p, p2, assigned: 2, set_aside: 3, whole: 1, problems: 3)
-    expect raw_bars() == ["10,,9,100", "10,11,9,70"]
-  })
-}
-
-const berk: List<Str> = ["BERK,2024-01-02,X,list,,BRK.B"]
-
-const vendor_prices: List<Str> = [
-  "2024-01-02,X,brk-b,10",
-  "2024-01-03,X,BRK/B,11",
-  "2024-01-04,X, BRK B ,12",
-  "2024-01-05,X,BRK.B,13",
-  "2024-01-08,X,BRKB,14",
-]
-
-// Runs with --loose-symbols, and expects the summary's counts.
-fn run_loosely(instruments: Int, assigned: Int, set_aside: Int, gaps: Int = 0) {
-  expect run_command("{command} --loose-symbols") == saved(instruments, assigned, set_aside, gaps)
-}
-
-test "a vendor's spelling is only matched with --loose-symbols" with scenarios {
-  with_input(berk, vendor_prices, () => {
-    run_loosely(instruments: 1, assigned: 4, set_aside: 1)
-    expect output("history.csv")[1] == "BERK,2024-01-02,X,BRK.B,10,1,1,10.000000,p,2"
-    expect output("set_aside.csv")[1..] == ["p,6,unlisted,2024-01-08,X,BRKB,14,"]
-
-    expect run_command("{command}2") == saved(instruments: 1, assigned: 1, set_aside: 4)
-    expect run_command("--help").stdout.contains("--loose-symbols")
-  })
-}
-
-test "a row can repeat, correct, dispute or cancel one with another spelling" with scenarios {
-  price_rows: List<Str> = [
-    "2024-01-02,X,BRK.B,10",
-    "2024-01-02,X,brk-b,10.0",
-    "2024-01-03,X,BRK.B,110",
-    "2024-01-03,X,BRK-B,11,2024-02-01",
-    "2024-01-04,X,BRK.B,11",
-    "2024-01-04,X,BRK/B,12",
-    "2024-01-05,X,BRK.B,11",
-    "2024-01-05,X,BRK B,cancel,2024-02-01",
-    "2024-01-08,X,BRK.B,12",
-  ]
-  with_input(berk, price_rows, () => {
-    run_loosely(instruments: 1, assigned: 3, set_aside: 6, gaps: 1)
-    expect output("set_aside.csv")[1..] == [
-      "p,3,duplicate,2024-01-02,X,brk-b,10.0,",
-      "p,4,superseded,2024-01-03,X,BRK.B,110,",
-      "p,6,conflict,2024-01-04,X,BRK.B,11,",
-      "p,7,conflict,2024-01-04,X,BRK/B,12,",
-      "p,8,superseded,2024-01-05,X,BRK.B,11,",
-      "p,9,cancellation,2024-01-05,X,BRK B,cancel,",
-    ]
-  })
-}
-
-test "an unreadable issue date casts doubt on every spelling of a listed symbol" with scenarios {
-  price_rows: List<Str> = [
-    "2024-01-02,X,BRK.B,10", "2024-01-02,X,BRK/B,10", "2024-01-02,X,brk-b,11,soon",
-  ]
-  with_input(berk, price_rows, () => {
-    run_loosely(instruments: 1, assigned: 0, set_aside: 3)
-    expect output("set_aside.csv")[1..] == [
-      "p,2,in_doubt,2024-01-02,X,BRK.B,10,",
-      "p,3,in_doubt,2024-01-02,X,BRK/B,10,",
-      "p,4,bad_issued,,,,,\"2024-01-02,X,brk-b,11,soon\"",
-    ]
-  })
-}
-
-test "a row with another spelling can supply or dispute a bar's values" with scenarios {
-  with_input(berk, [], () => {
-    write_file("p", csv_file("date,market,symbol,close,open,high,low", [
-      "2024-01-02,X,BRK.B,10,10,11,9", "2024-01-03,X,BRK.B,10,10,11,9",
-    ]))
-
-    write_file("p2", csv_file("date,market,symbol,close,volume,high", [
-      "2024-01-02,X,brk-b,10,100,11", "2024-01-03,X,brk-b,10,200,12",
-    ]))
-
-    expect run_command("{command} --prices p2 --loose-symbols --bars")
-      == with_bar_counts(saved(instruments: 1, assigned: 2, set_aside: 2), whole: 1, problems: 2)
-    expect raw_bars() == ["10,11,9,100", "10,,9,200"]
-  })
-}
-
-test "loose spellings follow a rename and a reused symbol" with scenarios {
-  rename_and_reuse: List<Str> = [
-    "ACME,2024-01-02,X,list,,AC.A",
-    "r,2024-01-04,X,rename,AC.A,AM.A",
-    "s,2024-01-04,X,split,AC.A,,,2:1",
-    "CORK,2024-01-05,X,list,,AC.A",
-  ]
-  price_rows: List<Str> = [
-    "2024-01-02,X,ac-a,100",
-    "2024-01-03,X,ac-a,100",
-    "2024-01-03,X,am-a,100",
-    "2024-01-04,X,ac-a,50",
-    "2024-01-04,X,am-a,50",
-    "2024-01-05,X,am-a,50",
-    "2024-01-05,X,ac-a,7",
-  ]
-  with_input(rename_and_reuse, price_rows, () => {
-    run_loosely(instruments: 2, assigned: 5, set_aside: 2)
-    expect output("history.csv")[1..] == [
-      "ACME,2024-01-02,X,AC.A,100,1,2,50.000000,p,2",
-      "ACME,2024-01-03,X,AC.A,100,1,2,50.000000,p,3",
-      "ACME,2024-01-04,X,AM.A,50,1,1,50.000000,p,6",
-      "ACME,2024-01-05,X,AM.A,50,1,1,50.000000,p,7",
-      "CORK,2024-01-05,X,AC.A,7,1,1,7.000000,p,8",
-    ]
-  })
-}
-
-test "markets, other letters and other marks are still compared exactly" with scenarios {
-  price_rows: List<Str> = [
-    "2024-01-02,X,NDA SE,10",
-    "2024-01-02,X,Ør/b,20",
-    "2024-01-03,x,NDA SE,10",
-    "2024-01-03,X,øR.B,20",
-    "2024-01-03,X,NDA_SE,10",
-    "2024-01-03,X,NDA--SE,10",
-  ]
-  with_input(["NORD,2024-01-02,X,list,,nda-se", "ORST,2024-01-02,X,list,,ØR.B"], price_rows, () => {
-    run_loosely(instruments: 2, assigned: 2, set_aside: 4)
-    expect output("history.csv")[1..] == [
-      "NORD,2024-01-02,X,nda-se,10,1,1,10.000000,p,2",
-      "ORST,2024-01-02,X,ØR.B,20,1,1,20.000000,p,3",
-    ]
-  })
-}
-
-test "a notice's symbol is still compared exactly" with scenarios {
-  with_input(berk + ["d,2024-01-04,X,delist,brk-b"], vendor_prices, () => {
-    expect run_command("{command} --loose-symbols")
-      == refused("n:3: notice d: no instrument has X:brk-b on 2024-01-03")
-  })
-}
-
-test "rows that are alike to no listed symbol don't affect each other" with scenarios {
-  price_rows: List<Str> = [
-    "2024-01-01,X,BRK.B,10",
-    "2024-01-01,X,brk-b,11,2024-02-01",
-    "2024-01-01,X,BRK/B,12,soon",
-  ]
-  with_input(berk, price_rows, () => {
-    run_loosely(instruments: 1, assigned: 0, set_aside: 3)
-    expect output("set_aside.csv")[1..3]
-      == ["p,2,unlisted,2024-01-01,X,BRK.B,10,", "p,3,unlisted,2024-01-01,X,brk-b,11,"]
-  })
-}
-
-test "two companies whose symbols are alike never get each other's prices" with scenarios {
-  price_rows: List<Str> = [
-    "2024-01-02,X,BRK.B,10",
-    "2024-01-02,X,BRK-B,500",
-    "2024-01-02,X,BRK/B,11",
-    "2024-01-03,X,BRK.B,10",
-    "2024-01-03,X,BRK/B,11,2024-02-01",
-    "2024-01-03,X,brk.b,12,soon",
-  ]
-  with_input(berk + ["TWIN,2024-01-02,X,list,,BRK-B"], price_rows, () => {
-    run_loosely(instruments: 2, assigned: 2, set_aside: 4)
-    expect output("history.csv")[1..] == [
-      "BERK,2024-01-02,X,BRK.B,10,1,1,10.000000,p,2",
-      "TWIN,2024-01-02,X,BRK-B,500,1,1,500.000000,p,3",
-    ]
-    expect output("set_aside.csv")[1..4] == [
-      "p,4,ambiguous,2024-01-02,X,BRK/B,11,",
-      "p,5,in_doubt,2024-01-03,X,BRK.B,10,",
-      "p,6,ambiguous,2024-01-03,X,BRK/B,11,",
-    ]
-  })
-}
-
-const agm_twins: List<Str> = ["A1,2024-01-02,X,list,,AGM.A", "A2,2024-01-02,X,list,,AGM-A"]
-
-test "a delisted company's rows stay out of the history of one that's spelled alike"
-    with scenarios {
-  price_rows: List<Str> = [
-    "2024-01-04,X,AGM.A,10",
-    "2024-01-04,X,AGM-A,200",
-    "2024-01-05,X,AGM.A,10",
-    "2024-01-05,X,AGM-A,200",
-    "2024-01-08,X,AGM.A,10",
-    "2024-01-08,X,AGM-A,202,2024-02-01",
-    "2024-01-09,X,AGM.A,10",
-    "2024-01-09,X,AGM-A,cancel,2024-02-01",
-    "2024-01-10,X,agm/a,11",
-    "2024-01-11,X,AGM-A,201",
-  ]
-  with_input(agm_twins + ["d,2024-01-05,X,delist,AGM-A"], price_rows, () => {
-    run_loosely(instruments: 2, assigned: 6, set_aside: 4)
-    expect output("set_aside.csv")[1..] == [
-      "p,5,unlisted,2024-01-05,X,AGM-A,200,",
-      "p,7,unlisted,2024-01-08,X,AGM-A,202,",
-      "p,9,cancellation,2024-01-09,X,AGM-A,cancel,",
-      "p,11,unlisted,2024-01-11,X,AGM-A,201,",
-    ]
-  })
-}
-
-test "a company's own spellings match across a rename, but its predecessor's doesn't"
-    with scenarios {
-  notice_rows = berk + [
-    "r,2024-01-04,X,rename,BRK.B,BRK-B",
-    "OLD,2024-01-02,X,list,,AC-A",
-    "d,2024-01-03,X,delist,AC-A",
-    "NEW,2024-01-04,X,list,,AC.A",
-  ]
-  price_rows: List<Str> = [
-    "2024-01-02,X,BRK-B,10",
-    "2024-01-03,X,BRK-B,10",
-    "2024-01-04,X,BRK.B,10",
-    "2024-01-05,X,BRK.B,10",
-    "2024-01-02,X,AC-A,50",
-    "2024-01-04,X,AC-A,51",
-    "2024-01-05,X,ac/a,7",
-  ]
-  with_input(notice_rows, price_rows, () => {
-    run_loosely(instruments: 3, assigned: 6, set_aside: 1, gaps: 1)
-    expect output("set_aside.csv")[1..] == ["p,7,unlisted,2024-01-04,X,AC-A,51,"]
   })
 }
 
@@ -858,58 +404,6 @@ test "joined price files whose columns differ in order are refused" with scenari
   })
 }
 
-test "a correction that could be either of two companies' puts both prices in doubt"
-    with scenarios {
-  price_rows: List<Str> = [
-    "2024-01-02,X,AGM.A,10",
-    "2024-01-02,X,AGM-A,20",
-    "2024-01-02,X,agm/a,11",
-    "2024-01-03,X,AGM.A,10",
-    "2024-01-03,X,AGM-A,20",
-    "2024-01-03,X,AGM/A,11,2024-02-01",
-    "2024-01-04,X,AGM.A,10",
-    "2024-01-04,X,AGM-A,20",
-    "2024-01-04,X,AGM A,cancel,2024-02-01",
-    "2024-01-04,X,AGM.A,12,2024-03-01",
-    "2024-01-05,X,AGM.A,10",
-    "2024-01-05,X,AGM-A,20",
-    "2024-01-05,X,agm.a,11,soon",
-    "2024-01-08,X,AGM.A,10",
-    "2024-01-08,X,AGM-A,20",
-  ]
-  with_input(agm_twins, price_rows, () => {
-    run_loosely(instruments: 2, assigned: 4, set_aside: 11, gaps: 1)
-    expect output("set_aside.csv")[1..] == [
-      "p,4,ambiguous,2024-01-02,X,agm/a,11,",
-      "p,5,in_doubt,2024-01-03,X,AGM.A,10,",
-      "p,6,in_doubt,2024-01-03,X,AGM-A,20,",
-      "p,7,ambiguous,2024-01-03,X,AGM/A,11,",
-      "p,8,in_doubt,2024-01-04,X,AGM.A,10,",
-      "p,9,in_doubt,2024-01-04,X,AGM-A,20,",
-      "p,10,ambiguous,2024-01-04,X,AGM A,cancel,",
-      "p,11,in_doubt,2024-01-04,X,AGM.A,12,",
-      "p,12,in_doubt,2024-01-05,X,AGM.A,10,",
-      "p,13,in_doubt,2024-01-05,X,AGM-A,20,",
-      "p,14,bad_issued,,,,,\"2024-01-05,X,agm.a,11,soon\"",
-    ]
-  })
-}
-
-test "a reserved spelling is never ambiguous, and is out of reach of one that is" with scenarios {
-  price_rows: List<Str> = [
-    "2024-01-02,X,AGM.A,10",
-    "2024-01-02,X,AGM/A,30,2024-02-01",
-    "2024-01-02,X,AGM/A,30,soon",
-    "2024-01-03,X,AGM/A,30",
-    "2024-01-03,X,agm a,11,2024-02-01",
-  ]
-  with_input(agm_twins + ["A3,2024-06-03,X,list,,AGM/A"], price_rows, () => {
-    run_loosely(instruments: 3, assigned: 1, set_aside: 4, gaps: 1)
-    expect output("set_aside.csv")[1..].map(line => line.split(',').list()[2])
-      == ["in_doubt", "bad_issued", "unlisted", "ambiguous"]
-  })
-}
-
 test "one vendor's missing close doesn't knock out another's good one" with scenarios {
   price_rows: List<Str> = [
     "2024-01-02,X,AAA,",
@@ -928,26 +422,5 @@ test "one vendor's missing close doesn't knock out another's good one" with scen
       "p,2,bad_price", "p,3,bad_price", "p,4,bad_price", "p,5,conflict", "p,6,conflict",
       "p,7,bad_price", "p2,5,conflict", "p2,6,conflict", "p2,7,superseded",
     ]
-  })
-}
-
-test "a row with a missing close can still supply or dispute a bar's values" with scenarios {
-  p: List<Str> = ["2024-01-02,X,AAA,10,11,9,10,100,", "2024-01-03,X,AAA,10,11,9,10,,"]
-  p2 = csv_file(bar_header, ["2024-01-02,X,AAA,0,0,0,0,0", "2024-01-03,X,AAA,,,,,150"])
-  with_input(acme, [], () => {
-    run_with_bars(p, p2, assigned: 2, set_aside: 2, whole: 1, problems: 2)
-    expect raw_bars() == ["10,11,9,", "10,11,9,150"]
-  })
-}
-
-test "of a bar's equal values the first that was read is used, even if its close is missing"
-    with scenarios {
-  p: List<Str> = ["2024-01-02,X,AAA,10.0,,,N/A,100,"]
-  p2 = csv_file(bar_header, ["2024-01-02,X,AAA,10,11,9,10,200", "2024-01-02,X,AAA,,11.0,,,300"])
-  with_input(acme, [], () => {
-    run_with_bars(p, p2, assigned: 1, set_aside: 2, whole: 0, problems: 3)
-    expect raw_bars() == ["10.0,11,9,"]
-    expect output("bar_problems.csv")[1..].map(line => line.split(',').list()[4])
-      == ["100", "200", "300"]
   })
 }
