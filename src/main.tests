@@ -3,7 +3,7 @@
 import server/scenarios {
   CommandResult, check_all_or_nothing, check_concurrent, read_file, run_command, write_file,
 }
-import ./samples { csv_file, notice_header, price_header, some_prices, swap_and_reuse }
+import ./samples { acme, csv_file, notice_header, price_header, some_prices, swap_and_reuse }
 
 pub const command = "--notices n --prices p --out out"
 
@@ -22,6 +22,53 @@ pub fn with_input(notice_rows: [Str], price_rows: [Str], scene: fn()) {
 pub fn output(name: Str, folder: Str = "out") -> List<Text> {
   text = read_file("{folder}/{name}") else panic("the file wasn't written")
   text.lines().map(line => copy line)
+}
+
+pub fn all_files() -> List<Text> {
+  scenarios.main_host().edit_disk(disk => disk.files.keys().sorted())
+}
+
+// The rows of each result, below its header. Only a run with --bars has `bar_problems`.
+pub data Expected {
+  symbols: List<Str>,
+  instruments: List<Str>,
+  history: List<Str>,
+  set_aside: List<Str> = [],
+  gaps: List<Str> = [],
+  jumps: List<Str> = [],
+  bar_problems: List<Str>? = none,
+}
+
+// Compares the results byte for byte, and expects no others.
+pub fn expect_results(expected: Expected) {
+  var history = "instrument,date,market,symbol,close,factor_num,factor_den,adjusted_close,file,line"
+  var set_aside = "file,line,reason,date,market,symbol,close,text", file_count = 6
+  if expected.bar_problems is some(rows) {
+    history.add(",open,high,low,volume,adjusted_open,adjusted_high,adjusted_low,adjusted_volume")
+    set_aside.add(",open,high,low,volume")
+    expect_file("bar_problems.csv", "instrument,date,column,problem,cell,file,line", rows)
+    file_count += 1
+  }
+
+  expect_file("history.csv", history, expected.history)
+  expect_file("set_aside.csv", set_aside, expected.set_aside)
+  expect_file("symbols.csv", "market,symbol,first_day,last_day,instrument", expected.symbols)
+  expect_file("gaps.csv", "market,symbol,instrument,first_day,last_day,days_missing", expected.gaps)
+  expect_file(
+    "instruments.csv",
+    "instrument,market,symbol,first_day,last_day,status,successor,ratio",
+    expected.instruments,
+  )
+  expect_file(
+    "jumps.csv",
+    "instrument,from_date,from_symbol,from_close,to_date,to_symbol,to_close,adjusted_ratio",
+    expected.jumps,
+  )
+  expect all_files().count(path => path.starts_with("out/")) == file_count
+}
+
+fn expect_file(name: Str, header: Str, rows: [Str]) {
+  expect read_file("out/{name}") == "{header}\n" + rows.map(row => "{row}\n").join("")
 }
 
 // The open, high, low and volume of each history row, as written.
@@ -52,6 +99,11 @@ pub fn refused(message: Str) -> CommandResult {
   CommandResult { exit_code: 1, stderr: "rekey: {message}\nrekey: nothing was written\n" }
 }
 
+const folder_exists = CommandResult {
+  exit_code: 3,
+  stderr: "rekey: can't save the results: out: it already exists\n",
+}
+
 test "a missing file or option exits with 2" with scenarios {
   with_input([], [], () => {
     expect run_command("{command} --notices lost")
@@ -64,10 +116,17 @@ test "a missing file or option exits with 2" with scenarios {
 test "a folder that has anything in it is left alone" with scenarios {
   with_input(swap_and_reuse, some_prices, () => {
     write_file("out/symbols.csv", "mine")
-    stderr = "rekey: can't save the results: out: it already exists\n"
-    expect run_command(command) == CommandResult { exit_code: 3, stderr }
-    expect run_command("{command} --prices not_read") == CommandResult { exit_code: 3, stderr }
+    expect run_command(command) == folder_exists
+    expect run_command("{command} --prices not_read") == folder_exists
     expect output("symbols.csv") == ["mine"] and read_file("out/instruments.csv") is none
+  })
+}
+
+test "nothing is added beside a file that isn't one of the results" with scenarios {
+  with_input(acme, ["2024-01-02,X,AAA,10"], () => {
+    write_file("out/keep.txt", "mine\n")
+    expect run_command(command) == folder_exists
+    expect all_files() == ["n", "out/keep.txt", "p"] and read_file("out/keep.txt") == "mine\n"
   })
 }
 

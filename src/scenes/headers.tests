@@ -1,6 +1,6 @@
 // Repeated columns, and second headers.
 import server/scenarios { read_file, run_command, write_file }
-import ../main { command, output, refused, saved, with_input }
+import ../main { all_files, command, output, refused, saved, with_input }
 import ../samples { acme }
 
 test "columns that aren't used may share a name" with scenarios {
@@ -33,5 +33,18 @@ test "joined price files whose columns differ in order are refused" with scenari
     expect run_command(each(command, "{command} --bars"))
       == refused("p:3: this is a second header, and it differs from the first")
     expect read_file("out/history.csv") is none
+  })
+}
+
+test "a second header is noticed despite a byte-order mark, quotes and capitals" with scenarios {
+  with_input(acme, [], () => {
+    write_file(
+      "p",
+      "date,market,symbol,close,open\n2024-01-02,X,AAA,10,9\n"
+        + "\u{feff}\"Date\",\"Market\",\"Symbol\",\"Open\",\"Close\"\r\n2024-01-03,X,AAA,10.2,11\r\n",
+    )
+    expect run_command(command)
+      == refused("p:3: this is a second header, and it differs from the first")
+    expect all_files() == ["n", "p"]
   })
 }

@@ -1,6 +1,6 @@
 // How listings, swaps, mergers and splits shape the lookup table and the histories.
 import server/scenarios { run_command }
-import ../main { command, output, saved, with_input }
+import ../main { Expected, command, expect_results, output, saved, with_input }
 import ../samples { some_prices, swap_and_reuse }
 
 test "writes the lookup table and the instruments" with scenarios {
@@ -56,6 +56,58 @@ test "a merger ends one history, and names its successor" with scenarios {
     expect output("instruments.csv")[1] == "a,X,A,2024-01-01,2024-01-02,merged,b,1:2"
     expect output("history.csv")[1..].map(line => line[..12])
       == ["a,2024-01-02", "b,2024-01-02", "b,2024-01-03"]
+  })
+}
+
+test "a merger ends a history, and a move to another market continues one" with scenarios {
+  notice_rows: List<Str> = [
+    "ACME,2024-01-02,X,list,,AAA",
+    "BOLT,2024-01-02,X,list,,BBB",
+    "CORK,2024-01-02,X,list,,CCC",
+    "m,2024-01-04,X,merge,AAA,BBB,,1:2",
+    "d,2024-01-03,X,delist,CCC",
+    "r,2024-01-04,Y,relist,,ZZZ,CORK",
+  ]
+  price_rows: List<Str> = [
+    "2024-01-02,X,AAA,10",
+    "2024-01-03,X,AAA,10",
+    "2024-01-04,X,AAA,10",
+    "2024-01-02,X,BBB,20",
+    "2024-01-03,X,BBB,20",
+    "2024-01-04,X,BBB,20",
+    "2024-01-02,X,CCC,5",
+    "2024-01-03,X,CCC,5",
+    "2024-01-04,Y,ZZZ,50",
+  ]
+  with_input(notice_rows, price_rows, () => {
+    expect run_command(command) == saved(instruments: 3, assigned: 7, set_aside: 2, jumps: 1)
+    expect_results(Expected {
+      symbols: [
+        "X,AAA,2024-01-02,2024-01-03,ACME",
+        "X,BBB,2024-01-02,,BOLT",
+        "X,CCC,2024-01-02,2024-01-02,CORK",
+        "Y,ZZZ,2024-01-04,,CORK",
+      ],
+      instruments: [
+        "ACME,X,AAA,2024-01-02,2024-01-03,merged,BOLT,1:2",
+        "BOLT,X,BBB,2024-01-02,,trading,,",
+        "CORK,Y,ZZZ,2024-01-02,,trading,,",
+      ],
+      history: [
+        "ACME,2024-01-02,X,AAA,10,1,1,10.000000,p,2",
+        "ACME,2024-01-03,X,AAA,10,1,1,10.000000,p,3",
+        "BOLT,2024-01-02,X,BBB,20,1,1,20.000000,p,5",
+        "BOLT,2024-01-03,X,BBB,20,1,1,20.000000,p,6",
+        "BOLT,2024-01-04,X,BBB,20,1,1,20.000000,p,7",
+        "CORK,2024-01-02,X,CCC,5,1,1,5.000000,p,8",
+        "CORK,2024-01-04,Y,ZZZ,50,1,1,50.000000,p,10",
+      ],
+      set_aside: [
+        "p,4,unlisted,2024-01-04,X,AAA,10,",
+        "p,9,unlisted,2024-01-03,X,CCC,5,",
+      ],
+      jumps: ["CORK,2024-01-02,CCC,5,2024-01-04,ZZZ,50,10.000000"],
+    })
   })
 }
 

@@ -1,6 +1,8 @@
 // Which listed symbol a row counts for with --loose-symbols.
 import server/scenarios { run_command, write_file }
-import ../main { command, output, raw_bars, refused, saved, with_bar_counts, with_input }
+import ../main {
+  Expected, command, expect_results, output, raw_bars, refused, saved, with_bar_counts, with_input,
+}
 import ../samples { csv_file }
 
 const berk: List<Str> = ["BERK,2024-01-02,X,list,,BRK.B"]
@@ -257,6 +259,52 @@ test "a correction that could be either of two companies' puts both prices in do
       "p,13,in_doubt,2024-01-05,X,AGM-A,20,",
       "p,14,bad_issued,,,,,\"2024-01-05,X,agm.a,11,soon\"",
     ]
+  })
+}
+
+test "a company's former spelling is ambiguous once another's symbol is alike too" with scenarios {
+  notice_rows: List<Str> = [
+    "BERK,2024-01-02,X,list,,BRK.B",
+    "r,2024-01-03,X,rename,BRK.B,BRK-B",
+    "TWIN,2024-01-03,X,list,,BRK/B",
+  ]
+  price_rows: List<Str> = [
+    "2024-01-02,X,BRK.B,10",
+    "2024-01-02,X,BRK/B,500",
+    "2024-01-03,X,BRK-B,10",
+    "2024-01-03,X,BRK/B,500",
+    "2024-01-03,X,BRK.B,11,2024-02-01",
+    "2024-01-04,X,BRK-B,10",
+    "2024-01-04,X,BRK/B,500",
+    "2024-01-04,X,BRK.B,11",
+  ]
+  with_input(notice_rows, price_rows, () => {
+    expect run_command("{command} --loose-symbols")
+      == saved(instruments: 2, assigned: 3, set_aside: 5, gaps: 1)
+    expect_results(Expected {
+      symbols: [
+        "X,BRK-B,2024-01-03,,BERK",
+        "X,BRK.B,2024-01-02,2024-01-02,BERK",
+        "X,BRK/B,2024-01-03,,TWIN",
+      ],
+      instruments: [
+        "BERK,X,BRK-B,2024-01-02,,trading,,",
+        "TWIN,X,BRK/B,2024-01-03,,trading,,",
+      ],
+      history: [
+        "BERK,2024-01-02,X,BRK.B,10,1,1,10.000000,p,2",
+        "BERK,2024-01-04,X,BRK-B,10,1,1,10.000000,p,7",
+        "TWIN,2024-01-04,X,BRK/B,500,1,1,500.000000,p,8",
+      ],
+      set_aside: [
+        "p,3,unlisted,2024-01-02,X,BRK/B,500,",
+        "p,4,in_doubt,2024-01-03,X,BRK-B,10,",
+        "p,5,in_doubt,2024-01-03,X,BRK/B,500,",
+        "p,6,ambiguous,2024-01-03,X,BRK.B,11,",
+        "p,9,ambiguous,2024-01-04,X,BRK.B,11,",
+      ],
+      gaps: ["X,,,2024-01-03,2024-01-03,1"],
+    })
   })
 }
 

@@ -1,7 +1,7 @@
 // Notices that contradict each other or share an id.
 import server/scenarios { read_file, run_command, write_file }
-import ../main { command, output, refused, saved, with_input }
-import ../samples { csv_file, delisting_on_x, notice_header, some_prices }
+import ../main { all_files, command, output, refused, saved, with_input }
+import ../samples { acme, csv_file, delisting_on_x, notice_header, some_prices }
 
 const prices_past_delisting: List<Str> = ["2024-01-03,X,AAA,10", "2024-01-04,X,AAA,11"]
 
@@ -10,6 +10,15 @@ test "contradictory notices exit with 1, and write nothing" with scenarios {
     expect run_command(command)
       == refused("n:3: notice b: X:A belongs to instrument a on 2024-01-02")
     expect read_file("out/symbols.csv") is none
+  })
+}
+
+test "a rename can't take a symbol that another instrument keeps" with scenarios {
+  half_a_swap: List<Str> = ["BOLT,2024-01-02,X,list,,BBB", "r,2024-01-04,X,rename,AAA,BBB"]
+  with_input(acme + half_a_swap, ["2024-01-02,X,AAA,10"], () => {
+    expect run_command(command)
+      == refused("n:4: notice r: X:BBB belongs to instrument BOLT on 2024-01-04")
+    expect all_files() == ["n", "p"]
   })
 }
 

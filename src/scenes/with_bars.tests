@@ -1,6 +1,8 @@
 // What --bars adds to the results.
 import server/scenarios { run_command, write_file }
-import ../main { command, output, raw_bars, saved, with_bar_counts, with_input }
+import ../main {
+  Expected, command, expect_results, output, raw_bars, saved, with_bar_counts, with_input,
+}
 import ../samples { acme, bar_header, csv_file, price_header }
 
 // Writes the price files p and p2, runs with --bars, and expects the summary's counts.
@@ -170,5 +172,49 @@ test "a cancellation withdraws the whole bar, and only assigned prices have prob
   with_input(acme, [], () => {
     run_with_bars(p, p2, assigned: 2, set_aside: 8, whole: 1, problems: 0)
     expect raw_bars() == [",,,", "10,12,9,150"]
+  })
+}
+
+test "neither a missing close nor CANCEL in capitals withdraws a bar" with scenarios {
+  with_input(acme, [], () => {
+    write_file("p", csv_file("date,market,symbol,open,high,low,close,volume", [
+      "2024-01-02,X,AAA,10.0,,,N/A,100",
+      "2024-01-02,X,AAA,10,11,9,10",
+      "2024-01-03,X,AAA,10,11,9,,100",
+      "2024-01-03,X,AAA,10,11,9,N/A,100",
+      "2024-01-04,X,AAA,10,11,9,10,100",
+      "2024-01-05,X,AAA,10,11,9,10,100",
+    ]))
+
+    write_file("p2", csv_file(price_header, [
+      "2024-01-04,X,AAA,0,2024-02-01",
+      "2024-01-05,X,AAA,CANCEL,2024-02-01",
+      "2024-01-05,X,AAA,10.5,2024-03-01",
+    ]))
+
+    plain = saved(instruments: 1, assigned: 2, set_aside: 7, gaps: 1)
+    expect run_command("{command} --prices p2 --bars")
+      == with_bar_counts(plain, whole: 2, problems: 0)
+    expect_results(Expected {
+      symbols: ["X,AAA,2024-01-02,,ACME"],
+      instruments: ["ACME,X,AAA,2024-01-02,,trading,,"],
+      history: [
+        "ACME,2024-01-02,X,AAA,10,1,1,10.000000,p,3,10.0,11,9,100,"
+          + "10.000000,11.000000,9.000000,100.000000",
+        "ACME,2024-01-05,X,AAA,10.5,1,1,10.500000,p2,4,10,11,9,100,"
+          + "10.000000,11.000000,9.000000,100.000000",
+      ],
+      set_aside: [
+        "p,2,bad_price,2024-01-02,X,AAA,N/A,,10.0,,,100",
+        "p,4,conflict,2024-01-03,X,AAA,,,10,11,9,100",
+        "p,5,conflict,2024-01-03,X,AAA,N/A,,10,11,9,100",
+        "p,6,superseded,2024-01-04,X,AAA,10,,10,11,9,100",
+        "p,7,superseded,2024-01-05,X,AAA,10,,10,11,9,100",
+        "p2,2,bad_price,2024-01-04,X,AAA,0,,,,,",
+        "p2,3,superseded,2024-01-05,X,AAA,CANCEL,,,,,",
+      ],
+      gaps: ["X,,,2024-01-03,2024-01-04,2"],
+      bar_problems: [],
+    })
   })
 }
