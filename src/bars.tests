@@ -1,11 +1,10 @@
 import ./prices { Row }
-import ./register
-import ./samples { bar_header, csv_file, notices_of }
+import ./samples { bar_header, csv_file, register_of }
 
 // Each line is the open, high, low, close and volume of a row for one day. Returns that day's
 // values and then its problems.
 fn settled(lines: [Str]) -> List<Text> {
-  known = register.build(notices_of(["a,2024-01-02,X,list,,A"]))
+  known = register_of(["a,2024-01-02,X,list,,A"])
   dated = lines.map(line => "2024-01-02,X,A,{line}")
   var rows = List<Row>()
   prices.read_rows("p", csv_file(bar_header, dated.map(line => line[..])), edit rows, true)

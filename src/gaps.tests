@@ -1,12 +1,11 @@
 import ./placement
-import ./register
-import ./samples { notices_of, rows_of }
+import ./samples { register_of, rows_of }
 
 // Takes the days of January 2024 on which A and B have a price. The 1st is a Monday.
 fn gaps_of(notice_rows: [Str], a_days: [Int], b_days: [Int] = []) -> List<Text> {
   lines = a_days.map(day => "2024-01-{day.zero_pad(2)},X,A,1")
     + b_days.map(day => "2024-01-{day.zero_pad(2)},X,B,1")
-  known = register.build(notices_of(notice_rows))
+  known = register_of(notice_rows)
   placed = placement.place(rows_of(lines.map(line => line[..])), known.symbols)
   find(known, placed.assigned).map(gap => match gap {
     :of_market(market, run) => "{market} {described(run)}"

@@ -1,11 +1,10 @@
 import ./placement
-import ./register
-import ./samples { notices_of, rows_of }
+import ./samples { register_of, rows_of }
 
 // Returns the ratios of the jumps from A's close on January 2 to its close on January 9.
 fn ratios(more_notices: [Str], before: Str, after: Str) -> List<Text> {
   listing: List<Str> = ["a,2024-01-01,X,list,,A"]
-  known = register.build(notices_of(listing + more_notices))
+  known = register_of(listing + more_notices)
   placed =
     placement.place(rows_of(["2024-01-02,X,A,{before}", "2024-01-09,X,A,{after}"]), known.symbols)
   find(known, placed.assigned, 40).map(jump => jump.ratio.to_decimal(2))

@@ -1,13 +1,12 @@
-import ./register
-import ./samples { notices_of, rows_of }
+import ./samples { register_of, rows_of }
 
 // Returns the instrument or the reason for each row, in the order of the input.
 fn fates(price_rows: [Str]) -> List<Text> {
-  known = register.build(notices_of([
+  known = register_of([
     "a,2024-01-02,X,list,,A",
     "1,2024-01-04,X,delist,A",
     "b,2024-01-05,X,list,,A",
-  ]))
+  ])
   placed = place(rows_of(price_rows), known.symbols)
 
   var found = List.filled(price_rows.size, Text())

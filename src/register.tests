@@ -1,6 +1,4 @@
-import ./samples { day, notices_of, refusal }
-
-fn register_of(rows: [Str]) -> Register { build(notices_of(rows)) }
+import ./samples { day, refusal, register_of }
 
 fn contradictions(rows: [Str]) -> Text {
   refusal(() => { _ = register_of(rows) })
@@ -87,7 +85,7 @@ test "a merger needs a successor, and is final" {
 test "a split on the day of a swap goes to the instrument that its column means" {
   swap: List<Str> = [list_a, list_b, "1,2024-02-01,X,rename,A,B", "2,2024-02-01,X,rename,B,A"]
   (symbols, who) = each(("A,", 0), (",A", 1), ("A,B", 0))
-  register = build(notices_of(swap + ["0,2024-02-01,X,split,{symbols},,2:1"]))
+  register = register_of(swap + ["0,2024-02-01,X,split,{symbols},,2:1"])
   expect register.instruments[who].splits.size == 1 and register.instruments[1 - who].splits == []
   expect contradictions(swap + ["0,2024-02-01,X,split,A,A,,2:1"])
     == "n:6: notice 0: its two symbols belong to different instruments"

@@ -1,8 +1,9 @@
-// Helpers that let a test write its input as the rows of a file.
+// Helpers that let a test write its input as the rows of a file, and rows that several tests share.
 import ./days { Day }
 import ./input { Refused }
 import ./notices { Notice }
 import ./prices { Row }
+import ./register { Register }
 
 pub const notice_header = "id,date,market,kind,old_symbol,new_symbol,instrument,ratio,issued"
 pub const price_header = "date,market,symbol,close,issued"
@@ -46,6 +47,8 @@ pub fn csv_file(header: Str, rows: [Str]) -> Text {
 pub fn notices_of(rows: [Str]) -> List<Notice> {
   notices.check_all(notices.read_drafts("n", csv_file(notice_header, rows)))
 }
+
+pub fn register_of(rows: [Str]) -> Register { register.build(notices_of(rows)) }
 
 pub fn rows_of(lines: [Str]) -> List<Row> {
   var rows = List<Row>()

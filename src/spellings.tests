@@ -1,9 +1,8 @@
-import ./register
-import ./samples { day, notices_of }
+import ./samples { day, register_of }
 
 // Returns the symbol that a row counts for.
 fn resolved(notice_rows: [Str], symbol: Str, date: Str = "2024-01-02", market: Str = "X") -> Text {
-  known = register.build(notices_of(notice_rows))
+  known = register_of(notice_rows)
   written = Frozen.of(Ticker { market, symbol })
   Spellings.of(known.symbols).resolve(written, day(date)).0.symbol
 }

@@ -1,8 +1,7 @@
-import ./register
-import ./samples { notices_of, rows_of }
+import ./samples { register_of, rows_of }
 
 test "a price's versions are the readable rows for its own market, symbol and day" {
-  known = register.build(notices_of(["a,2024-01-02,X,list,,A"]))
+  known = register_of(["a,2024-01-02,X,list,,A"])
   rows = rows_of([
     "2024-01-02,X,A,6",
     "2024-01-02,X,A,7,2024-02-01",
