@@ -8,6 +8,10 @@ const markets: List<Text> = ["X", "Y"]
 const letters: List<Text> = ["A.Z", "a-z", "c D"]  // The first two are alike.
 const last_day = 16  // Days are those of January 2024, which starts on a Monday.
 
+// The days on which most corrections of prices are issued.
+const early = "2024-02-01"
+const late = "2024-03-01"
+
 // A slot is a market and a symbol.
 const slots = 6
 const all_slots: List<Int> = List.filled_by(slots, slot => slot)
@@ -40,8 +44,25 @@ type Company {
 
 type Merger { buyer: Int, ratio: Text }
 
-// A row of a price file. `fault` is the reason for setting it aside, unless it has the true price.
-// `bar` has a cell for each of the bar's columns that its file has.
+// What a row was filed as. All but `true_price` are reasons for setting it aside. A row with the
+// true price may still turn out to be a duplicate, or unlisted.
+type Role =
+  | true_price
+  | superseded
+  | conflict
+  | cancellation
+  | bad_price
+  | in_doubt
+  | unlisted
+  | ambiguous
+  | bad_issued
+  | bad_csv
+  | bad_date
+  | no_symbol
+
+const flaws: List<Role> = [:bad_issued, :bad_csv, :bad_date, :no_symbol]
+
+// A row of a price file. `bar` has a cell for each of the bar's columns that its file has.
 type Filing {
   day: Int,
   slot: Int,
@@ -49,7 +70,7 @@ type Filing {
   true_close: Int,
   close: Text,
   issued: Text,
-  fault: Text,
+  role: Role,
   origin: Text = "",
   line: Text = "",
   bar: Map<Text, BarCell> = Map(),
@@ -60,8 +81,6 @@ type BarCell { text: Text, number: Int? = none }
 
 const bar_columns: List<Text> = ["open", "high", "low", "volume"]
 
-const flaws: List<Str> = ["bad_issued", "bad_csv", "bad_date", "no_symbol"]
-
 pub type Exchange {
   rng: random.Rng,
   is_loose: Bool,  // whether its prices are meant for --loose-symbols
@@ -69,7 +88,7 @@ pub type Exchange {
   holders: List<List<Int?>> = [List.filled(slots, none)],  // by day and then slot
   relistings: List<(Int, Int)> = [],                       // the day and the slot
   holidays: Set<(Text, Int)> = Set(),
-  doubted: Set<(Int, Int)> = Set(),  // the day and the slot, where a row was ambiguous
+  doubted: Set<(Int, Int)> = Set(),  // the day and the slot of each price that's in doubt
   notice_rows: List<Text> = [],
   filings: List<Filing> = [],
   pub files: List<File> = [],
@@ -148,10 +167,10 @@ fn Exchange.write_prices(edit self) {
         row.bar[extra[column]] = cell
       }
 
-      if row.fault == "bad_date" { cells[0].add("T16:00") }
-      if row.fault == "no_symbol" { cells[1 + @rng.below(2)] = "" }
+      if row.role is :bad_date { cells[0].add("T16:00") }
+      if row.role is :no_symbol { cells[1 + @rng.below(2)] = "" }
       row.line = order.map(column => cells[column]).join(",")
-      if row.fault == "bad_csv" { row.line.add(",extra") }
+      if row.role is :bad_csv { row.line.add(",extra") }
       lines.push(row.line)
       row.origin = "p{file},{lines.size}"
     }
@@ -329,8 +348,8 @@ fn Exchange.file_stray(edit self, day: Int, slot: Int, close: Int) {
   is_alike_listed = @holders[day][slot] is not none or @twin_is_listed(day, slot)
   mark = if @is_loose and is_alike_listed { ["", "_", "--"][@rng.below(3)] } else { "/" }
   spelling = "{symbol(slot)[..1]}{mark}{symbol(slot)[2..]}"
-  (issued, fault) = [("2024-04-01", "unlisted"), ("soon", "bad_issued")][@rng.below(2)]
-  @filings.push(Filing { day, slot, spelling, true_close: close, close: "98", issued, fault })
+  (issued, role) = [("2024-04-01", Role.unlisted), ("soon", Role.bad_issued)][@rng.below(2)]
+  @filings.push(Filing { day, slot, spelling, true_close: close, close: "98", issued, role })
 }
 
 // While both twins are listed, files rows that are spelled as neither.
@@ -340,90 +359,102 @@ fn Exchange.file_ambiguous(edit self, day: Int, slot: Int) {
     spelling = ["A/Z", "a.z"][@rng.below(2)]
     close = ["98", "cancel", ""][@rng.below(3)]
     issued = ["", "", "2024-01-20", "2024-04-01", "soon"][@rng.below(5)]
-    fault = if issued == "soon" { "bad_issued" } else { "ambiguous" }
-    @filings.push(Filing { day, slot, spelling, true_close: 98_000, close, issued, fault })
+    role: Role = if issued == "soon" { :bad_issued } else { :ambiguous }
+    @filings.push(Filing { day, slot, spelling, true_close: 98_000, close, issued, role })
     if issued != "" { @doubted.extend([(day, slot), (day, slot + 1)]) }
   }
 }
 
+// Files a slot's rows for one day, and records its price if they settle on one.
 fn Exchange.trade(edit self, day: Int, slot: Int) {
-  if @one_in(3) { return }
+  if @one_in(3) or @counts_for_twin(day, slot) { return }
 
-  // Rows with this spelling would then be the twin's, which files its own.
+  close = @draw_close()
+  versions = @draw_versions(close)
+  if @one_in(6) { @file_stray(day, slot, close.number) }
+  while @one_in(5) { @file_unreadable(day, slot, close) }
+
+  is_in_doubt = @doubted.has((day, slot))
+  for (written, issued, role) in versions {
+    @file(day, slot, close, written, issued, if is_in_doubt { :in_doubt } else { role })
+  }
+
+  has_price = not is_in_doubt and versions.any(((_, _, role)) => role is :true_price)
+  if has_price and @holders[day][slot] is some(company) {
+    @companies[company].prices.push(Price { day, slot, close: close.number })
+  }
+}
+
+// Says that rows with this slot's spelling would be the twin's, which files its own.
+fn Exchange.counts_for_twin(self, day: Int, slot: Int) -> Bool {
   is_only_twin_listed = @holders[day][slot] is none and @twin_is_listed(day, slot)
-  if @is_loose and is_only_twin_listed and not @is_reserved(day, slot) { return }
+  @is_loose and is_only_twin_listed and not @is_reserved(day, slot)
+}
 
-  close = 1000 * (10 + @rng.below(6)) + if @one_in(2) { 0 } else { @rng.below(1000) }
-  (right, again) = (if @one_in(4) { " {@spell(close)} " } else { @spell(close) }, @spell(close))
-  wrong = @spell(close + 1)
-  (early, late) = ("2024-02-01", "2024-03-01")
+// A true close in thousandths, two ways of writing it, and a close that's just off.
+type Close { number: Int, right: Text, again: Text, wrong: Text }
+
+fn Exchange.draw_close(edit self) -> Close {
+  number = 1000 * (10 + @rng.below(6)) + if @one_in(2) { 0 } else { @rng.below(1000) }
+  right = if @one_in(4) { " {@spell(number)} " } else { @spell(number) }
+  Close { number, right, again: @spell(number), wrong: @spell(number + 1) }
+}
+
+// Returns the close, the day of issue and the role of each readable row for one price.
+fn Exchange.draw_versions(edit self, close: Close) -> List<(Text, Text, Role)> {
+  (right, again, wrong) = (close.right, close.again, close.wrong)
   missing = ["", " ", "N/A", "0", "-0.00", "canceled"][@rng.below(6)]
   garbled = ["-5", "1e3", " CANCEL", "Cancel"][@rng.below(4)]
-
-  // Each row's close, day of issue and fault.
-  rows: List<(Str, Str, Str)> = match @rng.below(28) {
-    0 => [(right, "", ""), (again, "", "")]
-    1 => [("99", "", "superseded"), (wrong, early, "superseded"), (right, late, "")]
-    2 => [(right, "", "conflict"), (wrong, "", "conflict")]
-    3 => [(right, "", "superseded"), ("cancel", early, "cancellation")]
-    4 => [(right, "", "superseded"), (right, late, ""), (again, late, "")]
-    5 => [(right, "", "superseded"), (right, late, "conflict"), ("cancel", late, "conflict")]
-    6 => [("cancel", early, "superseded"), (right, late, "")]
-    7 => [(right, "", "superseded"), ("0.00", early, "bad_price")]
-    8 => [(right, "", "superseded"), ("cancel", early, "superseded"), (right, late, "")]
-    9 => [(right, "", "superseded"), ("cancel", "", "superseded"), (right, late, "")]
-    10 => [("cancel", "", "superseded"), ("n/a", early, "superseded"), (right, late, "")]
-    11 => [(right, early, "superseded"), (" cancel", early, "superseded"), (right, late, "")]
-    12 => [(right, "", "superseded"), (wrong, "", "superseded"), (right, early, "")]
-    13 => [(right, "", ""), (again, "", ""), (right, "", "")]
-    14 => [(right, "", ""), (missing, "", "bad_price")]
-    15 => [(right, "", ""), (again, "", ""), (missing, "", "bad_price"), (missing, "", "bad_price")]
-    16 => [(missing, "", "superseded"), (right, late, ""), (missing, late, "bad_price")]
-    17 => [(right, "", "conflict"), (wrong, "", "conflict"), (missing, "", "bad_price")]
-    18 => [(right, "", "conflict"), (garbled, "", "conflict"), (missing, "", "bad_price")]
-    19 => [(right, "", "superseded"), ("cancel", late, "conflict"), (missing, late, "conflict")]
-    20 => [(right, "", "superseded"), (missing, "", "superseded"), (missing, late, "bad_price")]
-    21 => [(missing, "", "conflict"), ("none", "", "conflict")]
-    else => [(right, "", "")]
+  match @rng.below(28) {
+    0 => [(right, "", :true_price), (again, "", :true_price)]
+    1 => [("99", "", :superseded), (wrong, early, :superseded), (right, late, :true_price)]
+    2 => [(right, "", :conflict), (wrong, "", :conflict)]
+    3 => [(right, "", :superseded), ("cancel", early, :cancellation)]
+    4 => [(right, "", :superseded), (right, late, :true_price), (again, late, :true_price)]
+    5 => [(right, "", :superseded), (right, late, :conflict), ("cancel", late, :conflict)]
+    6 => [("cancel", early, :superseded), (right, late, :true_price)]
+    7 => [(right, "", :superseded), ("0.00", early, :bad_price)]
+    8 => [(right, "", :superseded), ("cancel", early, :superseded), (right, late, :true_price)]
+    9 => [(right, "", :superseded), ("cancel", "", :superseded), (right, late, :true_price)]
+    10 => [("cancel", "", :superseded), ("n/a", early, :superseded), (right, late, :true_price)]
+    11 => [(right, early, :superseded), (" cancel", early, :superseded), (right, late, :true_price)]
+    12 => [(right, "", :superseded), (wrong, "", :superseded), (right, early, :true_price)]
+    13 => [(right, "", :true_price), (again, "", :true_price), (right, "", :true_price)]
+    14 => [(right, "", :true_price), (missing, "", :bad_price)]
+    15 => [
+      (right, "", :true_price),
+      (again, "", :true_price),
+      (missing, "", :bad_price),
+      (missing, "", :bad_price),
+    ]
+    16 => [(missing, "", :superseded), (right, late, :true_price), (missing, late, :bad_price)]
+    17 => [(right, "", :conflict), (wrong, "", :conflict), (missing, "", :bad_price)]
+    18 => [(right, "", :conflict), (garbled, "", :conflict), (missing, "", :bad_price)]
+    19 => [(right, "", :superseded), ("cancel", late, :conflict), (missing, late, :conflict)]
+    20 => [(right, "", :superseded), (missing, "", :superseded), (missing, late, :bad_price)]
+    21 => [(missing, "", :conflict), ("none", "", :conflict)]
+    else => [(right, "", :true_price)]
   }
+}
 
-  if @one_in(6) { @file_stray(day, slot, close) }
+// Files a correction that can't be read.
+fn Exchange.file_unreadable(edit self, day: Int, slot: Int, close: Close) {
+  flaw = flaws[@rng.below(flaws.size)]
+  is_dated = flaw is not :bad_issued and @one_in(2)
+  issued = if is_dated { late } else { ["2024-02-01T10:00", "2024-02-30"][@rng.below(2)] }
+  written = [close.right[..], close.wrong[..], "cancel", ""][@rng.below(4)]
+  @file(day, slot, close, written, issued, flaw)
+  if flaw is :bad_issued { @doubted.add((day, slot)) }
+}
 
-  // Any of those may come with corrections that can't be read.
-  var is_in_doubt = @doubted.has((day, slot))
-  while @one_in(5) {
-    fault = flaws[@rng.below(flaws.size)]
-    is_dated = fault != "bad_issued" and @one_in(2)
-    issued = if is_dated { late } else { ["2024-02-01T10:00", "2024-02-30"][@rng.below(2)] }
-    written = [right[..], wrong[..], "cancel", ""][@rng.below(4)]
-    spelling = @spelling(day, slot)
-    @filings.push(Filing { day, slot, spelling, true_close: close, close: written, issued, fault })
-    if fault == "bad_issued" { is_in_doubt = true }
-  }
-
-  for (written, issued, fault) in rows {
-    reason = if is_in_doubt { "in_doubt" } else { fault }
-    spelling = @spelling(day, slot)
-    @filings.push(Filing {
-      day,
-      slot,
-      spelling,
-      true_close: close,
-      close: written,
-      issued,
-      fault: reason,
-    })
-  }
-
-  if is_in_doubt { return }
-  if @holders[day][slot] is some(company) and rows.any(((_, _, fault)) => fault == "") {
-    @companies[company].prices.push(Price { day, slot, close })
-  }
+fn Exchange.file(edit self, day: Int, slot: Int, close: Close, text: Str, issued: Str, role: Role) {
+  spelling = @spelling(day, slot)
+  @filings.push(Filing { day, slot, spelling, true_close: close.number, close: text, issued, role })
 }
 
 // Of the rows that have a day's true price, the first to be read is the one that counts.
 fn Exchange.first_filing(self, day: Int, slot: Int) -> read Filing {
-  @filings.first_where(row => row.day == day and row.slot == slot and row.fault == "")
+  @filings.first_where(row => row.day == day and row.slot == slot and row.role is :true_price)
     else panic("a true price was filed")
 }
 
@@ -477,14 +508,14 @@ pub fn Exchange.history(self, places: Size, with_bars: Bool) -> List<Text> {
 // `used` has the columns that have a value, and `problems` the end of each row of bar_problems.csv.
 type Bar { used: Map<Text, (Text, Int)>, problems: List<Text> }
 
-// These are the ticket's first three steps. Dates sort as text does, and no date comes first.
+// Returns the latest rows for the price that have the column and that no `cancel` has withdrawn.
+// Issue dates sort as text does, and an empty one comes first.
 fn Exchange.deciding(self, price: Price, column: Str) -> List<Filing> {
   readable = @filings.filter(row => {
     row.day == price.day
       and row.slot == price.slot
-      and not flaws.has(row.fault)
-      and row.fault != "unlisted"
-      and row.fault != "ambiguous"
+      and not flaws.has(row.role)
+      and row.role is not :unlisted | :ambiguous
   })
 
   cancels = readable.filter(row => row.close.trim() == "cancel")
@@ -574,13 +605,13 @@ pub fn Exchange.whole_bars(self) -> Int {
 pub fn Exchange.set_aside(self, with_bars: Bool) -> List<Text> {
   var lines = List<Text>()
   for row in @filings {
-    if flaws.has(row.fault) {
-      lines.push("{row.origin},{row.fault},,,,,\"{row.line}\"{if with_bars { ",,,," } else { "" }}")
+    if flaws.has(row.role) {
+      lines.push("{row.origin},{row.role},,,,,\"{row.line}\"{if with_bars { ",,,," } else { "" }}")
       continue
     }
 
-    reason: Str = if row.fault != "" {
-      row.fault
+    reason: Str = if row.role is not :true_price {
+      row.role.name
     } else if @first_filing(row.day, row.slot).origin != row.origin {
       "duplicate"
     } else if @holders[row.day][row.slot] is none {
