@@ -10,6 +10,7 @@ import ./versions { Versions }
 
 pub type Fault = bad_value | disputed | out_of_range
 
+// A cell that's left out of a bar. It's listed in the results, and the run goes on.
 pub data Problem {
   instrument: InstrumentId,
   day: Day,
@@ -128,10 +129,10 @@ fn settle(price: Assigned, quotes: [Quote], edit problems: List<Problem>) -> Bar
   in_range = is_in_range(open, high, low, price)
 
   cells: Cells = [
-    use(price, open, in_range, edit problems),
-    use(price, high, in_range, edit problems),
-    use(price, low, in_range, edit problems),
-    use(price, volume, true, edit problems),
+    settle_column(price, open, in_range, edit problems),
+    settle_column(price, high, in_range, edit problems),
+    settle_column(price, low, in_range, edit problems),
+    settle_column(price, volume, true, edit problems),
   ]
 
   Bar.of(cells, price.quote)
@@ -182,7 +183,12 @@ fn is_at_most(one: Price?, other: Price?) -> Bool {
 }
 
 // Returns the column's value, if it has one to use, and adds its problems.
-fn use(price: Assigned, choice: Choice, in_range: Bool, edit problems: List<Problem>) -> Text? {
+fn settle_column(
+  price: Assigned,
+  choice: Choice,
+  in_range: Bool,
+  edit problems: List<Problem>,
+) -> Text? {
   claim result == if in_range { choice.cell()?.text } else { none }
 
   for at, cell in choice.deciding {

@@ -144,7 +144,7 @@ proof fn agreement_is_found(cells: [Cell], column: Column, text: Str) {
   require every cell in cells { is_well_read(cell, column) }
   claim every one in cells {
     every other in cells {
-      if says(one, text) and says(other, text) { one.reading == other.reading }
+      if has_value(one, text) and has_value(other, text) { one.reading == other.reading }
     }
   } by {
     if one.reading is :value(first) and other.reading is :value(second) {
@@ -153,7 +153,7 @@ proof fn agreement_is_found(cells: [Cell], column: Column, text: Str) {
   }
 }
 
-spec fn says(cell: Cell, text: Str) -> Bool {
+spec fn has_value(cell: Cell, text: Str) -> Bool {
   cell.reading is :value(_) and fractions.is_same_number(cell.text.trim(), text.trim())
 }
 

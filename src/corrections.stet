@@ -21,7 +21,7 @@ pub spec fn is_later(one: Day?, other: Day?) -> Bool {
 }
 
 // The standing that a version ought to have.
-pub spec fn due<C: Equal>(versions: [Version<C>], at: Int) -> Standing {
+pub spec fn right_standing<C: Equal>(versions: [Version<C>], at: Int) -> Standing {
   version = versions.get(at) else return :current
   if any other in versions { is_later(other.issued, version.issued) } { return :superseded }
   if any other in versions {
@@ -40,7 +40,7 @@ pub spec fn due<C: Equal>(versions: [Version<C>], at: Int) -> Standing {
 // Returns the standing of each version, in the same order.
 pub fn standings<C: Equal>(versions: [Version<C>]) -> List<Standing> {
   claim result.size == versions.size
-  claim every at in 0..versions.size { result[at] == due(versions, at) }
+  claim every at in 0..versions.size { result[at] == right_standing(versions, at) }
 
   // A version is superseded if, and only if, another was issued later.
   claim every at, version in versions {

@@ -7,10 +7,10 @@ import ./symbols { InstrumentId, Span, Ticker }
 
 // Consecutive expected days with no price. `count` leaves out the days between that weren't
 // expected.
-pub data Run { first: Day, last: Day, count: Size }
+pub data Stretch { first: Day, last: Day, count: Size }
 
 // A day on which a whole market has no price is reported once, and not for each instrument.
-pub type Gap = of_market(Text, Run) | of_instrument(InstrumentId, Ticker, Run)
+pub type Gap = of_market(Text, Stretch) | of_instrument(InstrumentId, Ticker, Stretch)
 
 // The days from `start` up to but not including `end`.
 type Period { start: Int, end: Int }
@@ -32,14 +32,17 @@ pub fn find(register: Register, assigned: [Assigned]) -> List<Gap> {
 
     weekdays = all_weekdays.filter(day => not register.is_holiday(market, day))
     for period in listed_periods(register, tickers) {
-      for run in missing_runs(weekdays, priced, period) { gaps.push(:of_market(market, run)) }
+      for stretch in missing_stretches(weekdays, priced, period) {
+        gaps.push(:of_market(market, stretch))
+      }
     }
 
     trading_days = priced.filter(day => not register.is_holiday(market, day))
     for ticker in tickers {
       for span in register.symbols.spans(ticker) {
-        for run in missing_runs(trading_days, days_priced(assigned, span), period_of(span)) {
-          gaps.push(:of_instrument(span.instrument, ticker, run))
+        own_days = days_priced(assigned, span)
+        for stretch in missing_stretches(trading_days, own_days, period_of(span)) {
+          gaps.push(:of_instrument(span.instrument, ticker, stretch))
         }
       }
     }
@@ -105,21 +108,24 @@ fn position(assigned: [Assigned], instrument: InstrumentId, day: Int) -> Size {
   })
 }
 
-// Returns the runs of expected days in the period that have no price. Both lists are in order.
-fn missing_runs(expected: [Day], priced: [Day], period: Period) -> List<Run> {
-  var runs = List<Run>(), start = period.start
+// Returns the stretches of expected days in the period that have no price. Both lists are in order.
+fn missing_stretches(expected: [Day], priced: [Day], period: Period) -> List<Stretch> {
+  var stretches = List<Stretch>(), start = period.start
   for day in within(priced, period) {
-    if run_in(expected, Period { start, end: day }) is some(run) { runs.push(run) }
+    if stretch_in(expected, Period { start, end: day }) is some(stretch) { stretches.push(stretch) }
     start = day + 1
   }
 
-  if run_in(expected, Period { start, end: period.end }) is some(run) { runs.push(run) }
-  runs
+  if stretch_in(expected, Period { start, end: period.end }) is some(stretch) {
+    stretches.push(stretch)
+  }
+
+  stretches
 }
 
-fn run_in(expected: [Day], period: Period) -> Run? {
+fn stretch_in(expected: [Day], period: Period) -> Stretch? {
   missing = within(expected, period)
-  Run { first: try missing.first(), last: try missing.last(), count: missing.size }
+  Stretch { first: try missing.first(), last: try missing.last(), count: missing.size }
 }
 
 fn within(in_order: [Day], period: Period) -> [Day] {

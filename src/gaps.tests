@@ -8,13 +8,13 @@ fn gaps_of(notice_rows: [Str], a_days: [Int], b_days: [Int] = []) -> List<Text> 
   known = register_of(notice_rows)
   placed = placement.place(rows_of(lines.map(line => line[..])), known.symbols)
   find(known, placed.assigned).map(gap => match gap {
-    :of_market(market, run) => "{market} {described(run)}"
-    :of_instrument(id, _, run) => "{known.instrument(id).name} {described(run)}"
+    :of_market(market, stretch) => "{market} {described(stretch)}"
+    :of_instrument(id, _, stretch) => "{known.instrument(id).name} {described(stretch)}"
   })
 }
 
-fn described(run: Run) -> Text {
-  "{days.show(run.first)[8..]}-{days.show(run.last)[8..]} {run.count}"
+fn described(stretch: Stretch) -> Text {
+  "{days.show(stretch.first)[8..]}-{days.show(stretch.last)[8..]} {stretch.count}"
 }
 
 const list_a = "a,2023-01-01,X,list,,A"

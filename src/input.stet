@@ -8,13 +8,13 @@ Source is Shown {
 }
 
 // A mistake in the input that stops the run.
-pub data Problem { source: Source, message: Text }
+pub data Mistake { source: Source, message: Text }
 
 // The failure for input that can't be used. It lists all that was found, to be mended in one go.
-pub data Refused { problems: List<Problem> }
+pub data Refused { mistakes: List<Mistake> }
 
 pub fn refused(source: Source, message: Str) -> Refused {
-  Refused { problems: [Problem { source, message }] }
+  Refused { mistakes: [Mistake { source, message }] }
 }
 
 // The position of each column that's used, by its name in lower case, or none if the file lacks it.

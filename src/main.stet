@@ -211,8 +211,8 @@ fn main() -> u8 {
   options = cli.read<Options>("rekey") catch e { return cli.report(e) }
   run(options) catch failure {
     return match failure {
-      Refused { problems } => {
-        for problem in problems { _ = report(1, "{problem.source}: {problem.message}") }
+      Refused { mistakes } => {
+        for mistake in mistakes { _ = report(1, "{mistake.source}: {mistake.message}") }
         report(1, "nothing was written")
       }
       io.Error(reason) => report(2, "{reason}")

@@ -3,7 +3,7 @@ import csv
 import ./corrections { Version }
 import ./days { Day }
 import ./fractions { Fraction }
-import ./input { Header, Problem, Refused, Source, refused }
+import ./input { Header, Mistake, Refused, Source, refused }
 import ./symbols { Ticker }
 
 // `was` is a ticker as of the day before the notice takes effect, and `now` is one as of that day.
@@ -181,7 +181,7 @@ pub fn check_all(drafts: [Draft]) -> List<Notice> {
     }
   }
 
-  var notices = List<Notice>(), problems = List<Problem>()
+  var notices = List<Notice>(), mistakes = List<Mistake>()
   by_id = drafts.group_by(draft => draft.id)
   for id, same_id in by_id {
     invariant have_distinct_ids(notices) and every notice in notices { not _rest.has(notice.id) }
@@ -190,7 +190,7 @@ pub fn check_all(drafts: [Draft]) -> List<Notice> {
     }
 
     invariant every draft in drafts {
-      if problems.is_empty()
+      if mistakes.is_empty()
           and not _rest.has(draft.id)
           and draft.is_latest(drafts)
           and draft.terms.kind != "cancel" {
@@ -199,7 +199,7 @@ pub fn check_all(drafts: [Draft]) -> List<Notice> {
     }
 
     invariant every draft in drafts {
-      if problems.is_empty() and not _rest.has(draft.id) {
+      if mistakes.is_empty() and not _rest.has(draft.id) {
         every other in drafts {
           (other.id != draft.id or draft.could_share_market(other))
             and not draft.clashes_with(other)
@@ -210,15 +210,15 @@ pub fn check_all(drafts: [Draft]) -> List<Notice> {
     prove every draft in same_id { draft.id == id and drafts.has(draft) }
     prove every draft in drafts { draft.id != id or same_id.has(draft) }
     prove every draft in same_id { draft.is_latest(same_id) == draft.is_latest(drafts) }
-    notice = settle(same_id) catch Problem(problem) {
-      problems.push(problem)
+    notice = settle(same_id) catch Mistake(mistake) {
+      mistakes.push(mistake)
       continue
     }
 
     if notice is some(standing) { notices.push(standing) }
   }
 
-  if not problems.is_empty() { fail Refused { problems } }
+  if not mistakes.is_empty() { fail Refused { mistakes } }
   notices
 }
 
@@ -242,13 +242,13 @@ fn settle(same_id: [Draft]) -> Notice? {
     }
   }
 
-  if same_id[0].id.is_empty() { fail same_id[0].problem("id is empty") }
+  if same_id[0].id.is_empty() { fail same_id[0].mistake("id is empty") }
   refuse_second_market(same_id)
   refuse_second_original(same_id)
   standings = corrections.standings(same_id.map(draft => draft.version()))
   current = standings.find(:current) else {
     first = same_id[standings.find(:conflict) else panic("with none current, some conflict")]
-    fail first.problem("notice {first.id} has differing versions, and none was issued last")
+    fail first.mistake("notice {first.id} has differing versions, and none was issued last")
   }
 
   draft = same_id[current]
@@ -256,7 +256,7 @@ fn settle(same_id: [Draft]) -> Notice? {
 
   // With a mistyped id, the notice that was meant would be left standing.
   if same_id.all(other => other.terms.kind == corrections.cancel) {
-    fail draft.problem("there's no notice {draft.id} to cancel")
+    fail draft.mistake("there's no notice {draft.id} to cancel")
   }
 
   none
@@ -270,7 +270,7 @@ fn refuse_second_market(same_id: [Draft]) {
     market = draft.terms.market
     if market.is_empty() or market == first.terms.market { continue }
     both = "{market} here, and {first.terms.market} at {first.source}"
-    fail draft.problem("notice {draft.id} names more than one market: {both}")
+    fail draft.mistake("notice {draft.id} names more than one market: {both}")
   }
 }
 
@@ -281,10 +281,10 @@ fn refuse_second_original(same_id: [Draft]) {
   other =
     same_id.first_where(draft => draft.issued.is_empty() and draft.terms != first.terms) else return
   both = "here, and at {other.source}"
-  fail first.problem("notice {first.id} has differing versions with no issue date: {both}")
+  fail first.mistake("notice {first.id} has differing versions with no issue date: {both}")
 }
 
-fn Draft.problem(self, message: Str) -> Problem { Problem { source: @source, message } }
+fn Draft.mistake(self, message: Str) -> Mistake { Mistake { source: @source, message } }
 
 fn Draft.version(self) -> Version<Terms> {
   claim if succeeds {
@@ -292,15 +292,16 @@ fn Draft.version(self) -> Version<Terms> {
   }
 
   if @issued.is_empty() { return Version { issued: none, content: @terms } }
-  issued = days.parse(@issued) else fail @problem("issued must be a real YYYY-MM-DD")
+  issued = days.parse(@issued) else fail @mistake("issued must be a real YYYY-MM-DD")
   Version { issued, content: @terms }
 }
 
-type Mistake { message: Text }
+// What's wrong with a notice's cells. The caller adds where the notice is.
+type BadTerms { message: Text }
 
 fn Draft.notice(self) -> Notice {
-  day = days.parse(@terms.date) else fail @problem("date must be a real YYYY-MM-DD")
-  event = @terms.event() catch Mistake { message } { fail @problem(message) }
+  day = days.parse(@terms.date) else fail @mistake("date must be a real YYYY-MM-DD")
+  event = @terms.event() catch BadTerms { message } { fail @mistake(message) }
   Notice { id: @id, day, event, source: @source }
 }
 
@@ -347,7 +348,7 @@ spec fn Terms.describe(self, event: Event) -> Bool {
 fn Terms.event(self) -> Event {
   claim if succeeds { @describe(result) }
 
-  kind = Kind.from_name(@kind) else fail Mistake {
+  kind = Kind.from_name(@kind) else fail BadTerms {
     message: "kind must be one of {Kind.all.map(each => each.name).join(", ")}",
   }
 
@@ -355,7 +356,7 @@ fn Terms.event(self) -> Event {
   match kind {
     :list => :list(@now())
     :delist => :delist(@was())
-    :rename if @was() == @now() => fail Mistake { message: "a rename needs two different symbols" }
+    :rename if @was() == @now() => fail BadTerms { message: "a rename needs two different symbols" }
     :rename => :rename(@was(), @now())
     :relist => :relist(@now(), needed(@instrument, "instrument"))
     :merge => :merge(@was(), @now(), if @ratio.is_empty() { none } else { @shares_ratio() })
@@ -367,7 +368,7 @@ fn Terms.event(self) -> Event {
 fn Terms.split(self) -> Event {
   was: Ticker? = if @old_symbol.is_empty() { none } else { @was() }
   now: Ticker? = if @new_symbol.is_empty() { none } else { @now() }
-  if was is none and now is none { fail Mistake { message: "a split needs a symbol" } }
+  if was is none and now is none { fail BadTerms { message: "a split needs a symbol" } }
   :split(was, now, @shares_ratio())
 }
 
@@ -382,7 +383,7 @@ fn Terms.refuse_stray_cells(self, kind: Kind) {
 
   for (column, cell) in cells {
     if not cell.is_empty() and not kind.columns.words().has(column) {
-      fail Mistake { message: "a {kind.name} notice takes no {column}" }
+      fail BadTerms { message: "a {kind.name} notice takes no {column}" }
     }
   }
 }
@@ -395,10 +396,10 @@ fn Terms.ticker(self, symbol: Str) -> Ticker {
 }
 
 fn Terms.shares_ratio(self) -> Fraction {
-  fractions.parse_ratio(@ratio) else fail Mistake { message: "ratio must be NEW:OLD, as in 3:2" }
+  fractions.parse_ratio(@ratio) else fail BadTerms { message: "ratio must be NEW:OLD, as in 3:2" }
 }
 
 fn needed(cell: Str, column: Str) -> Text {
-  if cell.is_empty() { fail Mistake { message: "{column} is empty" } }
+  if cell.is_empty() { fail BadTerms { message: "{column} is empty" } }
   cell
 }

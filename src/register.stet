@@ -4,7 +4,7 @@ part register_rules, proofs/replay, proofs/one_ticker, proofs/splits
 import ./adjustments { Split }
 import ./days { Day }
 import ./fractions { Fraction }
-import ./input { Problem, Refused }
+import ./input { Mistake, Refused }
 import ./notices { Notice }
 import ./runs
 import ./symbols { InstrumentId, SymbolTable, Ticker }
@@ -74,23 +74,23 @@ pub fn build(all: [Notice]) -> Register {
 
   claim if succeeds { result.only_splits_by(all) and result.has_splits_in_order() }
 
-  var register = Register {}, problems = List<Problem>()
+  var register = Register {}, mistakes = List<Mistake>()
   in_order = all.sorted_by(notice => (notice.day, notice.id[..]))
   by_day = in_order.chunks_by(day_of)
   proof runs.cover_all(in_order, day_of)
   for at, one_day in by_day {
-    invariant if problems.is_empty() {
+    invariant if mistakes.is_empty() {
       register.has_replayed(up_to(in_order, runs.start(by_day, at)))
     }
 
     proof runs.run_at(in_order, day_of, at)
     spec before = register
-    problems.append(register.apply_day(one_day))
+    mistakes.append(register.apply_day(one_day))
     proof next_day(before, register, in_order, runs.start(by_day, at), runs.start(by_day, at + 1))
   }
 
   proof all_replayed(register, in_order, all)
-  if not problems.is_empty() { fail Refused { problems } }
+  if not mistakes.is_empty() { fail Refused { mistakes } }
   register
 }
 
@@ -106,30 +106,30 @@ pub fn Register.is_holiday(self, market: Str, day: Day) -> Bool {
 // what lets two renames make a swap. What only refers to a symbol's new holder comes last.
 type Phase = give_up | take_up | refer
 
-fn Register.apply_day(edit self, one_day: [Notice]) -> List<Problem> {
+fn Register.apply_day(edit self, one_day: [Notice]) -> List<Mistake> {
   claim if result.is_empty() { got_through(old self, self, one_day, Phase.all.size, 0) }
 
-  var problems = List<Problem>(), rejected = Set<Text>()
+  var mistakes = List<Mistake>(), rejected = Set<Text>()
   for phases_done, phase in Phase.all {
-    // Nothing is skipped until there's a problem, and then the register won't be used.
-    invariant if problems.is_empty() {
+    // Nothing is skipped until there's a mistake, and then the register won't be used.
+    invariant if mistakes.is_empty() {
       rejected.is_empty() and got_through(old self, self, one_day, phases_done, 0)
     }
 
     for at, notice in one_day {
-      invariant if problems.is_empty() {
+      invariant if mistakes.is_empty() {
         rejected.is_empty() and got_through(old self, self, one_day, phases_done, at)
       }
 
       if rejected.has(notice.id) { continue }
       @apply(phase, notice) catch Contradiction { message } {
-        problems.push(Problem { source: notice.source, message: "notice {notice.id}: {message}" })
+        mistakes.push(Mistake { source: notice.source, message: "notice {notice.id}: {message}" })
         rejected.add(notice.id)
       }
     }
   }
 
-  problems
+  mistakes
 }
 
 fn Register.apply(edit self, phase: Phase, notice: Notice) {

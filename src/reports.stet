@@ -2,7 +2,7 @@
 import csv
 import ./bars { Bar, Bars, Problem }
 import ./days
-import ./gaps { Gap, Run }
+import ./gaps { Gap, Stretch }
 import ./jumps { Jump }
 import ./placement { Assigned, SetAside }
 import ./prices { Column, Row }
@@ -151,15 +151,22 @@ pub fn write_gaps<E>(register: Register, gaps: [Gap], add: fn([u8]) fails E) {
   add("market,symbol,instrument,first_day,last_day,days_missing\n")
   for gap in gaps {
     add(match gap {
-      :of_market(market, run) => gap_line(market, "", "", run)
-      :of_instrument(id, ticker, run) =>
-        gap_line(ticker.market, ticker.symbol, register.instrument(id).name, run)
+      :of_market(market, stretch) => gap_line(market, "", "", stretch)
+      :of_instrument(id, ticker, stretch) =>
+        gap_line(ticker.market, ticker.symbol, register.instrument(id).name, stretch)
     })
   }
 }
 
-fn gap_line(market: Str, symbol: Str, instrument: Str, run: Run) -> Text {
-  line([market, symbol, instrument, days.show(run.first), days.show(run.last), "{run.count}"])
+fn gap_line(market: Str, symbol: Str, instrument: Str, stretch: Stretch) -> Text {
+  line([
+    market,
+    symbol,
+    instrument,
+    days.show(stretch.first),
+    days.show(stretch.last),
+    "{stretch.count}",
+  ])
 }
 
 pub fn write_jumps<E>(register: Register, jumps: [Jump], add: fn([u8]) fails E) {

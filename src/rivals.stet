@@ -72,7 +72,7 @@ pub spec fn stands(quote: Quote, rows: [Row]) -> Bool {
 
 // The standing that a row ought to have. Only the choice among duplicates depends on the order. A
 // row that's passed over has no rivals, so it's left to be judged by its own close.
-pub spec fn due(rows: [Row], at: Int) -> Standing {
+pub spec fn right_standing(rows: [Row], at: Int) -> Standing {
   opaque
 
   some(:quote(quote)) = rows.get(at) else return :current
@@ -85,7 +85,7 @@ pub spec fn due(rows: [Row], at: Int) -> Standing {
 // Returns each row's standing among the rows for the same ticker and day.
 pub fn standings_of(rows: [Row]) -> List<Standing> {
   claim result.size == rows.size
-  claim every at in 0..rows.size { result[at] == due(rows, at) }
+  claim every at in 0..rows.size { result[at] == right_standing(rows, at) }
 
   var by_ticker = positions_by_ticker(rows)
   var standings = List.filled(rows.size, Standing.current)
@@ -93,7 +93,7 @@ pub fn standings_of(rows: [Row]) -> List<Standing> {
     invariant are_current_or_due(standings, rows)
     invariant every at, row in rows {
       if row is :quote(quote) and not _rest.has(quote.ticker.value) {
-        standings[at] == due(rows, at)
+        standings[at] == right_standing(rows, at)
       }
     }
 
@@ -133,14 +133,14 @@ fn positions_by_ticker(rows: [Row]) -> Map<Ticker, List<Position>> {
 fn settle_ticker(rows: [Row], positions: [Position], edit standings: [Standing]) {
   proved require are_current_or_due(standings, rows) and has_all_rivals(positions, rows)
   claim only_mends(standings, old standings, rows)
-  claim every (_, at) in positions { standings[at] == due(rows, at) }
+  claim every (_, at) in positions { standings[at] == right_standing(rows, at) }
 
   by_day = positions.chunks_by(day_of)
   proof runs.cover_all(positions, day_of)
   for run, rivals in by_day {
     invariant only_mends(standings, old standings, rows)
     invariant every i, position in positions {
-      if i < runs.start(by_day, run) { standings[position.1] == due(rows, position.1) }
+      if i < runs.start(by_day, run) { standings[position.1] == right_standing(rows, position.1) }
     }
 
     proof runs.run_at(positions, day_of, run)
@@ -152,13 +152,13 @@ fn settle_ticker(rows: [Row], positions: [Position], edit standings: [Standing])
 fn settle_day(rows: [Row], rivals: [Position], edit standings: [Standing]) {
   proved require are_current_or_due(standings, rows) and is_one_day(rivals, rows)
   claim only_mends(standings, old standings, rows)
-  claim every (_, at) in rivals { standings[at] == due(rows, at) }
+  claim every (_, at) in rivals { standings[at] == right_standing(rows, at) }
 
   if rivals.size == 1 { return }
   kept = without_passed_over(rows, rivals)
   versions = kept.map(((_, at)) => version_of(rows[at]))
   chosen = corrections.standings(versions)
-  prove every i, rival in kept { chosen[i] == due(rows, rival.1) } by {
+  prove every i, rival in kept { chosen[i] == right_standing(rows, rival.1) } by {
     choice_is_due(rows, rivals, kept, versions, i)
   }
 
@@ -224,27 +224,29 @@ fn version_of(row: Row) -> Version<Content> {
 }
 
 spec fn are_current_or_due(standings: [Standing], rows: [Row]) -> Bool {
-  standings.size == rows.size
-    and every at, standing in standings { standing is :current or standing == due(rows, at) }
+  standings.size == rows.size and every at, standing in standings {
+    standing is :current or standing == right_standing(rows, at)
+  }
 }
 
 spec fn only_mends(standings: [Standing], before: [Standing], rows: [Row]) -> Bool {
-  standings.size == before.size
-    and every at, standing in standings { standing == before[at] or standing == due(rows, at) }
+  standings.size == before.size and every at, standing in standings {
+    standing == before[at] or standing == right_standing(rows, at)
+  }
 }
 
 spec fn ticker_at(rows: [Row], at: Int) -> Ticker? {
   if rows.get(at) is some(:quote(quote)) { quote.ticker.value } else { none }
 }
 
-spec fn is_true(position: Position, rows: [Row]) -> Bool {
+spec fn points_to_quote(position: Position, rows: [Row]) -> Bool {
   rows.get(position.1) is some(:quote(quote)) and quote.day == position.0
 }
 
 // Says that the positions are those of the ticker's quotes before `end`, once each.
 spec fn lists_quotes(positions: [Position], rows: [Row], ticker: Ticker, end: Int) -> Bool {
   (every one in positions {
-    one.1 < end and is_true(one, rows) and ticker_at(rows, one.1) == ticker
+    one.1 < end and points_to_quote(one, rows) and ticker_at(rows, one.1) == ticker
   })
     and (every j in 0..positions.size {
       every i in 0..j { positions[i].1 != positions[j].1 }
@@ -262,7 +264,7 @@ spec fn has_all_rivals(positions: [Position], rows: [Row]) -> Bool {
     every i in 0..j { positions[i] < positions[j] }
   })
     and (every one in positions {
-      is_true(one, rows) and ticker_at(rows, one.1) == ticker_at(rows, positions[0].1)
+      points_to_quote(one, rows) and ticker_at(rows, one.1) == ticker_at(rows, positions[0].1)
     })
     and every one in positions {
       every at, row in rows {
@@ -297,7 +299,7 @@ proof fn one_day(rows: [Row], positions: [Position], from: Int, to: Int) {
   claim has_all_rivals(positions[from..to], rows)
 }
 
-spec fn says(close: [u8], content: Content) -> Bool {
+spec fn is_content_of(close: [u8], content: Content) -> Bool {
   opaque
 
   match content {
@@ -308,10 +310,15 @@ spec fn says(close: [u8], content: Content) -> Bool {
 }
 
 proof fn contents_agree(one: [u8], first: Content, other: [u8], second: Content) {
-  about says(one, first), says(other, second)
-  claim if says(one, first) and says(other, second) { (first == second) == agree(one, other) }
+  about is_content_of(one, first), is_content_of(other, second)
+  claim if is_content_of(one, first) and is_content_of(other, second) {
+    (first == second) == agree(one, other)
+  }
 
-  if says(one, first) and says(other, second) and first is :price(a) and second is :price(b) {
+  if is_content_of(one, first)
+      and is_content_of(other, second)
+      and first is :price(a)
+      and second is :price(b) {
     fractions.read_alike(a, one, b, other)
   }
 }
@@ -319,7 +326,7 @@ proof fn contents_agree(one: [u8], first: Content, other: [u8], second: Content)
 spec fn is_version_of(version: Version<Content>, row: Row) -> Bool {
   row is :quote(quote)
     and version.issued == quote.issued
-    and says(quote.close.trim(), version.content)
+    and is_content_of(quote.close.trim(), version.content)
 }
 
 proof fn missing_is_no_number(close: [u8]) {
@@ -361,7 +368,7 @@ proof fn choice_is_due(
   require is_one_day(rivals, rows), are_kept(kept, rivals, rows)
   require 0 <= i < kept.size, versions.size == kept.size
   require every j, rival in kept { is_version_of(versions[j], rows[rival.1]) }
-  claim corrections.due(versions, i) == due(rows, kept[i].1)
+  claim corrections.right_standing(versions, i) == right_standing(rows, kept[i].1)
 
   :quote(quote) = rows[kept[i].1] else return
   prove every j, rival in kept {
@@ -407,7 +414,7 @@ proof fn agreement_carries_over(one: [u8], other: [u8], third: [u8]) {
 
 // A duplicate repeats an earlier row, which stands too.
 pub proof fn duplicate_has_original(rows: [Row], at: Int) {
-  claim if due(rows, at) is :duplicate and rows[at] is :quote(quote) {
+  claim if right_standing(rows, at) is :duplicate and rows[at] is :quote(quote) {
     any earlier in 0..at {
       rows[earlier] is :quote(original)
         and ties(rows[at], original)
@@ -416,7 +423,7 @@ pub proof fn duplicate_has_original(rows: [Row], at: Int) {
     }
   }
 
-  if due(rows, at) is not :duplicate { return }
+  if right_standing(rows, at) is not :duplicate { return }
   :quote(quote) = rows[at] else return
   earlier = rows[..at].find_where(row => contends(row, quote)) else return
   :quote(original) = rows[earlier] else return

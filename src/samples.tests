@@ -59,7 +59,7 @@ pub fn rows_of(lines: [Str]) -> List<Row> {
 // Returns the messages that an action is refused with, one on each line.
 pub fn refusal(action: fn() fails Refused) -> Text {
   action() catch e {
-    return e.problems.map(problem => "{problem.source}: {problem.message}").join("\n")
+    return e.mistakes.map(mistake => "{mistake.source}: {mistake.message}").join("\n")
   }
 
   "not refused"

@@ -66,7 +66,7 @@ spec fn is_ambiguous(written: Ticker, day: Day, symbols: SymbolTable) -> Bool {
 }
 
 // Only an ambiguous row has candidates, and they're all the listed tickers that it's alike to.
-pub spec fn are_due(
+pub spec fn are_right_candidates(
   candidates: Candidates?,
   written: Ticker,
   day: Day,
@@ -80,7 +80,7 @@ pub spec fn are_due(
 
 pub spec fn is_resolved(quote: Quote, symbols: SymbolTable) -> Bool {
   counts_for(quote.ticker.value, quote.written.value, quote.day, symbols)
-    and are_due(quote.candidates, quote.written.value, quote.day, symbols)
+    and are_right_candidates(quote.candidates, quote.written.value, quote.day, symbols)
 }
 
 // Says that no instrument but this one could have been meant: it had the very symbol that was
@@ -158,7 +158,7 @@ spec fn is_matched(row: Row, before: Row, symbols: SymbolTable) -> Bool {
         and line.flaw is :bad_issued(ticker, candidates, its_day)
         and its_day == day
         and counts_for(ticker.value, written.value, day, symbols)
-        and are_due(candidates, written.value, day, symbols)
+        and are_right_candidates(candidates, written.value, day, symbols)
     } else {
       row == before
     }
@@ -230,7 +230,7 @@ fn Spellings.of(symbols: SymbolTable) -> Spellings {
 // reserved, or if it's alike to several that are listed. Those are then its candidates.
 fn Spellings.resolve(self, written: Frozen<Ticker>, day: Day) -> (Frozen<Ticker>, Candidates?) {
   claim counts_for(result.0.value, written.value, day, @symbols)
-  claim are_due(result.1, written.value, day, @symbols)
+  claim are_right_candidates(result.1, written.value, day, @symbols)
 
   if @is_listed(written, day) { return (written, none) }
   listed = @listed_alike(written.value, day)

@@ -11,7 +11,7 @@ Ticker is Shown {
 // An instrument's position in the register. Files use its permanent name instead.
 pub type InstrumentId = distinct Int
 
-// A run of days on which one instrument had a ticker. `end` is the first day without it.
+// A period in which one instrument had a ticker. `end` is the first day without it.
 pub data Span { instrument: InstrumentId, start: Day, end: Day? = none }
 
 pub fn Span.covers(self, day: Int) -> Bool {
