@@ -42,23 +42,26 @@ pub fn Series.factor(self, price: Assigned) -> read Fraction {
   @adjustments.factor_on(price.quote.day)
 }
 
-pub fn Series.adjusted_close(self, price: Assigned) -> Fraction {
-  // It's exactly the close that was written, times old shares over new for each later split.
-  spec close = price.quote.close.trim()
-  spec splits = later_than(@adjustments.splits, price.quote.day)
-  claim result.equals(top_of(close) * old_shares(splits), bottom_of(close) * new_shares(splits))
-
-  price.close().times(@factor(price))
+// Says that it's exactly the number that was written, times old shares over new for each later
+// split.
+spec fn Series.is_adjusted(self, adjusted: Fraction, price: Assigned, cell: Str) -> Bool {
+  written = cell.trim()
+  splits = later_than(@adjustments.splits, price.quote.day)
+  adjusted.equals(top_of(written) * old_shares(splits), bottom_of(written) * new_shares(splits))
 }
 
-// Adjusts the open, high or low of a price's bar.
+// Adjusts a price's close, or the open, high or low of its bar.
 pub fn Series.adjusted_price(self, price: Assigned, cell: Str) -> Fraction {
-  spec written = cell.trim()
-  spec splits = later_than(@adjustments.splits, price.quote.day)
-  claim result.equals(top_of(written) * old_shares(splits), bottom_of(written) * new_shares(splits))
+  claim @is_adjusted(result, price, cell)
 
-  raw = fractions.parse_decimal(cell.trim()) else panic("a bar only has values")
+  raw = fractions.parse_decimal(cell.trim()) else panic("a history only has good prices")
   raw.times(@factor(price))
+}
+
+pub fn Series.adjusted_close(self, price: Assigned) -> Fraction {
+  claim @is_adjusted(result, price, price.quote.close)
+
+  @adjusted_price(price, price.quote.close)
 }
 
 pub fn Series.adjusted_volume(self, price: Assigned, cell: Str) -> Amount {
