@@ -163,16 +163,8 @@ pub fn check_all(drafts: [Draft]) -> List<Notice> {
     }
   }
 
-  // Every latest version is there, unless it's a cancellation.
-  claim if succeeds {
-    every draft in drafts {
-      if draft.is_latest(drafts) and draft.terms.kind != "cancel" {
-        any notice in result { draft.is_read_as(notice) }
-      }
-    }
-  }
-
-  // A notice is never replaced or withdrawn by another market's notice.
+  // Every latest version is there, unless it's a cancellation. Only its own market's rows count as
+  // later, so a notice is never replaced or withdrawn by another market's.
   claim if succeeds {
     every draft in drafts {
       if draft.is_latest_on_its_market(drafts) and draft.terms.kind != "cancel" {

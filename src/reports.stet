@@ -118,7 +118,7 @@ pub fn write_bar_problems<E>(register: Register, problems: [Problem], add: fn([u
   }
 }
 
-// A line that couldn't be split into a ticker and a day is given whole, as `text`.
+// An unreadable line is given whole, as `text`, even if its symbol and day could be read.
 pub fn write_set_aside<E>(set_aside: [SetAside], with_bars: Bool, add: fn([u8]) fails E) {
   add("file,line,reason,date,market,symbol,close,text")
   add(if with_bars { ",open,high,low,volume\n" } else { "\n" })
