@@ -6,7 +6,7 @@ import ./input { Source }
 import ./placement { Assigned, Placement }
 import ./prices { Cells, Column, Quote }
 import ./symbols { InstrumentId }
-import ./versions { Versions }
+import ./quote_index { QuoteIndex }
 
 pub type Fault = bad_value | disputed | out_of_range
 
@@ -83,7 +83,7 @@ spec fn is_complete(bar: Bar, price: Assigned, quotes: [Quote]) -> Bool {
 pub spec fn are_right(by_price: [Bar], placed: Placement) -> Bool {
   by_price.size <= placed.assigned.size and every at, bar in by_price {
     price = placed.assigned[at]
-    quotes = versions.all_of(price, placed.set_aside)
+    quotes = quote_index.versions_of(price, placed.set_aside)
     is_sound(bar, price, quotes) and is_complete(bar, price, quotes)
   }
 }
@@ -91,14 +91,19 @@ pub spec fn are_right(by_price: [Bar], placed: Placement) -> Bool {
 pub fn settle_all(placed: Placement) -> Bars {
   claim result.by_price.size == placed.assigned.size and are_right(result.by_price, placed)
 
-  index = Versions.of(placed.set_aside)
+  index = QuoteIndex.of(placed.set_aside)
   var by_price = List<Bar>(), problems = List<Problem>()
   for at, price in placed.assigned {
     invariant by_price.size == at and are_right(by_price, placed)
 
     quotes = index.for_price(price)
     bar = settle(price, quotes, edit problems)
-    proof is_right_in_any_order(bar, price, quotes, versions.all_of(price, placed.set_aside))
+    proof is_right_in_any_order(
+      bar,
+      price,
+      quotes,
+      quote_index.versions_of(price, placed.set_aside),
+    )
     by_price.push(bar)
   }
 

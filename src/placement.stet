@@ -3,7 +3,7 @@ import ./corrections { Standing }
 import ./doubts { Doubts, is_in_doubt }
 import ./fractions { Fraction }
 import ./prices { Flaw, Quote, Row }
-import ./rivals { contends, is_disputed, is_passed_over, is_replaced, stands, ties }
+import ./closes { contends, is_disputed, is_passed_over, is_replaced, stands, ties }
 import ./symbols { InstrumentId, SymbolTable, Ticker }
 
 pub type Reason =
@@ -131,7 +131,7 @@ pub fn place(take rows: List<Row>, symbols: SymbolTable) -> Placement {
   // The reason for setting a row aside is true.
   claim every entry in result.set_aside { is_justified(entry, old rows, symbols) }
 
-  standings = rivals.standings_of(rows)
+  standings = closes.standings_of(rows)
   doubted = Doubts.of(rows)
   var assigned = List<Assigned>(), set_aside = List<SetAside>()
   for at, row in take rows {
@@ -154,7 +154,7 @@ pub fn place(take rows: List<Row>, symbols: SymbolTable) -> Placement {
       }
     }
 
-    proof rivals.duplicate_has_original(old rows, at)
+    proof closes.duplicate_has_original(old rows, at)
     match take row {
       :quote(quote) => match fate(quote, standings[at], doubted, symbols) {
         :assign(instrument) =>

@@ -1,4 +1,5 @@
-// Finds the price rows that are for the same ticker and day, and has corrections.stet choose.
+// Decides which version of each price gives its close. The versions of a price are the readable
+// rows for one ticker and day.
 import ./corrections { Standing, Version, is_later, rank }
 import ./days { Day }
 import ./fractions { Fraction }
@@ -6,7 +7,7 @@ import ./prices { Quote, Row }
 import ./runs
 import ./symbols { Ticker }
 
-spec fn are_rivals(one: Quote, other: Quote) -> Bool {
+spec fn are_for_one_price(one: Quote, other: Quote) -> Bool {
   one.ticker.value == other.ticker.value and one.day == other.day
 }
 
@@ -22,12 +23,12 @@ spec fn agree(one: [u8], other: [u8]) -> Bool {
 }
 
 spec fn replaces(row: Row, quote: Quote) -> Bool {
-  row is :quote(other) and are_rivals(other, quote) and is_later(other.issued, quote.issued)
+  row is :quote(other) and are_for_one_price(other, quote) and is_later(other.issued, quote.issued)
 }
 
 // A quote ties with its own row too.
 pub spec fn ties(row: Row, quote: Quote) -> Bool {
-  row is :quote(other) and are_rivals(other, quote) and other.issued == quote.issued
+  row is :quote(other) and are_for_one_price(other, quote) and other.issued == quote.issued
 }
 
 // A blank, N/A or 0 gives no price, and doesn't withdraw one.
@@ -71,7 +72,7 @@ pub spec fn stands(quote: Quote, rows: [Row]) -> Bool {
 }
 
 // The standing that a row ought to have. Only the choice among duplicates depends on the order. A
-// row that's passed over has no rivals, so it's left to be judged by its own close.
+// row that's passed over has no other versions, so it's left to be judged by its own close.
 pub spec fn right_standing(rows: [Row], at: Int) -> Standing {
   opaque
 
@@ -131,13 +132,13 @@ fn positions_by_ticker(rows: [Row]) -> Map<Ticker, List<Position>> {
 }
 
 fn settle_ticker(rows: [Row], positions: [Position], edit standings: [Standing]) {
-  proved require are_current_or_due(standings, rows) and has_all_rivals(positions, rows)
+  proved require are_current_or_due(standings, rows) and has_all_versions(positions, rows)
   claim only_mends(standings, old standings, rows)
   claim every (_, at) in positions { standings[at] == right_standing(rows, at) }
 
   by_day = positions.chunks_by(day_of)
   proof runs.cover_all(positions, day_of)
-  for run, rivals in by_day {
+  for run, same_day in by_day {
     invariant only_mends(standings, old standings, rows)
     invariant every i, position in positions {
       if i < runs.start(by_day, run) { standings[position.1] == right_standing(rows, position.1) }
@@ -145,50 +146,50 @@ fn settle_ticker(rows: [Row], positions: [Position], edit standings: [Standing])
 
     proof runs.run_at(positions, day_of, run)
     proof one_day(rows, positions, runs.start(by_day, run), runs.start(by_day, run + 1))
-    settle_day(rows, rivals, edit standings)
+    settle_day(rows, same_day, edit standings)
   }
 }
 
-fn settle_day(rows: [Row], rivals: [Position], edit standings: [Standing]) {
-  proved require are_current_or_due(standings, rows) and is_one_day(rivals, rows)
+fn settle_day(rows: [Row], same_day: [Position], edit standings: [Standing]) {
+  proved require are_current_or_due(standings, rows) and is_one_day(same_day, rows)
   claim only_mends(standings, old standings, rows)
-  claim every (_, at) in rivals { standings[at] == right_standing(rows, at) }
+  claim every (_, at) in same_day { standings[at] == right_standing(rows, at) }
 
-  if rivals.size == 1 { return }
-  kept = without_passed_over(rows, rivals)
+  if same_day.size == 1 { return }
+  kept = without_passed_over(rows, same_day)
   versions = kept.map(((_, at)) => version_of(rows[at]))
   chosen = corrections.standings(versions)
-  prove every i, rival in kept { chosen[i] == right_standing(rows, rival.1) } by {
-    choice_is_due(rows, rivals, kept, versions, i)
+  prove every i, one in kept { chosen[i] == right_standing(rows, one.1) } by {
+    choice_is_due(rows, same_day, kept, versions, i)
   }
 
-  for rival, standing in chosen { standings[kept[rival].1] = standing }
+  for i, standing in chosen { standings[kept[i].1] = standing }
 }
 
 // If the latest rows include a good close, leaves out those of them whose close is missing.
-fn without_passed_over(rows: [Row], rivals: [Position]) -> List<Position> {
-  proved require is_one_day(rivals, rows)
-  claim are_kept(result, rivals, rows)
+fn without_passed_over(rows: [Row], same_day: [Position]) -> List<Position> {
+  proved require is_one_day(same_day, rows)
+  claim are_kept(result, same_day, rows)
 
-  latest = rivals.max_by(((_, at)) => rank(quote_in(rows[at]).issued)) else return []
+  latest = same_day.max_by(((_, at)) => rank(quote_in(rows[at]).issued)) else return []
   issued = quote_in(rows[latest.1]).issued
-  has_good = rivals.any(((_, at)) => {
+  has_good = same_day.any(((_, at)) => {
     quote = quote_in(rows[at])
     quote.issued == issued and fractions.is_positive_decimal(quote.close.trim())
   })
 
-  prove every (_, at) in rivals {
+  prove every (_, at) in same_day {
     if rows[at] is :quote(quote) { is_replaced(quote, rows) == (quote.issued != issued) }
   }
 
-  prove every (_, at) in rivals {
+  prove every (_, at) in same_day {
     if rows[at] is :quote(quote) {
       is_passed_over(quote, rows)
         == (has_good and quote.issued == issued and is_missing(quote.close.trim()))
     }
   }
 
-  rivals.filter(((_, at)) => {
+  same_day.filter(((_, at)) => {
     quote = quote_in(rows[at])
     not (has_good and quote.issued == issued and lacks_close(quote))
   })
@@ -203,7 +204,7 @@ fn lacks_close(quote: Quote) -> Bool {
 }
 
 fn quote_in(row: Row) -> read Quote {
-  :quote(quote) = row else panic("only quotes have rivals")
+  :quote(quote) = row else panic("only quotes have positions")
   quote
 }
 
@@ -258,8 +259,8 @@ spec fn lists_quotes(positions: [Position], rows: [Row], ticker: Ticker, end: In
     }
 }
 
-// Says that the positions are one ticker's, in order, and take in all the rivals of their quotes.
-spec fn has_all_rivals(positions: [Position], rows: [Row]) -> Bool {
+// Says that the positions are one ticker's, in order, and take in all the versions of their quotes.
+spec fn has_all_versions(positions: [Position], rows: [Row]) -> Bool {
   (every j in 0..positions.size {
     every i in 0..j { positions[i] < positions[j] }
   })
@@ -268,35 +269,35 @@ spec fn has_all_rivals(positions: [Position], rows: [Row]) -> Bool {
     })
     and every one in positions {
       every at, row in rows {
-        if row is :quote(a) and rows[one.1] is :quote(b) and are_rivals(a, b) {
+        if row is :quote(a) and rows[one.1] is :quote(b) and are_for_one_price(a, b) {
           any other in positions { other.1 == at }
         }
       }
     }
 }
 
-spec fn is_one_day(rivals: [Position], rows: [Row]) -> Bool {
-  has_all_rivals(rivals, rows) and every (day, _) in rivals { day == rivals[0].0 }
+spec fn is_one_day(same_day: [Position], rows: [Row]) -> Bool {
+  has_all_versions(same_day, rows) and every (day, _) in same_day { day == same_day[0].0 }
 }
 
 spec fn takes_part(position: Position, rows: [Row]) -> Bool {
   rows.get(position.1) is some(:quote(quote)) and not is_passed_over(quote, rows)
 }
 
-// Says that they're the rivals that aren't passed over, in order.
-spec fn are_kept(kept: [Position], rivals: [Position], rows: [Row]) -> Bool {
+// Says that they're the versions that aren't passed over, in order.
+spec fn are_kept(kept: [Position], same_day: [Position], rows: [Row]) -> Bool {
   (every j in 0..kept.size {
     every i in 0..j { kept[i] < kept[j] }
   })
-    and (every one in kept { rivals.has(one) and takes_part(one, rows) })
-    and every one in rivals {
+    and (every one in kept { same_day.has(one) and takes_part(one, rows) })
+    and every one in same_day {
       if takes_part(one, rows) { kept.has(one) }
     }
 }
 
 proof fn one_day(rows: [Row], positions: [Position], from: Int, to: Int) {
-  require has_all_rivals(positions, rows), runs.is_run(positions, day_of, from, to)
-  claim has_all_rivals(positions[from..to], rows)
+  require has_all_versions(positions, rows), runs.is_run(positions, day_of, from, to)
+  claim has_all_versions(positions[from..to], rows)
 }
 
 spec fn is_content_of(close: [u8], content: Content) -> Bool {
@@ -335,15 +336,17 @@ proof fn missing_is_no_number(close: [u8]) {
 
 proof fn is_kept_or_displaced(
   rows: [Row],
-  rivals: [Position],
+  same_day: [Position],
   kept: [Position],
   known: Size,
   at: Size,
 ) {
-  require is_one_day(rivals, rows), are_kept(kept, rivals, rows)
-  require any one in rivals { one.1 == known }
+  require is_one_day(same_day, rows), are_kept(kept, same_day, rows)
+  require any one in same_day { one.1 == known }
   require at < rows.size, known < rows.size
-  claim if rows[at] is :quote(other) and rows[known] is :quote(quote) and are_rivals(other, quote) {
+  claim if rows[at] is :quote(other)
+      and rows[known] is :quote(quote)
+      and are_for_one_price(other, quote) {
     if is_passed_over(other, rows) {
       any one in kept { displaces(rows[one.1], other) }
     } else {
@@ -360,29 +363,29 @@ proof fn is_kept_or_displaced(
 
 proof fn choice_is_due(
   rows: [Row],
-  rivals: [Position],
+  same_day: [Position],
   kept: [Position],
   versions: [Version<Content>],
   i: Int,
 ) {
-  require is_one_day(rivals, rows), are_kept(kept, rivals, rows)
+  require is_one_day(same_day, rows), are_kept(kept, same_day, rows)
   require 0 <= i < kept.size, versions.size == kept.size
-  require every j, rival in kept { is_version_of(versions[j], rows[rival.1]) }
+  require every j, one in kept { is_version_of(versions[j], rows[one.1]) }
   claim corrections.right_standing(versions, i) == right_standing(rows, kept[i].1)
 
   :quote(quote) = rows[kept[i].1] else return
-  prove every j, rival in kept {
-    replaces(rows[rival.1], quote) == is_later(versions[j].issued, quote.issued)
+  prove every j, one in kept {
+    replaces(rows[one.1], quote) == is_later(versions[j].issued, quote.issued)
   }
 
-  prove every j, rival in kept {
-    ties(rows[rival.1], quote) == (versions[j].issued == quote.issued)
+  prove every j, one in kept {
+    ties(rows[one.1], quote) == (versions[j].issued == quote.issued)
   }
 
-  // Every rival is among the versions, or else a good close that was issued with it is. So
-  // searching those finds what searching the rows would.
+  // Every row for the price is among the versions, or else a good close that was issued with it is.
+  // So searching those finds what searching the rows would.
   prove every at, row in rows {
-    if row is :quote(other) and are_rivals(other, quote) {
+    if row is :quote(other) and are_for_one_price(other, quote) {
       if is_passed_over(other, rows) {
         any one in kept { displaces(rows[one.1], other) }
       } else {
@@ -390,8 +393,8 @@ proof fn choice_is_due(
       }
     }
   } by {
-    if row is :quote(other) and are_rivals(other, quote) {
-      is_kept_or_displaced(rows, rivals, kept, kept[i].1, at)
+    if row is :quote(other) and are_for_one_price(other, quote) {
+      is_kept_or_displaced(rows, same_day, kept, kept[i].1, at)
     }
   }
 

@@ -14,7 +14,7 @@ test "a price's versions are the readable rows for its own market, symbol and da
     "2024-01-02T16:00,X,A,7",
   ])
   placed = placement.place(rows, known.symbols)
-  index = Versions.of(placed.set_aside)
+  index = QuoteIndex.of(placed.set_aside)
   lines = placed.assigned.map(price => index.for_price(price).map(quote => quote.source.line))
   expect lines == [[2, 3, 8, 9], [6]]
 }

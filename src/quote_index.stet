@@ -1,4 +1,4 @@
-// Finds all the readable rows for an assigned price's ticker and day.
+// Looks up the versions of an assigned price, which are all the quotes for its ticker and day.
 import ./days { Day }
 import ./placement { Assigned, SetAside }
 import ./prices { Quote, Row }
@@ -14,7 +14,7 @@ spec fn quotes_for(ticker: Ticker, day: Day, set_aside: [SetAside]) -> [Quote] {
   })
 }
 
-pub spec fn all_of(price: Assigned, set_aside: [SetAside]) -> [Quote] {
+pub spec fn versions_of(price: Assigned, set_aside: [SetAside]) -> [Quote] {
   [price.quote] + quotes_for(price.quote.ticker.value, price.quote.day, set_aside)
 }
 
@@ -23,7 +23,7 @@ pub proof fn none_is_missed(rows: List<Row>, symbols: SymbolTable, price: Assign
   require symbols.has_one_ticker_each(), placement.has_no_guess(rows, symbols)
   claim if placement.place(rows, symbols) returns placed {
     if placed.assigned.has(price) {
-      all_of(price, placed.set_aside).has(quote)
+      versions_of(price, placed.set_aside).has(quote)
         == (rows.has(:quote(quote))
           and quote.ticker.value == price.quote.ticker.value
           and quote.day == price.quote.day)
@@ -32,7 +32,7 @@ pub proof fn none_is_missed(rows: List<Row>, symbols: SymbolTable, price: Assign
 }
 
 // Every version but the assigned one was set aside, so only those rows are indexed.
-pub type Versions { pub readonly set_aside: [SetAside], positions: Positions }
+pub type QuoteIndex { pub readonly set_aside: [SetAside], positions: Positions }
   claim indexes(@positions, @set_aside, @set_aside.size)
 
 type Positions = Map<Ticker, Map<Day, List<Size>>>
@@ -52,7 +52,7 @@ spec fn indexes(positions: Positions, set_aside: [SetAside], end: Int) -> Bool {
   }
 }
 
-pub fn Versions.of(set_aside: [SetAside]) -> Versions {
+pub fn QuoteIndex.of(set_aside: [SetAside]) -> QuoteIndex {
   claim result.set_aside == set_aside
 
   var positions: Positions = Map()
@@ -64,18 +64,18 @@ pub fn Versions.of(set_aside: [SetAside]) -> Versions {
     }
   }
 
-  Versions { set_aside, positions }
+  QuoteIndex { set_aside, positions }
 }
 
 // They come in the order read. The assigned one may follow a row whose close is missing.
-pub fn Versions.for_price(self, price: Assigned) -> List<Quote> {
-  claim is_permutation(result, all_of(price, @set_aside))
+pub fn QuoteIndex.for_price(self, price: Assigned) -> List<Quote> {
+  claim is_permutation(result, versions_of(price, @set_aside))
 
   var found: List<Quote> = [price.quote]
   by_day = @positions.get(price.quote.ticker.value) else return found
   positions = by_day.get(price.quote.day) else return found
   for done, at in positions {
-    invariant is_permutation(found, all_of(price, @set_aside)[..done + 1])
+    invariant is_permutation(found, versions_of(price, @set_aside)[..done + 1])
 
     :quote(quote) = @set_aside[at].row else panic("only quotes are indexed")
     found.insert(if at < price.set_aside_before { done } else { done + 1 }, quote)
