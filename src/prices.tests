@@ -47,6 +47,15 @@ test "a file with a wrong header is refused" {
   expect refusal(() => { _ = described("\"date\n") }) == "p:1: a quote isn't closed"
 }
 
+test "empty lines may come before the header, but a byte-order mark only begins the file" {
+  expect described("\n\r\n{header_line}2024-01-02,X,A,1") == ["p:4 X:A 2024-01-02 [1]"]
+  expect refusal(() => { _ = described("\n\n") }) == "p:1: the file has no header"
+  expect refusal(() => { _ = described("\n\"date\n") }) == "p:2: a quote isn't closed"
+  expect refusal(() => { _ = described("\n\u{feff}{header_line}") }) == "p:2: the header lacks date"
+  expect refusal(() => { _ = described("date,market,symbol,\u{feff}close\n") })
+    == "p:1: the header lacks close"
+}
+
 const pieces: List<Str> = ["2024-01-02,X,A,1", ",", "\"", "\n", "\n", "\r", " ", "\u{feff}", "\0"]
 
 test "every line that isn't empty is one row" (choices: List<u8>) {
@@ -120,6 +129,16 @@ test "a second header is refused even if its line is damaged or could be a price
 
   expect refusal(() => { _ = described(concat([header_line, "\n", line, "\n"])) })
     == "p:3: this is a second header, and it differs from the first"
+}
+
+test "a mark that begins a name is ignored in both headers when they're compared" {
+  (marked, bare) = ("\u{feff} note", "Note ")
+  (first, second) = each((marked, bare), (bare, marked))
+  again = "date,market,symbol,close,{second}"
+  expect described("date,market,symbol,close,{first}\n{again}") == ["p:2 bad_date [{again}]"]
+  expect refusal(() => {
+    _ = described("date,market,symbol,close, \u{feff}note\n{again}")
+  }) == "p:2: this is a second header, and it differs from the first"
 }
 
 test "a line without three of the names as its cells isn't a header" {
