@@ -17,31 +17,35 @@ pub fn refused(source: Source, message: Str) -> Refused {
   Refused { mistakes: [Mistake { source, message }] }
 }
 
-// The position of each column that's used, by its name in lower case, or none if the file lacks it.
-pub type Header { columns: Map<Text, Size?>, pub readonly width: Size }
+pub type Header {
+  pub readonly names: List<Text>,  // These are as they were written.
+  columns: Map<Text, Size?>,       // A column that's used has none if the file lacks it.
+}
 
-pub fn Header.read(cells: [Text], required: [Text], optional: [Text], source: Source) -> Header {
-  names = cells.map(cell => cell.trim().lower_ascii())
+// Says that a header's cell has that name, ignoring its case and the spaces around it.
+pub fn is_named(cell: Str, name: Str) -> Bool { cell.trim().equals_no_case_ascii(name) }
+
+pub fn Header.read(names: [Text], required: [Text], optional: [Text], source: Source) -> Header {
   var columns = Map<Text, Size?>()
   for name in required + optional {
-    if names.count(other => other == name) > 1 {
+    if names.count(cell => is_named(cell, name)) > 1 {
       fail refused(source, "the header has two columns named {name}")
     }
 
-    columns[name] = names.find(name)
+    columns[name] = names.find_where(cell => is_named(cell, name))
   }
 
-  missing = required.filter(name => not names.has(name))
+  missing = required.filter(name => not names.any(cell => is_named(cell, name)))
   if not missing.is_empty() {
     fail refused(source, "the header lacks {missing.join(", ")}")
   }
 
-  Header { columns, width: cells.size }
+  Header { names, columns }
 }
 
 // Returns a cell as it was written, or none if the file has no such column.
 pub fn Header.optional_cell(self, row: [Text], name: Str) -> Str? {
-  require row.size == @width
+  require row.size == @names.size
 
   position = @columns.get(name) else panic("the header was read with every column that's used")
   row[try position]

@@ -61,7 +61,7 @@ fn read_rows(file: Frozen<Text>, text: Str) -> List<Draft> {
   header = Header.read(names, required_columns, optional_columns, top)
   while reader.next() {
     source = Source { file, line: reader.line }
-    if reader.row.size != header.width {
+    if reader.row.size != header.names.size {
       fail csv.ParseError { line: reader.line, kind: :wrong_cell_count }
     }
 

@@ -1,8 +1,8 @@
 // Reads the price files. Every line after the header that isn't empty becomes one Row.
-import csv
-import system
+import ./csv_lines { Line }
 import ./days { Day }
 import ./input { Header, Source, refused }
+import ./second_headers
 import ./symbols { Ticker }
 
 // The columns that make a whole bar with the close.
@@ -64,7 +64,6 @@ pub fn Row.source(self) -> read Source {
 const required_columns: List<Text> = ["date", "market", "symbol", "close"]
 const optional_columns: List<Text> = ["issued"]
 const bar_columns: List<Text> = Column.all.map(column => copy column.name)
-const byte_order_mark = "\u{feff}"
 
 pub spec fn are_as_written(rows: [Row]) -> Bool {
   every row in rows {
@@ -77,86 +76,39 @@ pub fn read_rows(name: Str, contents: [u8], edit rows: List<Row>, with_bars: Boo
   claim if are_as_written(old rows) { are_as_written(rows) }
 
   file = Frozen.of(copy name)
-  optional = if with_bars { optional_columns + bar_columns } else { optional_columns }
-  var reader = csv.line_reader(','), header: Header? = none, line_number = 0
-  var names = List<Text>(), tickers = Map<Ticker, Frozen<Ticker>>()
-  reader.max_row_bytes = system.no_limit
-
-  for ending_in_cr in contents.split('\n') {
-    line = ending_in_cr.strip_suffix("\r") else ending_in_cr
-    line_number += 1
-    source = Source { file, line: line_number }
-
-    // A row ends with its line, so that a stray quote can't swallow the rows after it.
-    var outcome = reader.add_line(line)
-    if outcome is :need_input { outcome = reader.end() }
-
-    match outcome {
-      :need_input => {}
-      :row if header is some(columns) => {
-        refuse_second_header(reader.row, names, source)
-        rows.push(read_row(columns, reader.row, source, with_bars, edit tickers) catch Flaw(flaw) {
-          unreadable(source, flaw, line)
-        })
-      }
-      :row => {
-        header = Header.read(reader.row, required_columns, optional, source)
-        names = names_in(reader.row)
-      }
-      :invalid(kind) if header is none => fail refused(source, "{kind.message()}")
-      :invalid(_) => {
-        refuse_second_header(salvage_cells(line), names, source)
-        rows.push(unreadable(source, :bad_csv, line))
-      }
+  var first: Header? = none, tickers = Map<Ticker, Frozen<Ticker>>()
+  csv_lines.for_each(file, contents, line => {
+    if first is some(header) {
+      second_headers.refuse_other(line, header, required_columns)
+      rows.push(read_row(header, line, with_bars, edit tickers) catch Flaw(flaw) {
+        :unreadable(Unreadable { source: line.source, flaw, text: line.text.utf8_lossy() })
+      })
+    } else {
+      first = read_header(line, with_bars)
     }
-  }
+  })
 
-  if header is none {
+  if first is none {
     fail refused(Source { file, line: 1 }, "the file has no header")
   }
 }
 
-// Where files were joined, the rows below a header that differs would be read by the wrong columns.
-fn refuse_second_header(cells: [Text], first_names: [Text], source: Source) {
-  // This runs on every row, and most have only two cells that don't start with a digit.
-  if cells.count(cell => cell.get(0) is some(byte) and not byte.is_digit()) < 3 { return }
-
-  found = required_columns.count(name => cells.any(cell => bare(cell).equals_no_case_ascii(name)))
-  if found >= 3 and names_in(cells) != first_names {
-    fail refused(source, "this is a second header, and it differs from the first")
+fn read_header(line: Line, with_bars: Bool) -> Header {
+  optional = if with_bars { optional_columns + bar_columns } else { optional_columns }
+  match line.contents {
+    :cells(names) => Header.read(names, required_columns, optional, line.source)
+    :invalid(kind) => fail refused(line.source, "{kind.message()}")
   }
-}
-
-fn names_in(cells: [Text]) -> List<Text> { cells.map(cell => bare(cell).lower_ascii()) }
-
-fn bare(cell: Str) -> Str { cell.trim_prefix(byte_order_mark).trim() }
-
-// A line that's bad CSV may still be a header. It may have a byte-order mark before a quote, be in
-// another encoding, be joined to a last line that had no line break, or leave a quote open.
-fn salvage_cells(line: [u8]) -> List<Text> {
-  text = line.utf8_lossy()
-  leniency = csv.Leniency { quotes: :allow_stray, trim_around_quotes: true, allow_lone_cr: true }
-  for closing in ["", "\""] {
-    repaired = csv.repair("{text.trim_prefix(byte_order_mark)}{closing}", ',', leniency)
-    var reader = csv.reader(repaired, ',')
-    if (reader.next() catch _ { false }) { return reader.row }
-  }
-
-  []
-}
-
-fn unreadable(source: Source, flaw: Flaw, line: [u8]) -> Row {
-  :unreadable(Unreadable { source, flaw, text: line.utf8_lossy() })
 }
 
 fn read_row(
   header: Header,
-  cells: [Text],
-  source: Source,
+  line: Line,
   with_bars: Bool,
   edit tickers: Map<Ticker, Frozen<Ticker>>,
 ) -> Row {
-  if cells.size != header.width { fail Flaw.bad_csv }
+  :cells(cells) = line.contents else fail Flaw.bad_csv
+  if cells.size != header.names.size { fail Flaw.bad_csv }
   day = days.parse(header.cell(cells, "date").trim()) else fail Flaw.bad_date
   market = header.cell(cells, "market").trim()
   symbol = header.cell(cells, "symbol").trim()
@@ -171,7 +123,7 @@ fn read_row(
 
   bar: Frozen<Cells>? = if with_bars { Frozen.of(read_bar(header, cells)) } else { none }
   close = header.cell(cells, "close")
-  :quote(Quote { source, ticker, written: ticker, day, close, issued, bar })
+  :quote(Quote { source: line.source, ticker, written: ticker, day, close, issued, bar })
 }
 
 fn read_bar(header: Header, cells: [Text]) -> Cells {
