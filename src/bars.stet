@@ -206,7 +206,7 @@ fn settle_column(
 
     problems.push(Problem {
       instrument: price.instrument,
-      day: price.quote.day,
+      day: price.quote.day(),
       column: choice.column,
       fault,
       cell: cell.text,

@@ -8,7 +8,7 @@ import ./runs
 import ./symbols { Ticker }
 
 spec fn are_for_one_price(one: Quote, other: Quote) -> Bool {
-  one.ticker.value == other.ticker.value and one.day == other.day
+  one.ticker() == other.ticker() and one.day() == other.day()
 }
 
 // Two closes agree if they're the same number, or the same words.
@@ -93,7 +93,7 @@ pub fn standings_of(rows: [Row]) -> List<Standing> {
   for _, edit positions in by_ticker {
     invariant are_current_or_due(standings, rows)
     invariant every at, row in rows {
-      if row is :quote(quote) and not _rest.has(quote.ticker.value) {
+      if row is :quote(quote) and not _rest.has(quote.ticker()) {
         standings[at] == right_standing(rows, at)
       }
     }
@@ -113,18 +113,18 @@ fn day_of(position: Position) -> Day { position.0 }
 fn positions_by_ticker(rows: [Row]) -> Map<Ticker, List<Position>> {
   claim every ticker, positions in result { lists_quotes(positions, rows, ticker, rows.size) }
   claim every row in rows {
-    if row is :quote(quote) { result.has(quote.ticker.value) }
+    if row is :quote(quote) { result.has(quote.ticker()) }
   }
 
   var by_ticker = Map<Ticker, List<Position>>()
   for at, row in rows {
     invariant every ticker, positions in by_ticker { lists_quotes(positions, rows, ticker, at) }
     invariant every done in 0..at {
-      if rows[done] is :quote(quote) { by_ticker.has(quote.ticker.value) }
+      if rows[done] is :quote(quote) { by_ticker.has(quote.ticker()) }
     }
 
     if row is :quote(quote) {
-      by_ticker.get_or_insert(quote.ticker.value, []).push((quote.day, at))
+      by_ticker.get_or_insert(quote.ticker(), []).push((quote.day(), at))
     }
   }
 
@@ -237,11 +237,11 @@ spec fn only_mends(standings: [Standing], before: [Standing], rows: [Row]) -> Bo
 }
 
 spec fn ticker_at(rows: [Row], at: Int) -> Ticker? {
-  if rows.get(at) is some(:quote(quote)) { quote.ticker.value } else { none }
+  if rows.get(at) is some(:quote(quote)) { quote.ticker() } else { none }
 }
 
 spec fn points_to_quote(position: Position, rows: [Row]) -> Bool {
-  rows.get(position.1) is some(:quote(quote)) and quote.day == position.0
+  rows.get(position.1) is some(:quote(quote)) and quote.day() == position.0
 }
 
 // Says that the positions are those of the ticker's quotes before `end`, once each.

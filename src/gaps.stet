@@ -54,7 +54,7 @@ pub fn find(register: Register, assigned: [Assigned]) -> List<Gap> {
 fn days_by_market(assigned: [Assigned]) -> Map<Text, Set<Day>> {
   var by_market = Map<Text, Set<Day>>()
   for price in assigned {
-    by_market.get_or_insert_by(price.quote.ticker.market, () => Set()).add(price.quote.day)
+    by_market.get_or_insert_by(price.quote.ticker().market, () => Set()).add(price.quote.day())
   }
 
   by_market
@@ -91,7 +91,7 @@ fn days_priced(assigned: [Assigned], span: Span) -> List<Day> {
 
   period = period_of(span)
   first = position(assigned, span.instrument, period.start)
-  assigned[first..position(assigned, span.instrument, period.end)].map(price => price.quote.day)
+  assigned[first..position(assigned, span.instrument, period.end)].map(price => price.quote.day())
 }
 
 // Returns where the instrument's prices from that day on begin.
@@ -100,11 +100,11 @@ fn position(assigned: [Assigned], instrument: InstrumentId, day: Int) -> Size {
   claim every at, price in assigned {
     (at < result)
       == (price.instrument < instrument
-        or (price.instrument == instrument and price.quote.day < day))
+        or (price.instrument == instrument and price.quote.day() < day))
   }
 
   assigned.partition_point(price => {
-    price.instrument < instrument or (price.instrument == instrument and price.quote.day < day)
+    price.instrument < instrument or (price.instrument == instrument and price.quote.day() < day)
   })
 }
 

@@ -84,9 +84,9 @@ type Results { known: Register, placed: Placement, gaps: List<Gap>, jumps: List<
 
 spec fn has_due_ticker(quote: Quote, options: Options, known: Register) -> Bool {
   if options.loose_symbols {
-    spellings.is_resolved(quote, known.symbols)
+    spellings.is_resolved(quote.subject, known.symbols)
   } else {
-    quote.ticker == quote.written and quote.candidates is none
+    quote.subject.is_as_written()
   }
 }
 
@@ -129,7 +129,7 @@ fn work_out(options: Options) -> Results {
     }
   } by {
     if entry.row is :quote(quote) {
-      spellings.reaches(quote, price.quote.ticker.value, known.symbols)
+      spellings.reaches(quote, price.quote.ticker(), known.symbols)
     }
   }
 

@@ -41,14 +41,14 @@ spec fn times_placed(row: Row, assigned: [Assigned], set_aside: [SetAside]) -> I
 }
 
 pub spec fn is_with_holder(price: Assigned, symbols: SymbolTable) -> Bool {
-  symbols.holder(price.quote.ticker.value, price.quote.day) == price.instrument
+  symbols.holder(price.quote.ticker(), price.quote.day()) == price.instrument
 }
 
 spec fn is_good(quote: Quote, rows: [Row], symbols: SymbolTable) -> Bool {
   not is_in_doubt(quote, rows)
     and stands(quote, rows)
     and fractions.is_number(quote.close.trim())
-    and symbols.holder(quote.ticker.value, quote.day) is not none
+    and symbols.holder(quote.ticker(), quote.day()) is not none
 }
 
 spec fn is_repeated(quote: Quote, rows: [Row]) -> Bool {
@@ -61,7 +61,7 @@ spec fn is_justified(entry: SetAside, rows: [Row], symbols: SymbolTable) -> Bool
   :quote(quote) =
     entry.row else return entry.row is :unreadable(line) and entry.reason == :unreadable(line.flaw)
 
-  if quote.candidates is not none { return entry.reason is :ambiguous }
+  if quote.subject.matched is :ambiguous(_) { return entry.reason is :ambiguous }
   if is_in_doubt(quote, rows) { return entry.reason is :in_doubt }
   if is_passed_over(quote, rows) { return entry.reason is :bad_price }
   close = quote.close.trim()
@@ -72,7 +72,7 @@ spec fn is_justified(entry: SetAside, rows: [Row], symbols: SymbolTable) -> Bool
     :not_current(:duplicate) => stands(quote, rows) and is_repeated(quote, rows)
     :cancellation => stands(quote, rows) and close == "cancel"
     :bad_price => stands(quote, rows) and close != "cancel" and not fractions.is_number(close)
-    :unlisted => stands(quote, rows) and symbols.holder(quote.ticker.value, quote.day) is none
+    :unlisted => stands(quote, rows) and symbols.holder(quote.ticker(), quote.day()) is none
   }
 }
 
@@ -82,18 +82,18 @@ pub spec fn is_in_order(assigned: [Assigned]) -> Bool {
     every at in 0..later {
       assigned[at].instrument < price.instrument
         or (assigned[at].instrument == price.instrument
-          and assigned[at].quote.day < price.quote.day)
+          and assigned[at].quote.day() < price.quote.day())
     }
   }
 }
 
-spec fn slot_of(price: Assigned) -> (Ticker, Int) { (price.quote.ticker.value, price.quote.day) }
+spec fn slot_of(price: Assigned) -> (Ticker, Int) { (price.quote.ticker(), price.quote.day()) }
 
 // Says that no ambiguous row counts for a listed symbol.
 pub spec fn has_no_guess(rows: [Row], symbols: SymbolTable) -> Bool {
   every row in rows {
-    if row is :quote(quote) and quote.candidates is not none {
-      symbols.holder(quote.ticker.value, quote.day) is none
+    if row is :quote(quote) and quote.subject.matched is :ambiguous(_) {
+      symbols.holder(quote.ticker(), quote.day()) is none
     }
   }
 }
@@ -168,20 +168,20 @@ pub fn place(take rows: List<Row>, symbols: SymbolTable) -> Placement {
     }
   }
 
-  assigned.sort_by(price => (Int(price.instrument), price.quote.day))
+  assigned.sort_by(price => (Int(price.instrument), price.quote.day()))
   Placement { assigned, set_aside }
 }
 
 type Fate = assign(InstrumentId) | set_aside(Reason)
 
 fn fate(quote: Quote, standing: Standing, doubted: Doubts, symbols: SymbolTable) -> Fate {
-  if quote.candidates is not none { return :set_aside(:ambiguous) }
+  if quote.subject.matched is :ambiguous(_) { return :set_aside(:ambiguous) }
   if doubted.covers(quote) { return :set_aside(:in_doubt) }
   if standing is not :current { return :set_aside(:not_current(standing)) }
   close = quote.close.trim()
   if close == corrections.cancel { return :set_aside(:cancellation) }
   if not fractions.is_positive_decimal(close) { return :set_aside(:bad_price) }
-  instrument = symbols.holder(quote.ticker.value, quote.day) else return :set_aside(:unlisted)
+  instrument = symbols.holder(quote.ticker(), quote.day()) else return :set_aside(:unlisted)
   :assign(instrument)
 }
 

@@ -3,6 +3,7 @@ import ./csv_lines { Line }
 import ./days { Day }
 import ./input { Header, Source, refused }
 import ./second_headers
+import ./subjects { Subject }
 import ./symbols { Ticker }
 
 // The columns that make a whole bar with the close.
@@ -11,25 +12,18 @@ pub type Column = open | high | low | volume
 // A cell for each Column, in that order, just as it was written.
 pub type Cells = [Text?; 4]
 
-// The listed tickers that an ambiguous row could be for. Other rows have none.
-pub type Candidates = Frozen<List<Frozen<Ticker>>>
-
-pub spec fn is_candidate(ticker: Ticker, candidates: Candidates?) -> Bool {
-  candidates is some(listed) and any each in listed.value { each.value == ticker }
-}
-
-// `close` is the cell just as it was written, and may not be a number at all. The quotes of one
-// ticker share its text, since there are millions of them. Only a correction has `issued`.
+// `close` is the cell just as it was written, and may not be a number at all. Only a correction has
+// `issued`.
 pub data Quote {
   source: Source,
-  ticker: Frozen<Ticker>,   // This is the ticker that it counts for.
-  written: Frozen<Ticker>,  // This is its own spelling, which only differs with --loose-symbols.
-  candidates: Candidates? = none,
-  day: Day,
+  subject: Subject,
   close: Text,
   issued: Day?,
   bar: Frozen<Cells>?,  // This is behind a pointer, so that it costs little if bars aren't read.
 }
+
+pub fn Quote.ticker(self) -> read Ticker { @subject.ticker() }
+pub fn Quote.day(self) -> Day { @subject.day }
 
 // Returns none if the quote's file has no such column, or if bars weren't read.
 pub fn Quote.cell(self, column: Column) -> Str? {
@@ -41,14 +35,14 @@ pub fn Quote.cell(self, column: Column) -> Str? {
 pub data Unreadable { source: Source, flaw: Flaw, text: Text }
 
 // With `bad_issued` it's still known which price the line is a version of.
-pub type Flaw = bad_csv | no_symbol | bad_date | bad_issued(Frozen<Ticker>, Candidates?, Day)
+pub type Flaw = bad_csv | no_symbol | bad_date | bad_issued(Subject)
 
 pub fn Flaw.word(self) -> Text {
   match self {
     :bad_csv => "bad_csv"
     :no_symbol => "no_symbol"
     :bad_date => "bad_date"
-    :bad_issued(_, _, _) => "bad_issued"
+    :bad_issued(_) => "bad_issued"
   }
 }
 
@@ -61,13 +55,36 @@ pub fn Row.source(self) -> read Source {
   }
 }
 
+// Returns none if the row doesn't say which price it's for.
+pub fn Row.subject(self) -> edit Subject? {
+  if edit self is :quote(quote) { return quote.subject }
+  if edit self is :unreadable(line) and edit line.flaw is :bad_issued(subject) { return subject }
+  none
+}
+
+// Claims use this and not `Row.subject`, so that they don't share a slip in that with the code.
+pub spec fn subject_of(row: Row) -> Subject? {
+  if row is :quote(quote) { return quote.subject }
+  :unreadable(line) = row else return none
+  :bad_issued(subject) = line.flaw else return none
+  subject
+}
+
+// The row as it would be with that subject in place of its own.
+pub spec fn with_subject(row: Row, subject: Subject) -> Row {
+  match row {
+    :quote(quote) => :quote(Quote { ..quote, subject })
+    :unreadable(line) => :unreadable(Unreadable { ..line, flaw: :bad_issued(subject) })
+  }
+}
+
 const required_columns: List<Text> = ["date", "market", "symbol", "close"]
 const optional_columns: List<Text> = ["issued"]
 const bar_columns: List<Text> = Column.all.map(column => copy column.name)
 
 pub spec fn are_as_written(rows: [Row]) -> Bool {
   every row in rows {
-    if row is :quote(quote) { quote.ticker == quote.written and quote.candidates is none }
+    if subject_of(row) is some(subject) { subject.is_as_written() }
   }
 }
 
@@ -115,15 +132,15 @@ fn read_row(
   if market.is_empty() or symbol.is_empty() { fail Flaw.no_symbol }
 
   key = Ticker { market, symbol }
-  ticker = tickers.get_or_insert_by(key, () => Frozen.of(key))
+  subject = Subject { day, written: tickers.get_or_insert_by(key, () => Frozen.of(key)) }
 
   issued_cell = header.cell(cells, "issued").trim()
   issued = days.parse(issued_cell)
-  if issued is none and not issued_cell.is_empty() { fail Flaw.bad_issued(ticker, none, day) }
+  if issued is none and not issued_cell.is_empty() { fail Flaw.bad_issued(subject) }
 
   bar: Frozen<Cells>? = if with_bars { Frozen.of(read_bar(header, cells)) } else { none }
   close = header.cell(cells, "close")
-  :quote(Quote { source: line.source, ticker, written: ticker, day, close, issued, bar })
+  :quote(Quote { source: line.source, subject, close, issued, bar })
 }
 
 fn read_bar(header: Header, cells: [Text]) -> Cells {

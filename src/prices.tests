@@ -6,7 +6,7 @@ fn described(contents: [u8]) -> List<Text> {
   var rows = List<Row>()
   read_rows("p", contents, edit rows)
   rows.map(row => match row {
-    :quote(quote) => "{quote.source} {quote.ticker.value} {days.show(quote.day)} [{quote.close}]"
+    :quote(quote) => "{quote.source} {quote.ticker()} {days.show(quote.day())} [{quote.close}]"
     :unreadable(bad) => "{bad.source} {bad.flaw.word()} [{bad.text}]"
   })
 }

@@ -6,7 +6,7 @@ import ./symbols { SymbolTable, Ticker }
 
 spec fn quotes_for(ticker: Ticker, day: Day, set_aside: [SetAside]) -> [Quote] {
   set_aside.filter_map(entry => {
-    if entry.row is :quote(quote) and quote.ticker.value == ticker and quote.day == day {
+    if entry.row is :quote(quote) and quote.ticker() == ticker and quote.day() == day {
       quote
     } else {
       none
@@ -15,7 +15,7 @@ spec fn quotes_for(ticker: Ticker, day: Day, set_aside: [SetAside]) -> [Quote] {
 }
 
 pub spec fn versions_of(price: Assigned, set_aside: [SetAside]) -> [Quote] {
-  [price.quote] + quotes_for(price.quote.ticker.value, price.quote.day, set_aside)
+  [price.quote] + quotes_for(price.quote.ticker(), price.quote.day(), set_aside)
 }
 
 // A price's versions are exactly the readable rows of the input for its own ticker and day.
@@ -25,8 +25,8 @@ pub proof fn none_is_missed(rows: List<Row>, symbols: SymbolTable, price: Assign
     if placed.assigned.has(price) {
       versions_of(price, placed.set_aside).has(quote)
         == (rows.has(:quote(quote))
-          and quote.ticker.value == price.quote.ticker.value
-          and quote.day == price.quote.day)
+          and quote.ticker() == price.quote.ticker()
+          and quote.day() == price.quote.day())
     }
   }
 }
@@ -60,7 +60,7 @@ pub fn QuoteIndex.of(set_aside: [SetAside]) -> QuoteIndex {
     invariant indexes(positions, set_aside, at)
 
     if entry.row is :quote(quote) {
-      positions.get_or_insert(quote.ticker.value, Map()).get_or_insert(quote.day, []).push(at)
+      positions.get_or_insert(quote.ticker(), Map()).get_or_insert(quote.day(), []).push(at)
     }
   }
 
@@ -72,8 +72,8 @@ pub fn QuoteIndex.for_price(self, price: Assigned) -> List<Quote> {
   claim is_permutation(result, versions_of(price, @set_aside))
 
   var found: List<Quote> = [price.quote]
-  by_day = @positions.get(price.quote.ticker.value) else return found
-  positions = by_day.get(price.quote.day) else return found
+  by_day = @positions.get(price.quote.ticker()) else return found
+  positions = by_day.get(price.quote.day()) else return found
   for done, at in positions {
     invariant is_permutation(found, versions_of(price, @set_aside)[..done + 1])
 

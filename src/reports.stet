@@ -72,9 +72,9 @@ pub fn write_history<E>(
       factor = history.factor(price)
       var cells: List<Text> = [
         register.instrument(price.instrument).name,
-        days.show(quote.day),
-        quote.ticker.market,
-        quote.ticker.symbol,
+        days.show(quote.day()),
+        quote.ticker().market,
+        quote.ticker().symbol,
         quote.close,
         factor.numerator.decimal(),
         factor.denominator.decimal(),
@@ -126,9 +126,9 @@ pub fn write_set_aside<E>(set_aside: [SetAside], with_bars: Bool, add: fn([u8]) 
     source = entry.row.source()
     contents: List<Text> = match entry.row {
       :quote(quote) => [
-        days.show(quote.day),
-        quote.written.market,
-        quote.written.symbol,
+        days.show(quote.day()),
+        quote.subject.written.market,
+        quote.subject.written.symbol,
         quote.close,
         "",
       ]
@@ -174,7 +174,7 @@ pub fn write_jumps<E>(register: Register, jumps: [Jump], add: fn([u8]) fails E) 
   for jump in jumps {
     var cells: List<Text> = [register.instrument(jump.after.instrument).name]
     for quote in [jump.before.quote, jump.after.quote] {
-      cells.append([days.show(quote.day), quote.ticker.symbol, quote.close])
+      cells.append([days.show(quote.day()), quote.ticker().symbol, quote.close])
     }
 
     cells.push(jump.ratio.to_decimal(6))

@@ -9,7 +9,7 @@ import ./symbols { InstrumentId }
 pub type Series { pub readonly prices: [Assigned], pub readonly adjustments: Adjustments }
   // A series never mixes instruments, and its days only go forward.
   claim @prices.size > 0 and every price in @prices { price.instrument == @prices[0].instrument }
-  claim every at in 1..@prices.size { @prices[at - 1].quote.day < @prices[at].quote.day }
+  claim every at in 1..@prices.size { @prices[at - 1].quote.day() < @prices[at].quote.day() }
 
 fn Series.of(register: Register, prices: [Assigned]) -> Series {
   proved require prices.size > 0 and placement.is_in_order(prices)
@@ -37,16 +37,16 @@ pub fn for_each<E>(register: Register, assigned: [Assigned], visit: fn(Series) f
 }
 
 pub fn Series.factor(self, price: Assigned) -> read Fraction {
-  claim adjustments.undoes(result, later_than(@adjustments.splits, price.quote.day))
+  claim adjustments.undoes(result, later_than(@adjustments.splits, price.quote.day()))
 
-  @adjustments.factor_on(price.quote.day)
+  @adjustments.factor_on(price.quote.day())
 }
 
 // Says that it's exactly the number that was written, times old shares over new for each later
 // split.
 spec fn Series.is_adjusted(self, adjusted: Fraction, price: Assigned, cell: Str) -> Bool {
   written = cell.trim()
-  splits = later_than(@adjustments.splits, price.quote.day)
+  splits = later_than(@adjustments.splits, price.quote.day())
   adjusted.equals(top_of(written) * old_shares(splits), bottom_of(written) * new_shares(splits))
 }
 
@@ -67,7 +67,7 @@ pub fn Series.adjusted_close(self, price: Assigned) -> Fraction {
 pub fn Series.adjusted_volume(self, price: Assigned, cell: Str) -> Amount {
   // It's exactly the volume that was written, times new shares over old for each later split.
   spec written = cell.trim()
-  spec splits = later_than(@adjustments.splits, price.quote.day)
+  spec splits = later_than(@adjustments.splits, price.quote.day())
   claim result.equals(top_of(written) * new_shares(splits), bottom_of(written) * old_shares(splits))
 
   raw = fractions.parse_amount(cell.trim()) else panic("a bar only has values")
@@ -93,7 +93,7 @@ pub proof fn adjusting_keeps_money(history: Series, price: Assigned, cell: Str, 
     }
   }
 
-  splits = later_than(history.adjustments.splits, price.quote.day)
+  splits = later_than(history.adjustments.splits, price.quote.day())
   traded = history.adjusted_volume(price, volume)
   close = price.quote.close.trim()
   splits_cancel_out(history.adjusted_price(price, cell), traded, cell.trim(), volume.trim(), splits)

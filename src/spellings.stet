@@ -1,7 +1,8 @@
 // Finds the listed symbol that a vendor's spelling stands for.
 import ./corrections
 import ./days { Day }
-import ./prices { Candidates, Quote, Row, is_candidate }
+import ./prices { Quote, Row, subject_of, with_subject }
+import ./subjects { Match, Subject }
 import ./symbols { InstrumentId, SymbolTable, Ticker }
 
 spec fn is_separator(byte: u8) -> Bool { byte is '.' | '-' | '/' | ' ' }
@@ -66,30 +67,26 @@ spec fn is_ambiguous(written: Ticker, day: Day, symbols: SymbolTable) -> Bool {
 }
 
 // Only an ambiguous row has candidates, and they're all the listed tickers that it's alike to.
-pub spec fn are_right_candidates(
-  candidates: Candidates?,
-  written: Ticker,
-  day: Day,
-  symbols: SymbolTable,
-) -> Bool {
+pub spec fn has_right_candidates(subject: Subject, symbols: SymbolTable) -> Bool {
   opaque
 
-  listed = candidates else return not is_ambiguous(written, day, symbols)
+  (written, day) = (subject.written.value, subject.day)
+  :ambiguous(listed) = subject.matched else return not is_ambiguous(written, day, symbols)
   is_ambiguous(written, day, symbols) and are_listed_alike(listed.value, written, day, symbols)
 }
 
-pub spec fn is_resolved(quote: Quote, symbols: SymbolTable) -> Bool {
-  counts_for(quote.ticker.value, quote.written.value, quote.day, symbols)
-    and are_right_candidates(quote.candidates, quote.written.value, quote.day, symbols)
+pub spec fn is_resolved(subject: Subject, symbols: SymbolTable) -> Bool {
+  counts_for(subject.ticker(), subject.written.value, subject.day, symbols)
+    and has_right_candidates(subject, symbols)
 }
 
 // Says that no instrument but this one could have been meant: it had the very symbol that was
 // written, or else it had an alike one and no other instrument did.
 pub spec fn can_only_mean(quote: Quote, instrument: InstrumentId, symbols: SymbolTable) -> Bool {
-  written = quote.written.value
-  if symbols.holder(written, quote.day) is some(holder) { return holder == instrument }
-  are_alike(quote.ticker.value, written) and every ticker: Ticker {
-    if are_alike(ticker, written) and symbols.holder(ticker, quote.day) is some(holder) {
+  written = quote.subject.written.value
+  if symbols.holder(written, quote.day()) is some(holder) { return holder == instrument }
+  are_alike(quote.ticker(), written) and every ticker: Ticker {
+    if are_alike(ticker, written) and symbols.holder(ticker, quote.day()) is some(holder) {
       holder == instrument
     }
   }
@@ -98,8 +95,8 @@ pub spec fn can_only_mean(quote: Quote, instrument: InstrumentId, symbols: Symbo
 // Says that if the quote is in some company's own spelling, it counts for no company that never had
 // that spelling.
 pub spec fn stays_with_owners(quote: Quote, symbols: SymbolTable) -> Bool {
-  owners = symbols.spans(quote.written.value)
-  if symbols.holder(quote.ticker.value, quote.day) is some(holder) {
+  owners = symbols.spans(quote.subject.written.value)
+  if symbols.holder(quote.ticker(), quote.day()) is some(holder) {
     owners.is_empty() or any span in owners { span.instrument == holder }
   }
 }
@@ -107,62 +104,49 @@ pub spec fn stays_with_owners(quote: Quote, symbols: SymbolTable) -> Bool {
 // Says that the quote could have been meant for that ticker, since it's alike to it and its own
 // spelling is neither listed nor reserved.
 spec fn could_be_for(quote: Quote, ticker: Ticker, symbols: SymbolTable) -> Bool {
-  written = quote.written.value
+  written = quote.subject.written.value
   are_alike(ticker, written)
-    and symbols.holder(written, quote.day) is none
-    and not is_reserved(written, quote.day, symbols)
+    and symbols.holder(written, quote.day()) is none
+    and not is_reserved(written, quote.day(), symbols)
 }
 
 // Says that the row was issued after the price, and could have been meant for it.
 pub spec fn may_correct(row: Row, price: Quote, symbols: SymbolTable) -> Bool {
   row is :quote(quote)
-    and quote.day == price.day
+    and quote.day() == price.day()
     and corrections.is_later(quote.issued, price.issued)
-    and could_be_for(quote, price.ticker.value, symbols)
+    and could_be_for(quote, price.ticker(), symbols)
 }
 
 // Says that the quote counts for no company but one that it could have been meant for.
 pub spec fn is_harmless(quote: Quote, symbols: SymbolTable) -> Bool {
   stays_with_owners(quote, symbols)
-    and if symbols.holder(quote.ticker.value, quote.day) is some(holder) {
-      can_only_mean(quote, holder, symbols) and quote.candidates is none
+    and if symbols.holder(quote.ticker(), quote.day()) is some(holder) {
+      can_only_mean(quote, holder, symbols) and quote.subject.matched is not :ambiguous(_)
     }
 }
 
 pub proof fn matching_is_harmless(quote: Quote, symbols: SymbolTable) {
-  claim if (quote.ticker == quote.written and quote.candidates is none)
-      or is_resolved(quote, symbols) {
+  claim if quote.subject.is_as_written() or is_resolved(quote.subject, symbols) {
     is_harmless(quote, symbols)
   }
 }
 
 // A quote that could be for a listed ticker counts for it, or has it as a candidate.
 pub proof fn reaches(quote: Quote, ticker: Ticker, symbols: SymbolTable) {
-  claim if is_resolved(quote, symbols)
+  claim if is_resolved(quote.subject, symbols)
       and could_be_for(quote, ticker, symbols)
-      and symbols.holder(ticker, quote.day) is not none {
-    quote.ticker.value == ticker or is_candidate(ticker, quote.candidates)
+      and symbols.holder(ticker, quote.day()) is not none {
+    quote.ticker() == ticker or quote.subject.has_candidate(ticker)
   }
 }
 
-// Says that the row is as it was, but for the ticker that it counts for and its candidates.
+// Says that the row is as it was, but for what its symbol is matched to.
 spec fn is_matched(row: Row, before: Row, symbols: SymbolTable) -> Bool {
-  match before {
-    :quote(was) => row is :quote(quote)
-      and quote == Quote { ..was, ticker: quote.ticker, candidates: quote.candidates }
-      and is_resolved(quote, symbols)
-    :unreadable(was) => if was.flaw is :bad_issued(written, _, day) {
-      row is :unreadable(line)
-        and line.source == was.source
-        and line.text == was.text
-        and line.flaw is :bad_issued(ticker, candidates, its_day)
-        and its_day == day
-        and counts_for(ticker.value, written.value, day, symbols)
-        and are_right_candidates(candidates, written.value, day, symbols)
-    } else {
-      row == before
-    }
-  }
+  was = subject_of(before) else return row == before
+  subject_of(row) is some(subject)
+    and row == with_subject(before, Subject { ..was, matched: subject.matched })
+    and is_resolved(subject, symbols)
 }
 
 // Makes each row count for the listed ticker that it's alike to. This comes before rows are
@@ -172,11 +156,8 @@ pub fn match_all(edit rows: [Row], symbols: SymbolTable) {
 
   spellings = Spellings.of(symbols)
   for edit row in rows {
-    if edit row is :quote(quote) {
-      (quote.ticker, quote.candidates) = spellings.resolve(quote.written, quote.day)
-    } else if edit row is :unreadable(line) and line.flaw is :bad_issued(written, _, day) {
-      (ticker, candidates) = spellings.resolve(written, day)
-      line.flaw = :bad_issued(ticker, candidates, day)
+    if edit row.subject() is some(subject) {
+      subject.matched = spellings.resolve(subject.written, subject.day)
     }
   }
 }
@@ -225,21 +206,17 @@ fn Spellings.of(symbols: SymbolTable) -> Spellings {
   Spellings { symbols, by_key }
 }
 
-// Returns the ticker that a row counts for. Two companies may have symbols that are alike, and a
-// guess could give one the other's price. So a row keeps its own ticker if that's listed or
-// reserved, or if it's alike to several that are listed. Those are then its candidates.
-fn Spellings.resolve(self, written: Frozen<Ticker>, day: Day) -> (Frozen<Ticker>, Candidates?) {
-  claim counts_for(result.0.value, written.value, day, @symbols)
-  claim are_right_candidates(result.1, written.value, day, @symbols)
+// Two companies may have symbols that are alike, and a guess could give one the other's price. So a
+// row keeps its own ticker if that's listed or reserved, or if it's alike to several that are
+// listed.
+fn Spellings.resolve(self, written: Frozen<Ticker>, day: Day) -> Match {
+  claim is_resolved(Subject { day, written, matched: result }, @symbols)
 
-  if @is_listed(written, day) { return (written, none) }
+  if @is_listed(written, day) { return :as_written }
   listed = @listed_alike(written.value, day)
-  if listed.is_empty() or @has_absent_owner(written.value, day, listed) { return (written, none) }
-  if listed.any(other => other != listed[0]) {
-    (written, Frozen.of(listed))
-  } else {
-    (listed[0], none)
-  }
+  if listed.is_empty() or @has_absent_owner(written.value, day, listed) { return :as_written }
+  if listed.any(other => other != listed[0]) { return :ambiguous(Frozen.of(listed)) }
+  :alike(listed[0])
 }
 
 spec fn are_listed_alike(

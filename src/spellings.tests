@@ -4,7 +4,8 @@ import ./samples { day, register_of }
 fn resolved(notice_rows: [Str], symbol: Str, date: Str = "2024-01-02", market: Str = "X") -> Text {
   known = register_of(notice_rows)
   written = Frozen.of(Ticker { market, symbol })
-  Spellings.of(known.symbols).resolve(written, day(date)).0.symbol
+  matched = Spellings.of(known.symbols).resolve(written, day(date))
+  Subject { day: day(date), written, matched }.ticker().symbol
 }
 
 const berk: List<Str> = ["BERK,2024-01-02,X,list,,BRK.B"]
