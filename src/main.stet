@@ -82,7 +82,8 @@ type Results { known: Register, placed: Placement, gaps: List<Gap>, jumps: List<
     settled.by_price.size == @placed.assigned.size and bars.are_right(settled.by_price, @placed)
   }
 
-spec fn has_due_ticker(quote: Quote, options: Options, known: Register) -> Bool {
+// Says that the quote's symbol was matched in the way that the options ask for.
+spec fn is_as_asked(quote: Quote, options: Options, known: Register) -> Bool {
   if options.loose_symbols {
     spellings.is_resolved(quote.subject, known.symbols)
   } else {
@@ -93,12 +94,12 @@ spec fn has_due_ticker(quote: Quote, options: Options, known: Register) -> Bool 
 fn work_out(options: Options) -> Results {
   // Symbols are matched loosely if, and only if, that was asked for.
   claim if succeeds {
-    every price in result.placed.assigned { has_due_ticker(price.quote, options, result.known) }
+    every price in result.placed.assigned { is_as_asked(price.quote, options, result.known) }
   }
 
   claim if succeeds {
     every entry in result.placed.set_aside {
-      if entry.row is :quote(quote) { has_due_ticker(quote, options, result.known) }
+      if entry.row is :quote(quote) { is_as_asked(quote, options, result.known) }
     }
   }
 
@@ -114,25 +115,8 @@ fn work_out(options: Options) -> Results {
   known = read_register(options.notices)
   var rows = read_prices(options.prices, options.bars)
   if options.loose_symbols { spellings.match_all(edit rows, known.symbols) }
-  prove every row in rows {
-    if row is :quote(quote) { spellings.is_harmless(quote, known.symbols) }
-  } by {
-    if row is :quote(quote) { spellings.matching_is_harmless(quote, known.symbols) }
-  }
-
+  proof spellings.matching_is_harmless(rows, known.symbols)
   placed = placement.place(rows, known.symbols)
-  prove every price in placed.assigned {
-    every entry in placed.set_aside {
-      if options.loose_symbols {
-        not spellings.may_correct(entry.row, price.quote, known.symbols)
-      }
-    }
-  } by {
-    if entry.row is :quote(quote) {
-      spellings.reaches(quote, price.quote.ticker(), known.symbols)
-    }
-  }
-
   found_gaps = gaps.find(known, placed.assigned)
   found_jumps = jumps.find(known, placed.assigned, options.jump_percent)
   settled: Bars? = if options.bars { bars.settle_all(placed) } else { none }

@@ -1,4 +1,6 @@
 // Finds the listed symbol that a vendor's spelling stands for.
+part proofs/matching
+
 import ./corrections
 import ./days { Day }
 import ./prices { Quote, Row, subject_of, with_subject }
@@ -116,29 +118,6 @@ pub spec fn may_correct(row: Row, price: Quote, symbols: SymbolTable) -> Bool {
     and quote.day() == price.day()
     and corrections.is_later(quote.issued, price.issued)
     and could_be_for(quote, price.ticker(), symbols)
-}
-
-// Says that the quote counts for no company but one that it could have been meant for.
-pub spec fn is_harmless(quote: Quote, symbols: SymbolTable) -> Bool {
-  stays_with_owners(quote, symbols)
-    and if symbols.holder(quote.ticker(), quote.day()) is some(holder) {
-      can_only_mean(quote, holder, symbols) and quote.subject.matched is not :ambiguous(_)
-    }
-}
-
-pub proof fn matching_is_harmless(quote: Quote, symbols: SymbolTable) {
-  claim if quote.subject.is_as_written() or is_resolved(quote.subject, symbols) {
-    is_harmless(quote, symbols)
-  }
-}
-
-// A quote that could be for a listed ticker counts for it, or has it as a candidate.
-pub proof fn reaches(quote: Quote, ticker: Ticker, symbols: SymbolTable) {
-  claim if is_resolved(quote.subject, symbols)
-      and could_be_for(quote, ticker, symbols)
-      and symbols.holder(ticker, quote.day()) is not none {
-    quote.ticker() == ticker or quote.subject.has_candidate(ticker)
-  }
 }
 
 // Says that the row is as it was, but for what its symbol is matched to.
