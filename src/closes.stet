@@ -1,15 +1,9 @@
 // Decides which version of each price gives its close. The versions of a price are the readable
 // rows for one ticker and day.
 import ./corrections { Standing, Version, is_later, rank }
-import ./days { Day }
 import ./fractions { Fraction }
+import ./grouping { are_for_one_price, is_group }
 import ./prices { Quote, Row }
-import ./runs
-import ./symbols { Ticker }
-
-spec fn are_for_one_price(one: Quote, other: Quote) -> Bool {
-  one.ticker() == other.ticker() and one.day() == other.day()
-}
 
 // Two closes agree if they're the same number, or the same words.
 spec fn agree(one: [u8], other: [u8]) -> Bool {
@@ -88,108 +82,59 @@ pub fn standings_of(rows: [Row]) -> List<Standing> {
   claim result.size == rows.size
   claim every at in 0..rows.size { result[at] == right_standing(rows, at) }
 
-  var by_ticker = positions_by_ticker(rows)
   var standings = List.filled(rows.size, Standing.current)
-  for _, edit positions in by_ticker {
+  groups = grouping.groups_of(rows)
+  for done, group in groups {
     invariant are_current_or_due(standings, rows)
-    invariant every at, row in rows {
-      if row is :quote(quote) and not _rest.has(quote.ticker()) {
-        standings[at] == right_standing(rows, at)
-      }
+    invariant every settled in groups[..done] {
+      every at in settled { standings[at] == right_standing(rows, at) }
     }
 
-    positions.sort()
-    settle_ticker(rows, positions, edit standings)
+    settle(rows, group, edit standings)
   }
 
   standings
 }
 
-// A quote's day, and its place among the rows.
-type Position = (Day, Size)
-
-fn day_of(position: Position) -> Day { position.0 }
-
-fn positions_by_ticker(rows: [Row]) -> Map<Ticker, List<Position>> {
-  claim every ticker, positions in result { lists_quotes(positions, rows, ticker, rows.size) }
-  claim every row in rows {
-    if row is :quote(quote) { result.has(quote.ticker()) }
-  }
-
-  var by_ticker = Map<Ticker, List<Position>>()
-  for at, row in rows {
-    invariant every ticker, positions in by_ticker { lists_quotes(positions, rows, ticker, at) }
-    invariant every done in 0..at {
-      if rows[done] is :quote(quote) { by_ticker.has(quote.ticker()) }
-    }
-
-    if row is :quote(quote) {
-      by_ticker.get_or_insert(quote.ticker(), []).push((quote.day(), at))
-    }
-  }
-
-  by_ticker
-}
-
-fn settle_ticker(rows: [Row], positions: [Position], edit standings: [Standing]) {
-  proved require are_current_or_due(standings, rows) and has_all_versions(positions, rows)
+fn settle(rows: [Row], group: [Size], edit standings: [Standing]) {
+  proved require are_current_or_due(standings, rows) and is_group(group, rows)
   claim only_mends(standings, old standings, rows)
-  claim every (_, at) in positions { standings[at] == right_standing(rows, at) }
+  claim every at in group { standings[at] == right_standing(rows, at) }
 
-  by_day = positions.chunks_by(day_of)
-  proof runs.cover_all(positions, day_of)
-  for run, same_day in by_day {
-    invariant only_mends(standings, old standings, rows)
-    invariant every i, position in positions {
-      if i < runs.start(by_day, run) { standings[position.1] == right_standing(rows, position.1) }
-    }
-
-    proof runs.run_at(positions, day_of, run)
-    proof one_day(rows, positions, runs.start(by_day, run), runs.start(by_day, run + 1))
-    settle_day(rows, same_day, edit standings)
-  }
-}
-
-fn settle_day(rows: [Row], same_day: [Position], edit standings: [Standing]) {
-  proved require are_current_or_due(standings, rows) and is_one_day(same_day, rows)
-  claim only_mends(standings, old standings, rows)
-  claim every (_, at) in same_day { standings[at] == right_standing(rows, at) }
-
-  if same_day.size == 1 { return }
-  kept = without_passed_over(rows, same_day)
-  versions = kept.map(((_, at)) => version_of(rows[at]))
+  kept = without_passed_over(rows, group)
+  versions = kept.map(at => version_of(rows[at]))
   chosen = corrections.standings(versions)
-  prove every i, one in kept { chosen[i] == right_standing(rows, one.1) } by {
-    choice_is_due(rows, same_day, kept, versions, i)
+  prove every i, one in kept { chosen[i] == right_standing(rows, one) } by {
+    choice_is_due(rows, group, kept, versions, i)
   }
 
-  for i, standing in chosen { standings[kept[i].1] = standing }
+  for i, standing in chosen { standings[kept[i]] = standing }
 }
 
 // If the latest rows include a good close, leaves out those of them whose close is missing.
-fn without_passed_over(rows: [Row], same_day: [Position]) -> List<Position> {
-  proved require is_one_day(same_day, rows)
-  claim are_kept(result, same_day, rows)
+fn without_passed_over(rows: [Row], group: [Size]) -> List<Size> {
+  proved require is_group(group, rows)
+  claim are_kept(result, group, rows)
 
-  latest = same_day.max_by(((_, at)) => rank(quote_in(rows[at]).issued)) else return []
-  issued = quote_in(rows[latest.1]).issued
-  has_good = same_day.any(((_, at)) => {
+  latest = group.max_by(at => rank(quote_in(rows[at]).issued)) else return []
+  issued = quote_in(rows[latest]).issued
+  has_good = group.any(at => {
     quote = quote_in(rows[at])
     quote.issued == issued and fractions.is_positive_decimal(quote.close.trim())
   })
 
-  prove every (_, at) in same_day {
+  prove every at in group {
     if rows[at] is :quote(quote) { is_replaced(quote, rows) == (quote.issued != issued) }
   }
 
-  prove every (_, at) in same_day {
+  prove every at in group {
     if rows[at] is :quote(quote) {
       is_passed_over(quote, rows)
         == (has_good and quote.issued == issued and is_missing(quote.close.trim()))
     }
   }
 
-  same_day.filter(((_, at)) => {
+  group.filter(at => {
     quote = quote_in(rows[at])
     not (has_good and quote.issued == issued and lacks_close(quote))
   })
@@ -236,68 +181,19 @@ spec fn only_mends(standings: [Standing], before: [Standing], rows: [Row]) -> Bo
   }
 }
 
-spec fn ticker_at(rows: [Row], at: Int) -> Ticker? {
-  if rows.get(at) is some(:quote(quote)) { quote.ticker() } else { none }
-}
-
-spec fn points_to_quote(position: Position, rows: [Row]) -> Bool {
-  rows.get(position.1) is some(:quote(quote)) and quote.day() == position.0
-}
-
-// Says that the positions are those of the ticker's quotes before `end`, once each.
-spec fn lists_quotes(positions: [Position], rows: [Row], ticker: Ticker, end: Int) -> Bool {
-  (every one in positions {
-    one.1 < end and points_to_quote(one, rows) and ticker_at(rows, one.1) == ticker
-  })
-    and (every j in 0..positions.size {
-      every i in 0..j { positions[i].1 != positions[j].1 }
-    })
-    and every at in 0..end {
-      if ticker_at(rows, at) == ticker {
-        any position in positions { position.1 == at }
-      }
-    }
-}
-
-// Says that the positions are one ticker's, in order, and take in all the versions of their quotes.
-spec fn has_all_versions(positions: [Position], rows: [Row]) -> Bool {
-  (every j in 0..positions.size {
-    every i in 0..j { positions[i] < positions[j] }
-  })
-    and (every one in positions {
-      points_to_quote(one, rows) and ticker_at(rows, one.1) == ticker_at(rows, positions[0].1)
-    })
-    and every one in positions {
-      every at, row in rows {
-        if row is :quote(a) and rows[one.1] is :quote(b) and are_for_one_price(a, b) {
-          any other in positions { other.1 == at }
-        }
-      }
-    }
-}
-
-spec fn is_one_day(same_day: [Position], rows: [Row]) -> Bool {
-  has_all_versions(same_day, rows) and every (day, _) in same_day { day == same_day[0].0 }
-}
-
-spec fn takes_part(position: Position, rows: [Row]) -> Bool {
-  rows.get(position.1) is some(:quote(quote)) and not is_passed_over(quote, rows)
+spec fn takes_part(position: Size, rows: [Row]) -> Bool {
+  rows.get(position) is some(:quote(quote)) and not is_passed_over(quote, rows)
 }
 
 // Says that they're the versions that aren't passed over, in order.
-spec fn are_kept(kept: [Position], same_day: [Position], rows: [Row]) -> Bool {
+spec fn are_kept(kept: [Size], group: [Size], rows: [Row]) -> Bool {
   (every j in 0..kept.size {
     every i in 0..j { kept[i] < kept[j] }
   })
-    and (every one in kept { same_day.has(one) and takes_part(one, rows) })
-    and every one in same_day {
+    and (every one in kept { group.has(one) and takes_part(one, rows) })
+    and every one in group {
       if takes_part(one, rows) { kept.has(one) }
     }
-}
-
-proof fn one_day(rows: [Row], positions: [Position], from: Int, to: Int) {
-  require has_all_versions(positions, rows), runs.is_run(positions, day_of, from, to)
-  claim has_all_versions(positions[from..to], rows)
 }
 
 spec fn is_content_of(close: [u8], content: Content) -> Bool {
@@ -334,23 +230,17 @@ proof fn missing_is_no_number(close: [u8]) {
   claim not (is_missing(close) and fractions.is_number(close))
 }
 
-proof fn is_kept_or_displaced(
-  rows: [Row],
-  same_day: [Position],
-  kept: [Position],
-  known: Size,
-  at: Size,
-) {
-  require is_one_day(same_day, rows), are_kept(kept, same_day, rows)
-  require any one in same_day { one.1 == known }
+proof fn is_kept_or_displaced(rows: [Row], group: [Size], kept: [Size], known: Size, at: Size) {
+  require is_group(group, rows), are_kept(kept, group, rows)
+  require any one in group { one == known }
   require at < rows.size, known < rows.size
   claim if rows[at] is :quote(other)
       and rows[known] is :quote(quote)
       and are_for_one_price(other, quote) {
     if is_passed_over(other, rows) {
-      any one in kept { displaces(rows[one.1], other) }
+      any one in kept { displaces(rows[one], other) }
     } else {
-      any one in kept { one.1 == at }
+      any one in kept { one == at }
     }
   }
 
@@ -363,23 +253,23 @@ proof fn is_kept_or_displaced(
 
 proof fn choice_is_due(
   rows: [Row],
-  same_day: [Position],
-  kept: [Position],
+  group: [Size],
+  kept: [Size],
   versions: [Version<Content>],
   i: Int,
 ) {
-  require is_one_day(same_day, rows), are_kept(kept, same_day, rows)
+  require is_group(group, rows), are_kept(kept, group, rows)
   require 0 <= i < kept.size, versions.size == kept.size
-  require every j, one in kept { is_version_of(versions[j], rows[one.1]) }
-  claim corrections.right_standing(versions, i) == right_standing(rows, kept[i].1)
+  require every j, one in kept { is_version_of(versions[j], rows[one]) }
+  claim corrections.right_standing(versions, i) == right_standing(rows, kept[i])
 
-  :quote(quote) = rows[kept[i].1] else return
+  :quote(quote) = rows[kept[i]] else return
   prove every j, one in kept {
-    replaces(rows[one.1], quote) == is_later(versions[j].issued, quote.issued)
+    replaces(rows[one], quote) == is_later(versions[j].issued, quote.issued)
   }
 
   prove every j, one in kept {
-    ties(rows[one.1], quote) == (versions[j].issued == quote.issued)
+    ties(rows[one], quote) == (versions[j].issued == quote.issued)
   }
 
   // Every row for the price is among the versions, or else a good close that was issued with it is.
@@ -387,14 +277,14 @@ proof fn choice_is_due(
   prove every at, row in rows {
     if row is :quote(other) and are_for_one_price(other, quote) {
       if is_passed_over(other, rows) {
-        any one in kept { displaces(rows[one.1], other) }
+        any one in kept { displaces(rows[one], other) }
       } else {
-        any one in kept { one.1 == at }
+        any one in kept { one == at }
       }
     }
   } by {
     if row is :quote(other) and are_for_one_price(other, quote) {
-      is_kept_or_displaced(rows, same_day, kept, kept[i].1, at)
+      is_kept_or_displaced(rows, group, kept, kept[i], at)
     }
   }
 
@@ -407,7 +297,7 @@ proof fn choice_is_due(
   }
 
   if is_disputed(quote, rows) { return }
-  prove (any earlier in 0..kept[i].1 { contends(rows[earlier], quote) })
+  prove (any earlier in 0..kept[i] { contends(rows[earlier], quote) })
     == any earlier in 0..i { versions[earlier].issued == quote.issued }
 }
 
