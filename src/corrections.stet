@@ -6,9 +6,10 @@ pub data Version<C> { issued: Day?, content: C }
 
 pub type Standing =
   | current
-  | superseded  // Another version was issued later.
-  | duplicate   // It repeats the current version.
-  | conflict    // The latest versions disagree, so none of them is used.
+  | superseded   // Another version was issued later.
+  | duplicate    // It repeats the current version.
+  | conflict     // The latest versions disagree, so none of them is used.
+  | passed_over  // Its close is missing, beside a good one. Only closes.stet gives this.
 
 // What a correction says in place of a notice's kind or a price, to withdraw it.
 pub const cancel = "cancel"

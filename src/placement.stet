@@ -2,35 +2,30 @@
 import ./corrections { Standing }
 import ./doubts { Doubts, is_in_doubt }
 import ./fractions { Fraction }
-import ./prices { Flaw, Quote, Row }
+import ./prices { Quote, Row }
 import ./closes { contends, is_disputed, is_passed_over, is_replaced, stands, ties }
 import ./symbols { InstrumentId, SymbolTable, Ticker }
 
 pub type Reason =
-  | unreadable(Flaw)
+  | unreadable
   | ambiguous
   | in_doubt
-  | not_current(Standing)
+  | superseded
+  | duplicate
+  | conflict
   | cancellation
   | bad_price
   | unlisted
-
-pub fn Reason.word(self) -> Text {
-  match self {
-    :unreadable(flaw) => flaw.word()
-    :ambiguous => "ambiguous"
-    :in_doubt => "in_doubt"
-    :not_current(standing) => standing.name
-    :cancellation => "cancellation"
-    :bad_price => "bad_price"
-    :unlisted => "unlisted"
-  }
-}
 
 // `set_aside_before` counts the rows that were read before it and set aside.
 pub data Assigned { quote: Quote, instrument: InstrumentId, set_aside_before: Size }
 
 pub data SetAside { row: Row, reason: Reason }
+
+// An unreadable row's reason is given as its flaw.
+pub fn SetAside.reason_word(self) -> Text {
+  if @row is :unreadable(line) { line.flaw.word() } else { @reason.name }
+}
 
 // `assigned` is in order of instrument and then day, and `set_aside` in the order of the input.
 pub data Placement { assigned: List<Assigned>, set_aside: List<SetAside> }
@@ -53,23 +48,21 @@ spec fn is_good(quote: Quote, rows: [Row], symbols: SymbolTable) -> Bool {
 
 spec fn is_repeated(quote: Quote, rows: [Row]) -> Bool {
   any at, row in rows {
-    row == :quote(quote) and any earlier in 0..at { contends(rows[earlier], quote) }
+    row == :quote(quote) and any earlier in 0..at { contends(rows[earlier], quote, rows) }
   }
 }
 
 spec fn is_justified(entry: SetAside, rows: [Row], symbols: SymbolTable) -> Bool {
-  :quote(quote) =
-    entry.row else return entry.row is :unreadable(line) and entry.reason == :unreadable(line.flaw)
-
+  :quote(quote) = entry.row else return entry.reason is :unreadable
   if quote.subject.matched is :ambiguous(_) { return entry.reason is :ambiguous }
   if is_in_doubt(quote, rows) { return entry.reason is :in_doubt }
   if is_passed_over(quote, rows) { return entry.reason is :bad_price }
   close = quote.close.trim()
   match entry.reason {
-    :unreadable(_) | :ambiguous | :in_doubt | :not_current(:current) => false
-    :not_current(:superseded) => is_replaced(quote, rows)
-    :not_current(:conflict) => not is_replaced(quote, rows) and is_disputed(quote, rows)
-    :not_current(:duplicate) => stands(quote, rows) and is_repeated(quote, rows)
+    :unreadable | :ambiguous | :in_doubt => false
+    :superseded => is_replaced(quote, rows)
+    :conflict => not is_replaced(quote, rows) and is_disputed(quote, rows)
+    :duplicate => stands(quote, rows) and is_repeated(quote, rows)
     :cancellation => stands(quote, rows) and close == "cancel"
     :bad_price => stands(quote, rows) and close != "cancel" and not fractions.is_number(close)
     :unlisted => stands(quote, rows) and symbols.holder(quote.ticker(), quote.day()) is none
@@ -161,10 +154,7 @@ pub fn place(take rows: List<Row>, symbols: SymbolTable) -> Placement {
           assigned.push(Assigned { quote, instrument, set_aside_before: set_aside.size })
         :set_aside(reason) => set_aside.push(SetAside { row: :quote(quote), reason })
       }
-      :unreadable(line) => {
-        reason: Reason = :unreadable(line.flaw)
-        set_aside.push(SetAside { row: :unreadable(line), reason })
-      }
+      :unreadable(line) => set_aside.push(SetAside { row: :unreadable(line), reason: :unreadable })
     }
   }
 
@@ -177,7 +167,14 @@ type Fate = assign(InstrumentId) | set_aside(Reason)
 fn fate(quote: Quote, standing: Standing, doubted: Doubts, symbols: SymbolTable) -> Fate {
   if quote.subject.matched is :ambiguous(_) { return :set_aside(:ambiguous) }
   if doubted.covers(quote) { return :set_aside(:in_doubt) }
-  if standing is not :current { return :set_aside(:not_current(standing)) }
+  match standing {
+    :superseded => return :set_aside(:superseded)
+    :passed_over => return :set_aside(:bad_price)
+    :conflict => return :set_aside(:conflict)
+    :duplicate => return :set_aside(:duplicate)
+    :current => {}
+  }
+
   close = quote.close.trim()
   if close == corrections.cancel { return :set_aside(:cancellation) }
   if not fractions.is_positive_decimal(close) { return :set_aside(:bad_price) }

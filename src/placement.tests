@@ -14,7 +14,7 @@ fn fates(price_rows: [Str]) -> List<Text> {
     found[price.quote.source.line - 2] += known.instrument(price.instrument).name
   }
 
-  for entry in placed.set_aside { found[entry.row.source().line - 2] += entry.reason.word() }
+  for entry in placed.set_aside { found[entry.row.source().line - 2] += entry.reason_word() }
 
   found
 }

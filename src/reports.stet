@@ -135,7 +135,7 @@ pub fn write_set_aside<E>(set_aside: [SetAside], with_bars: Bool, add: fn([u8]) 
       :unreadable(unreadable) => ["", "", "", "", unreadable.text]
     }
 
-    origin: List<Text> = [source.file.value, "{source.line}", entry.reason.word()]
+    origin: List<Text> = [source.file.value, "{source.line}", entry.reason_word()]
     var cells = origin + contents
     if with_bars { cells.append(own_bar_cells(entry.row)) }
     add(line(cells))
