@@ -55,7 +55,9 @@ fn read_register(files: [cli.File]) -> Register {
 }
 
 fn read_prices(files: [cli.File], with_bars: Bool) -> List<Row> {
-  claim if succeeds { prices.are_as_written(result) }
+  claim if succeeds {
+    prices.are_as_written(result) and prices.are_numbered(result)
+  }
 
   var rows = List<Row>()
   for file in files {

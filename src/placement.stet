@@ -17,8 +17,7 @@ pub type Reason =
   | bad_price
   | unlisted
 
-// `set_aside_before` counts the rows that were read before it and set aside.
-pub data Assigned { quote: Quote, instrument: InstrumentId, set_aside_before: Size }
+pub data Assigned { quote: Quote, instrument: InstrumentId }
 
 pub data SetAside { row: Row, reason: Reason }
 
@@ -150,8 +149,7 @@ pub fn place(take rows: List<Row>, symbols: SymbolTable) -> Placement {
     proof closes.duplicate_has_original(old rows, at)
     match take row {
       :quote(quote) => match fate(quote, standings[at], doubted, symbols) {
-        :assign(instrument) =>
-          assigned.push(Assigned { quote, instrument, set_aside_before: set_aside.size })
+        :assign(instrument) => assigned.push(Assigned { quote, instrument })
         :set_aside(reason) => set_aside.push(SetAside { row: :quote(quote), reason })
       }
       :unreadable(line) => set_aside.push(SetAside { row: :unreadable(line), reason: :unreadable })

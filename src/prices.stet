@@ -16,6 +16,7 @@ pub type Cells = [Text?; 4]
 // `issued`.
 pub data Quote {
   source: Source,
+  position: Size,  // This is how many rows were read before it, from any file.
   subject: Subject,
   close: Text,
   issued: Day?,
@@ -88,16 +89,23 @@ pub spec fn are_as_written(rows: [Row]) -> Bool {
   }
 }
 
+pub spec fn are_numbered(rows: [Row]) -> Bool {
+  every at, row in rows {
+    if row is :quote(quote) { quote.position == at }
+  }
+}
+
 // Adds a file's rows to `rows`. It only fails if the header is wrong, or a later one differs.
 pub fn read_rows(name: Str, contents: [u8], edit rows: List<Row>, with_bars: Bool = false) {
   claim if are_as_written(old rows) { are_as_written(rows) }
+  claim if are_numbered(old rows) { are_numbered(rows) }
 
   file = Frozen.of(copy name)
   var first: Header? = none, tickers = Map<Ticker, Frozen<Ticker>>()
   csv_lines.for_each(file, contents, line => {
     if first is some(header) {
       second_headers.refuse_other(line, header, required_columns)
-      rows.push(read_row(header, line, with_bars, edit tickers) catch Flaw(flaw) {
+      rows.push(read_row(header, line, rows.size, with_bars, edit tickers) catch Flaw(flaw) {
         :unreadable(Unreadable { source: line.source, flaw, text: line.text.utf8_lossy() })
       })
     } else {
@@ -121,6 +129,7 @@ fn read_header(line: Line, with_bars: Bool) -> Header {
 fn read_row(
   header: Header,
   line: Line,
+  position: Size,
   with_bars: Bool,
   edit tickers: Map<Ticker, Frozen<Ticker>>,
 ) -> Row {
@@ -140,7 +149,7 @@ fn read_row(
 
   bar: Frozen<Cells>? = if with_bars { Frozen.of(read_bar(header, cells)) } else { none }
   close = header.cell(cells, "close")
-  :quote(Quote { source: line.source, subject, close, issued, bar })
+  :quote(Quote { source: line.source, position, subject, close, issued, bar })
 }
 
 fn read_bar(header: Header, cells: [Text]) -> Cells {

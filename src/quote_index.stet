@@ -32,19 +32,20 @@ pub proof fn none_is_missed(rows: List<Row>, symbols: SymbolTable, price: Assign
 }
 
 // Every version but the assigned one was set aside, so only those rows are indexed.
-pub type QuoteIndex { pub readonly set_aside: [SetAside], positions: Positions }
-  claim indexes(@positions, @set_aside, @set_aside.size)
+pub type QuoteIndex { pub readonly set_aside: [SetAside], entries: Entries }
+  claim indexes(@entries, @set_aside, @set_aside.size)
 
-type Positions = Map<Ticker, Map<Day, List<Size>>>
+// Where each ticker and day's quotes are in `set_aside`.
+type Entries = Map<Ticker, Map<Day, List<Size>>>
 
-spec fn listed(positions: Positions, ticker: Ticker, day: Day) -> [Size] {
-  if positions.get(ticker) is some(by_day) and by_day.get(day) is some(found) { found } else { [] }
+spec fn listed(entries: Entries, ticker: Ticker, day: Day) -> [Size] {
+  if entries.get(ticker) is some(by_day) and by_day.get(day) is some(found) { found } else { [] }
 }
 
-spec fn indexes(positions: Positions, set_aside: [SetAside], end: Int) -> Bool {
+spec fn indexes(entries: Entries, set_aside: [SetAside], end: Int) -> Bool {
   0 <= end <= set_aside.size and every ticker: Ticker {
     every day: Day {
-      found = listed(positions, ticker, day)
+      found = listed(entries, ticker, day)
       quotes = quotes_for(ticker, day, set_aside[..end])
       found.size == quotes.size
         and every i, at in found { at < end and set_aside[at].row == :quote(quotes[i]) }
@@ -55,31 +56,36 @@ spec fn indexes(positions: Positions, set_aside: [SetAside], end: Int) -> Bool {
 pub fn QuoteIndex.of(set_aside: [SetAside]) -> QuoteIndex {
   claim result.set_aside == set_aside
 
-  var positions: Positions = Map()
+  var entries: Entries = Map()
   for at, entry in set_aside {
-    invariant indexes(positions, set_aside, at)
+    invariant indexes(entries, set_aside, at)
 
     if entry.row is :quote(quote) {
-      positions.get_or_insert(quote.ticker(), Map()).get_or_insert(quote.day(), []).push(at)
+      entries.get_or_insert(quote.ticker(), Map()).get_or_insert(quote.day(), []).push(at)
     }
   }
 
-  QuoteIndex { set_aside, positions }
+  QuoteIndex { set_aside, entries }
 }
 
-// They come in the order read. The assigned one may follow a row whose close is missing.
+// Returns the price's versions in the order read, which decides which of a bar's equal values is
+// used, and the order of its problems. The assigned version needn't be the first of them.
 pub fn QuoteIndex.for_price(self, price: Assigned) -> List<Quote> {
   claim is_permutation(result, versions_of(price, @set_aside))
-
-  var found: List<Quote> = [price.quote]
-  by_day = @positions.get(price.quote.ticker()) else return found
-  positions = by_day.get(price.quote.day()) else return found
-  for done, at in positions {
-    invariant is_permutation(found, versions_of(price, @set_aside)[..done + 1])
-
-    :quote(quote) = @set_aside[at].row else panic("only quotes are indexed")
-    found.insert(if at < price.set_aside_before { done } else { done + 1 }, quote)
+  claim every later, quote in result {
+    every at in 0..later { result[at].position <= quote.position }
   }
 
+  var found: List<Quote> = [price.quote]
+  by_day = @entries.get(price.quote.ticker()) else return found
+  others = by_day.get(price.quote.day()) else return found
+  for done, at in others {
+    invariant found == versions_of(price, @set_aside)[..done + 1]
+
+    :quote(quote) = @set_aside[at].row else panic("only quotes are indexed")
+    found.push(quote)
+  }
+
+  found.sort_by(quote => quote.position)
   found
 }
