@@ -43,13 +43,14 @@ pub fn Header.read(names: [Text], required: [Text], optional: [Text], source: So
   Header { names, columns }
 }
 
-// Returns a cell as it was written, or none if the file has no such column.
-pub fn Header.optional_cell(self, row: [Text], name: Str) -> Str? {
-  require row.size == @names.size
-
-  position = @columns.get(name) else panic("the header was read with every column that's used")
-  row[try position]
+// Returns none if the file has no such column.
+pub fn Header.position(self, name: Str) -> Size? {
+  @columns.get(name) else panic("the header was read with every column that's used")
 }
 
 // Returns a cell as it was written, or "" if the file has no such column.
-pub fn Header.cell(self, row: [Text], name: Str) -> Str { @optional_cell(row, name) else "" }
+pub fn Header.cell(self, row: [Text], name: Str) -> Str {
+  require row.size == @names.size
+
+  if @position(name) is some(at) { row[at] } else { "" }
+}

@@ -101,59 +101,85 @@ pub fn read_rows(name: Str, contents: [u8], edit rows: List<Row>, with_bars: Boo
   claim if are_numbered(old rows) { are_numbered(rows) }
 
   file = Frozen.of(copy name)
-  var first: Header? = none, tickers = Map<Ticker, Frozen<Ticker>>()
+  var found: Layout? = none, tickers = Map<Ticker, Frozen<Ticker>>()
   csv_lines.for_each(file, contents, line => {
-    if first is some(header) {
-      second_headers.refuse_other(line, header, required_columns)
-      rows.push(read_row(header, line, rows.size, with_bars, edit tickers) catch Flaw(flaw) {
+    if found is some(layout) {
+      second_headers.refuse_other(line, layout.header, required_columns)
+      rows.push(read_row(layout, line, rows.size, edit tickers) catch Flaw(flaw) {
         :unreadable(Unreadable { source: line.source, flaw, text: line.text.utf8_lossy() })
       })
     } else {
-      first = read_header(line, with_bars)
+      found = read_header(line, with_bars)
     }
   })
 
-  if first is none {
+  if found is none {
     fail refused(Source { file, line: 1 }, "the file has no header")
   }
 }
 
-fn read_header(line: Line, with_bars: Bool) -> Header {
+// A file's header, and where it puts each column. Finding those once saves a search in every row.
+type Layout {
+  header: Header,
+  date: Size,
+  market: Size,
+  symbol: Size,
+  close: Size,
+  issued: Size?,
+  bar: List<Size?>?,  // This has a position for each Column, if bars are read.
+}
+
+fn read_header(line: Line, with_bars: Bool) -> Layout {
   optional = if with_bars { optional_columns + bar_columns } else { optional_columns }
-  match line.contents {
+  header = match line.contents {
     :cells(names) => Header.read(names, required_columns, optional, line.source)
     :invalid(kind) => fail refused(line.source, "{kind.message()}")
   }
+
+  Layout {
+    date: required_position(header, "date"),
+    market: required_position(header, "market"),
+    symbol: required_position(header, "symbol"),
+    close: required_position(header, "close"),
+    issued: header.position("issued"),
+    bar: if with_bars { bar_columns.map(name => header.position(name)) } else { none },
+    header,
+  }
+}
+
+fn required_position(header: Header, name: Str) -> Size {
+  header.position(name) else panic("a header that lacks a required column is refused")
 }
 
 fn read_row(
-  header: Header,
+  layout: Layout,
   line: Line,
   position: Size,
-  with_bars: Bool,
   edit tickers: Map<Ticker, Frozen<Ticker>>,
 ) -> Row {
   :cells(cells) = line.contents else fail Flaw.bad_csv
-  if cells.size != header.names.size { fail Flaw.bad_csv }
-  day = days.parse(header.cell(cells, "date").trim()) else fail Flaw.bad_date
-  market = header.cell(cells, "market").trim()
-  symbol = header.cell(cells, "symbol").trim()
+  if cells.size != layout.header.names.size { fail Flaw.bad_csv }
+  day = days.parse(cells[layout.date].trim()) else fail Flaw.bad_date
+  market = cells[layout.market].trim()
+  symbol = cells[layout.symbol].trim()
   if market.is_empty() or symbol.is_empty() { fail Flaw.no_symbol }
 
   key = Ticker { market, symbol }
   subject = Subject { day, written: tickers.get_or_insert_by(key, () => Frozen.of(key)) }
 
-  issued_cell = header.cell(cells, "issued").trim()
+  issued_cell = if layout.issued is some(at) { cells[at].trim() } else { "" }
   issued = days.parse(issued_cell)
   if issued is none and not issued_cell.is_empty() { fail Flaw.bad_issued(subject) }
 
-  bar: Frozen<Cells>? = if with_bars { Frozen.of(read_bar(header, cells)) } else { none }
-  close = header.cell(cells, "close")
-  :quote(Quote { source: line.source, position, subject, close, issued, bar })
+  bar = layout.bar.map(columns => Frozen.of(read_bar(columns, cells)))
+  :quote(Quote { source: line.source, position, subject, close: cells[layout.close], issued, bar })
 }
 
-fn read_bar(header: Header, cells: [Text]) -> Cells {
+fn read_bar(columns: [Size?], cells: [Text]) -> Cells {
   var bar: Cells = [none, none, none, none]
-  for column in Column.all { bar[Int(column)] = header.optional_cell(cells, column.name) }
+  for column, found in columns {
+    if found is some(at) { bar[column] = cells[at] }
+  }
+
   bar
 }
