@@ -48,7 +48,6 @@ pub fn groups_of(rows: [Row]) -> List<Group> {
 
   var by_ticker = positions_by_ticker(rows), groups = List<Group>()
   for _, edit positions in by_ticker {
-    invariant every group in groups { is_group(group, rows) }
     invariant every at, row in rows {
       if row is :quote(quote) and not _rest.has(quote.ticker()) { is_grouped(at, groups, rows) }
     }

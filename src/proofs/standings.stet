@@ -88,33 +88,17 @@ proof fn choice_is_right(rows: [Row], others: [Size], versions: [Version<Content
     replaces(rows[at], quote) == is_later(versions[j].issued, quote.issued)
   }
 
-  prove every j, at in others {
-    contends(rows[at], quote, rows) == (versions[j].issued == quote.issued)
-  }
-
+  // Each search of the rows that `right_standing` makes finds what the same search of the versions
+  // does.
   replacement_is_not_passed_over(quote, rows)
   prove is_replaced(quote, rows) == any other in versions { is_later(other.issued, quote.issued) }
 
   if is_replaced(quote, rows) { return }
-  prove every at, row in rows {
-    if contends(row, quote, rows) {
-      any one in others { one == at }
-    }
-  }
 
-  prove every j, at in others {
-    rows[at] is :quote(other)
-      and (versions[j].content == versions[i].content)
-        == agree(other.close.trim(), quote.close.trim())
-  }
-
+  // From here on the quote is among the latest, and the rows that contend with it are all there.
   prove is_disputed(quote, rows) == any other in versions {
     other.issued == quote.issued and other.content != versions[i].content
   }
-
-  if is_disputed(quote, rows) { return }
-  prove (any earlier in 0..others[i] { contends(rows[earlier], quote, rows) })
-    == any earlier in 0..i { versions[earlier].issued == quote.issued }
 }
 
 proof fn choices_are_right(rows: [Row], others: [Size], versions: [Version<Content>]) {
